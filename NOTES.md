@@ -1,0 +1,18 @@
+# Notes
+
+## Open questions about the spec
+- **What form does a sketch take?** The spec doesn't say. It's an SVG file, since that's what an
+  illustrator has, or else a plain list of points.
+- **What is "distance from the sketch, measured at the same scale"?** Here a tile is scaled to the
+  sketch's area and laid on it, center on center. The distance is the root mean square of the gap
+  from each outline to the other, as a share of the square root of that area.
+- **Does an outline that only touches itself cross itself?** Here it does, and is discarded, since
+  it couldn't be cut out in one piece.
+
+## Rules that must always hold
+1. Copies of my tile cover the page, with no gaps and no overlaps.
+2. Paired edges have the same number of points, and their move lays one exactly on the other.
+3. I'm never shown a tile whose outline crosses or touches itself.
+4. A tile that's nearer to my sketch is never ranked below one that's farther from it.
+5. How large I drew the sketch, and where on the page, makes no difference to a tile's distance.
+6. My sketch is never overwritten.
