@@ -1,0 +1,13 @@
+const corner = [point(1, 1), point(5, 1), point(1, 4)]
+
+test "a ring's area changes sign with its direction" {
+  expect signed_area(corner) == 6.0
+  expect signed_area(corner.reversed()) == -6.0
+  expect signed_area(corner[..2]) == 0.0
+}
+
+test "bounds hold every point" {
+  bounds = Bounds.around(corner)
+  expect bounds == Bounds { low: point(1, 1), high: point(5, 4) }
+  expect bounds.center() == point(3, 2.5) and bounds.longer_side() == 4.0
+}
