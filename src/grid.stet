@@ -1,0 +1,71 @@
+// A tile's points lie on a fine grid of whole numbers, so that paired edges match exactly and a
+// crossing can't be lost to rounding.
+import ./plane { Point, point }
+
+pub data Spot { x: Int, y: Int }
+
+pub fn spot(x: Int, y: Int) -> Spot { Spot { x, y } }
+
+pub fn Spot.plus(self, other: Spot) -> Spot { spot(@x + other.x, @y + other.y) }
+
+pub fn Spot.minus(self, other: Spot) -> Spot { spot(@x - other.x, @y - other.y) }
+
+// The grid's y axis is at 90 degrees to its x axis if it's square, and at 60 if it's triangular.
+// A turn by a third or a sixth only takes whole numbers to whole numbers on the triangular one.
+pub table Grid | y_axis_x: F64 | y_axis_y: F64 {
+  square       | 0.0           | 1.0
+  triangular   | 0.5           | 0.8660254037844386
+}
+
+// The longer side of a sketch is this many steps of the grid.
+const steps_per_unit = 1_000_000.0
+
+pub fn Grid.to_plane(self, at: Spot) -> Point {
+  point(F64(at.x) + F64(at.y) * @y_axis_x, F64(at.y) * @y_axis_y) / steps_per_unit
+}
+
+pub fn Grid.nearest(self, at: Point) -> Spot {
+  y = at.y / @y_axis_y
+  spot(whole((at.x - y * @y_axis_x) * steps_per_unit), whole(y * steps_per_unit))
+}
+
+// Rounds a coordinate that's counted in steps.
+pub fn whole(steps: F64) -> Int {
+  steps.round().to_int() else panic("a tile stays near its sketch")
+}
+
+// The part of a move that leaves the origin where it is. Left is from the x axis toward the y axis.
+// Quarter turns and flips are for the square grid, and thirds and sixths for the triangular one.
+pub type Turn =
+  | no_turn
+  | half
+  | quarter_left
+  | quarter_right
+  | third_left
+  | third_right
+  | sixth_left
+  | sixth_right
+  | flip_x
+  | flip_y
+
+pub fn Turn.apply(self, at: Spot) -> Spot {
+  match self {
+    :no_turn => at
+    :half => spot(-at.x, -at.y)
+    :quarter_left => spot(-at.y, at.x)
+    :quarter_right => spot(at.y, -at.x)
+    :third_left => spot(-at.x - at.y, at.x)
+    :third_right => spot(at.y, -at.x - at.y)
+    :sixth_left => spot(-at.y, at.x + at.y)
+    :sixth_right => spot(at.x + at.y, -at.x)
+    :flip_x => spot(-at.x, at.y)
+    :flip_y => spot(at.x, -at.y)
+  }
+}
+
+pub fn Turn.flips(self) -> Bool { self is :flip_x | :flip_y }
+
+// A turn or a flip, and then a slide.
+pub data Move { turn: Turn, slide: Spot }
+
+pub fn Move.apply(self, at: Spot) -> Spot { @turn.apply(at).plus(@slide) }
