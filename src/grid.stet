@@ -49,6 +49,8 @@ pub type Turn =
   | flip_y
 
 pub fn Turn.apply(self, at: Spot) -> Spot {
+  claim result.x == @turned_x(at.x, at.y) and result.y == @turned_y(at.x, at.y)
+
   match self {
     :no_turn => at
     :half => spot(-at.x, -at.y)
@@ -63,9 +65,37 @@ pub fn Turn.apply(self, at: Spot) -> Spot {
   }
 }
 
+// The same turns, in arithmetic that can't overflow.
+pub spec fn Turn.turned_x(self, x: Int, y: Int) -> Int {
+  match self {
+    :no_turn | :flip_y => x
+    :half | :flip_x => -x
+    :quarter_left | :sixth_left => -y
+    :quarter_right | :third_right => y
+    :third_left => -x - y
+    :sixth_right => x + y
+  }
+}
+
+pub spec fn Turn.turned_y(self, x: Int, y: Int) -> Int {
+  match self {
+    :no_turn | :flip_x => y
+    :half | :flip_y => -y
+    :quarter_left | :third_left => x
+    :quarter_right | :sixth_right => -x
+    :third_right => -x - y
+    :sixth_left => x + y
+  }
+}
+
 pub fn Turn.flips(self) -> Bool { self is :flip_x | :flip_y }
 
 // A turn or a flip, and then a slide.
 pub data Move { turn: Turn, slide: Spot }
 
 pub fn Move.apply(self, at: Spot) -> Spot { @turn.apply(at).plus(@slide) }
+
+pub spec fn Move.takes(self, from: Spot, to: Spot) -> Bool {
+  @turn.turned_x(from.x, from.y) + @slide.x == to.x
+    and @turn.turned_y(from.x, from.y) + @slide.y == to.y
+}

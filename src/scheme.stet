@@ -77,19 +77,33 @@ pub fn Scheme.has_flips(self) -> Bool {
   self is :flip_adjacent | :flip_across | :half_turn_flip | :crossed_flips
 }
 
-// A tile's corners. Any `free` gives corners that the scheme's moves fit, and the corners are a
-// linear function of it, which the least-squares fit relies on. No scheme needs every coordinate.
-pub data Frame { scheme: Scheme, free: [Spot; 5] }
+// A tile's corners, and the move that lays each edge on its partner. The last corner is the first
+// one again.
+pub type Frame {
+  pub readonly scheme: Scheme,
+  pub readonly corners: List<Spot>,
+  pub readonly moves: List<Move>,
+}
+  claim @moves.size == @scheme.edge_count() and @corners.size == @moves.size + 1
+  claim @corners[@moves.size] == @corners[0]
+  claim every k in 0..@moves.size { is_assigned(@scheme, @corners, k, @moves[k]) }
 
-// Corners go up to the edge count, which is corner 0 again.
-pub fn Frame.corner(self, index: Size) -> Spot {
-  require index <= @scheme.edge_count()
+// A move has its scheme's turn. A flip lays an edge on its partner start to start, and any other
+// move lays it start to end.
+spec fn is_assigned(scheme: Scheme, corners: [Spot], edge: Size, move: Move) -> Bool {
+  Pairing { partner, turn } = scheme.pairing(edge)
+  move.turn == turn
+    and move.takes(corners[edge], corners[if turn.flips() { partner } else { partner + 1 }])
+    and move.takes(corners[edge + 1], corners[if turn.flips() { partner + 1 } else { partner }])
+}
 
-  [a, b, c, d, e] = @free
-  if index == 0 or index == @scheme.edge_count() { return a }
-  if index == 1 { return b }
+// Any `free` gives corners that fit the scheme. The corners and the slides are linear in it, which
+// the least-squares fit relies on. Only one scheme needs all ten coordinates.
+pub fn Frame.new(scheme: Scheme, free: [Spot; 5]) -> Frame {
+  claim result.scheme == scheme
 
-  later = match @scheme {
+  [a, b, c, d, e] = free
+  later = match scheme {
     :slide => [c, d, d.plus(a).minus(b), d.plus(a).minus(c)]
     :flip_adjacent => {
       third = spot(2 * c.x - b.x, b.y)
@@ -120,7 +134,16 @@ pub fn Frame.corner(self, index: Size) -> Spot {
     :sixth_turn_other => two_hinges(a, b, c, :sixth_right, :third_right)
   }
 
-  later[index - 2]
+  var corners: List<Spot> = [a, b, later[0], later[1], later[2], later[3]]
+  if scheme.edge_count() == 6 { corners.push(a) }
+
+  moves = List.filled_by(scheme.edge_count(), edge => {
+    Pairing { partner, turn } = scheme.pairing(edge)
+    landing = corners[if turn.flips() { partner } else { partner + 1 }]
+    Move { turn, slide: landing.minus(turn.apply(corners[edge])) }
+  })
+
+  Frame { scheme, corners, moves }
 }
 
 // Corners 2 to 5 of a pentagon that has hinges at corners 1 and 3.
@@ -137,21 +160,10 @@ fn two_hinges(
 
 fn swing(at: Spot, pivot: Spot, turn: Turn) -> Spot { pivot.plus(turn.apply(at.minus(pivot))) }
 
-// The move that lays an edge on its partner. A flip lays it start to start, and any other move
-// lays it start to end.
-pub fn Frame.move(self, edge: Size) -> Move {
-  require edge < @scheme.edge_count()
-
-  Pairing { partner, turn } = @scheme.pairing(edge)
-  landing = @corner(if turn.flips() { partner } else { partner + 1 })
-  Move { turn, slide: landing.minus(turn.apply(@corner(edge))) }
-}
-
-// An edge is its partner's partner, and their moves undo each other.
-pub proof fn moves_undo(frame: Frame, edge: Size, at: Spot) {
-  require edge < frame.scheme.edge_count()
-
-  spec partner = frame.scheme.pairing(edge).partner
-  claim partner < frame.scheme.edge_count() and frame.scheme.pairing(partner).partner == edge
-  claim frame.move(partner).apply(frame.move(edge).apply(at)) == at
+pub fn Frame.doubled(self) -> Frame {
+  Frame {
+    scheme: @scheme,
+    corners: @corners.map(corner => corner.plus(corner)),
+    moves: @moves.map(move => Move { turn: move.turn, slide: move.slide.plus(move.slide) }),
+  }
 }

@@ -1,16 +1,16 @@
 fn frame_of(scheme: Scheme, numbers: [i16; 10]) -> Frame {
   var free = [spot(0, 0); 5]
   for i in 0..5 { free[i] = spot(numbers[2 * i], numbers[2 * i + 1]) }
-  Frame { scheme, free }
+  Frame(scheme, free)
 }
 
 test "each move lays an edge's two corners on its partner's" (scheme: Scheme, numbers: [i16; 10]) {
   frame = frame_of(scheme, numbers)
   for edge in 0..scheme.edge_count() {
     Pairing { partner, turn } = scheme.pairing(edge)
-    move = frame.move(edge)
-    landed = (move.apply(frame.corner(edge)), move.apply(frame.corner(edge + 1)))
-    (start, end) = (frame.corner(partner), frame.corner(partner + 1))
+    move = frame.moves[edge]
+    landed = (move.apply(frame.corners[edge]), move.apply(frame.corners[edge + 1]))
+    (start, end) = (frame.corners[partner], frame.corners[partner + 1])
     expect landed == if turn.flips() { (start, end) } else { (end, start) }
   }
 }
