@@ -30,3 +30,16 @@ pub fn Bounds.around(points: [Point]) -> Bounds {
 pub fn Bounds.center(self) -> Point { @low.mix(@high, 0.5) }
 
 pub fn Bounds.longer_side(self) -> F64 { (@high - @low).max_abs_component() }
+
+// The center of the area that a ring encloses, which mustn't be 0.
+pub fn centroid(ring: [Point]) -> Point {
+  require ring.size >= 3
+
+  var sum = point(0, 0)
+  for i in 2..ring.size {
+    (a, b) = (ring[i - 1] - ring[0], ring[i] - ring[0])
+    sum += (a + b) * a.cross(b)
+  }
+
+  ring[0] + sum / (6.0 * signed_area(ring))
+}

@@ -11,3 +11,8 @@ test "bounds hold every point" {
   expect bounds == Bounds { low: point(1, 1), high: point(5, 4) }
   expect bounds.center() == point(3, 2.5) and bounds.longer_side() == 4.0
 }
+
+test "the centroid goes by area, and not by where the points are crowded" {
+  expect centroid([point(0, 0), point(1, 0), point(2, 0), point(6, 0), point(6, 2), point(0, 2)])
+    == point(3, 1)
+}
