@@ -1,6 +1,6 @@
 // A tile's points lie on a fine grid of whole numbers, so that paired edges match exactly and a
 // crossing can't be lost to rounding.
-import ./plane { Point, point }
+import ./plane { Affine, Point, point }
 
 pub data Spot { x: Int, y: Int }
 
@@ -18,15 +18,15 @@ pub table Grid | y_axis_x: F64 | y_axis_y: F64 {
 }
 
 // The longer side of a sketch is this many steps of the grid.
-const steps_per_unit = 1_000_000.0
+pub const steps_per_unit = 1_000_000
 
 pub fn Grid.to_plane(self, at: Spot) -> Point {
-  point(F64(at.x) + F64(at.y) * @y_axis_x, F64(at.y) * @y_axis_y) / steps_per_unit
+  point(F64(at.x) + F64(at.y) * @y_axis_x, F64(at.y) * @y_axis_y) / F64(steps_per_unit)
 }
 
 pub fn Grid.nearest(self, at: Point) -> Spot {
   y = at.y / @y_axis_y
-  spot(whole((at.x - y * @y_axis_x) * steps_per_unit), whole(y * steps_per_unit))
+  spot(whole((at.x - y * @y_axis_x) * F64(steps_per_unit)), whole(y * F64(steps_per_unit)))
 }
 
 // Rounds a coordinate that's counted in steps.
@@ -98,4 +98,17 @@ pub fn Move.apply(self, at: Spot) -> Spot { @turn.apply(at).plus(@slide) }
 pub spec fn Move.takes(self, from: Spot, to: Spot) -> Bool {
   @turn.turned_x(from.x, from.y) + @slide.x == to.x
     and @turn.turned_y(from.x, from.y) + @slide.y == to.y
+}
+
+// What a move on this grid does to the plane.
+pub fn Grid.in_plane(self, move: Move) -> Affine {
+  (across, up) = (spot(steps_per_unit, 0), spot(0, steps_per_unit))
+  before = Affine { x_axis: @to_plane(across), y_axis: @to_plane(up) }
+  after = Affine {
+    x_axis: @to_plane(move.turn.apply(across)),
+    y_axis: @to_plane(move.turn.apply(up)),
+    origin: @to_plane(move.slide),
+  }
+
+  after.after(before.inverse())
 }

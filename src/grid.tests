@@ -26,3 +26,9 @@ test "each turn is through the angle that it's named for" {
 test "a move turns first and slides second" {
   expect Move { turn: :flip_x, slide: spot(10, 1) }.apply(spot(2, 3)) == spot(8, 4)
 }
+
+test "a move does the same in the plane as on the grid" (grid: Grid, turn: Turn, x: i16, y: i16) {
+  move = Move { turn, slide: spot(5000, -7000) }
+  moved = grid.in_plane(move).apply(grid.to_plane(spot(x, y)))
+  expect grid.nearest(moved) == move.apply(spot(x, y))
+}

@@ -43,3 +43,38 @@ pub fn centroid(ring: [Point]) -> Point {
 
   ring[0] + sum / (6.0 * signed_area(ring))
 }
+
+// A map that takes (1, 0) and (0, 1) to the two axes, and then moves the origin.
+pub data Affine {
+  x_axis: Point = point(1, 0),
+  y_axis: Point = point(0, 1),
+  origin: Point = point(0, 0),
+}
+
+pub fn Affine.rotation(radians: F64) -> Affine {
+  (sin, cos) = (radians.sin(), radians.cos())
+  Affine { x_axis: point(cos, sin), y_axis: point(-sin, cos) }
+}
+
+pub fn Affine.apply(self, at: Point) -> Point { @linear(at) + @origin }
+
+fn Affine.linear(self, at: Point) -> Point { @x_axis * at.x + @y_axis * at.y }
+
+// The map that applies `first`, and then this one.
+pub fn Affine.after(self, first: Affine) -> Affine {
+  Affine {
+    x_axis: @linear(first.x_axis),
+    y_axis: @linear(first.y_axis),
+    origin: @apply(first.origin),
+  }
+}
+
+pub fn Affine.inverse(self) -> Affine {
+  determinant = @x_axis.cross(@y_axis)
+  back = Affine {
+    x_axis: point(@y_axis.y, -@x_axis.y) / determinant,
+    y_axis: point(-@y_axis.x, @x_axis.x) / determinant,
+  }
+
+  Affine { ..back, origin: -back.apply(@origin) }
+}

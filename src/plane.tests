@@ -16,3 +16,10 @@ test "the centroid goes by area, and not by where the points are crowded" {
   expect centroid([point(0, 0), point(1, 0), point(2, 0), point(6, 0), point(6, 2), point(0, 2)])
     == point(3, 1)
 }
+
+test "maps compose from right to left, and can be undone" {
+  shear = Affine { y_axis: point(1, 2), origin: point(10, 0) }
+  flip = Affine { x_axis: point(-1, 0) }
+  expect shear.after(flip).apply(point(3, 1)) == point(8, 2)
+  expect shear.inverse().apply(point(8, 2)) == point(-3, 1)
+}
