@@ -1,0 +1,66 @@
+// A tile laid over the sketch, and the ranking of such tiles.
+import ./distance
+import ./fit { Fit }
+import ./plane { Affine, Point }
+import ./tile { Tile }
+import ./track { Track, lap }
+
+// `onto_sketch` takes the tile to `outline`, which has the sketch's area and center. `distance` is
+// in millionths of the square root of that area.
+pub type Candidate {
+  pub readonly tile: Tile,
+  pub readonly onto_sketch: Affine,
+  pub readonly outline: List<Point>,
+  pub readonly distance: Int,
+}
+
+const measured_points = 240
+
+// Returns none for a tile that averaging has turned inside out.
+pub fn Candidate.measure(found: Fit, sketch: Track) -> Candidate? {
+  ring = found.tile.outline()
+  if plane.signed_area(ring) <= 0.0 { return none }
+
+  turn_back = found.pose.inverse()
+  turned = ring.map(at => turn_back.apply(at))
+  onto_sketch = distance.overlay(turned, sketch.area, sketch.center).after(turn_back)
+  outline = ring.map(at => onto_sketch.apply(at))
+  drawn = List.filled_by(measured_points, i => sketch.at(i * lap / measured_points))
+  Candidate {
+    tile: found.tile,
+    onto_sketch,
+    outline,
+    distance: millionths(outline, drawn, sketch.area),
+  }
+}
+
+fn millionths(a: [Point], b: [Point], area: F64) -> Int {
+  (1e6 * distance.between(a, b) / area.sqrt()).round().to_int() else panic("the area isn't 0")
+}
+
+// Tiles nearer to each other than this would look the same on the page.
+const look_alike_distance = 20_000
+
+fn look_alike(a: Candidate, b: Candidate) -> Bool {
+  millionths(a.outline, b.outline, plane.signed_area(a.outline)) < look_alike_distance
+}
+
+// The nearest `count` candidates, nearest first, leaving out any that looks like a nearer one.
+pub fn rank(candidates: [Candidate], count: Size) -> List<Candidate> {
+  claim result.size <= count
+  claim every i in 0..result.size {
+    every j in i..result.size { result[i].distance <= result[j].distance }
+  }
+
+  // The nearest of all is never passed over.
+  claim every tried in candidates {
+    count == 0 or (result.size > 0 and result[0].distance <= tried.distance)
+  }
+
+  var best = List<Candidate>()
+  for next in candidates.sorted_by(candidate => candidate.distance) {
+    if best.size < count and not best.any(better => look_alike(better, next)) { best.push(next) }
+  }
+
+  best
+}
