@@ -56,6 +56,10 @@ pub fn Affine.rotation(radians: F64) -> Affine {
   Affine { x_axis: point(cos, sin), y_axis: point(-sin, cos) }
 }
 
+pub fn Affine.scaling(by: Point) -> Affine {
+  Affine { x_axis: point(by.x, 0), y_axis: point(0, by.y) }
+}
+
 pub fn Affine.apply(self, at: Point) -> Point { @linear(at) + @origin }
 
 fn Affine.linear(self, at: Point) -> Point { @x_axis * at.x + @y_axis * at.y }

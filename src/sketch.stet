@@ -2,7 +2,7 @@
 import ./plane { Bounds, Point }
 
 // One line of the drawing, in the drawing's own units.
-pub data Stroke { points: List<Point> }
+pub data Stroke { points: List<Point>, is_closed: Bool = false }
 
 // Why a drawing can't be used, in words for the person who drew it.
 pub data BadSketch { message: Text }
