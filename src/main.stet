@@ -6,10 +6,11 @@ import io
 import system
 import ./point_list
 import ./sketch { BadSketch, Sketch }
+import ./svg_drawing
 
 // Bends a sketched animal into a tile that covers the page.
 data Options {
-  sketch: cli.FileOrDash,  // a list of points, or - for standard input
+  sketch: cli.FileOrDash,  // an SVG file or a list of points, or - for standard input
 }
 
 Options is cli.Cli { sketch as "SKETCH" }
@@ -17,7 +18,9 @@ Options is cli.Cli { sketch as "SKETCH" }
 fn read_sketch(file: cli.FileOrDash) -> Sketch {
   bytes = io.reader_or_stdin(file.path()).read_all()
   text = bytes.utf8() else fail BadSketch { message: "the sketch isn't UTF-8 text" }
-  Sketch(point_list.read(text.trim_prefix("\u{feff}")))
+  source = text.trim_prefix("\u{feff}")
+  is_svg = source.trim_start().starts_with("<")
+  Sketch(if is_svg { svg_drawing.read(source) } else { point_list.read(source) })
 }
 
 fn report_error(exit_code: u8, message: Str) -> u8 {

@@ -11,6 +11,8 @@ test "a sketch is read from a file or from standard input" with scenarios {
   with_tool(() => {
     expect run_command("kite") == CommandResult { stdout: "an outline of 4 points\n" }
     expect run_command("-", input: kite) == run_command("kite")
+    expect run_command("-", input: `<svg><path d="M0 0l4-2 6 2-6 3z"/></svg>`)
+      == run_command("kite")
   })
 }
 

@@ -1,0 +1,111 @@
+// Reads the lines that an SVG file draws.
+import html { Tag }
+import ./curves
+import ./plane { Affine, Point, point }
+import ./sketch { BadSketch, Stroke }
+import ./svg_numbers
+import ./svg_path
+
+pub fn read(source: Str) -> List<Stroke> {
+  // There's an entry for each open element: its transform, or none if what it holds isn't drawn.
+  var open: List<Affine?> = [Affine {}], strokes = List<Stroke>()
+  for token in html.tokenizer(source) {
+    if token is :end(_) and open.size > 1 { _ = open.pop() }
+    :start(tag) = token else continue
+
+    var inner: Affine? = none
+    if open[open.size - 1] is some(outer) and not is_hidden(tag) {
+      inner = add_element(edit strokes, tag, outer) catch problem {
+        fail BadSketch { message: "in <{tag.name}>: {problem.message}" }
+      }
+    }
+
+    if not tag.is_self_closing { open.push(inner) }
+  }
+
+  strokes
+}
+
+fn is_hidden(tag: Tag) -> Bool {
+  style = (tag.get("style") else "").replace(" ", "")
+  tag.get("display") == "none" or style.split(';').has("display:none")
+}
+
+// Adds an element's own strokes, and returns the transform for its children if it's a group.
+fn add_element(edit strokes: List<Stroke>, tag: Tag, outer: Affine) -> Affine? {
+  onto_page = outer.after(read_transform(tag.get("transform") else ""))
+  for stroke in strokes_of(tag) {
+    strokes.push(Stroke { ..stroke, points: stroke.points.map(at => onto_page.apply(at)) })
+  }
+
+  if tag.name is "svg" | "g" | "a" | "switch" { onto_page } else { none }
+}
+
+// A <rect> is left out, since it's nearly always the page's background and would be taken for the
+// outline.
+fn strokes_of(tag: Tag) -> List<Stroke> {
+  match tag.name {
+    "path" => svg_path.read(tag.get("d") else "")
+    "polygon" => [Stroke { points: listed_points(tag), is_closed: true }]
+    "polyline" => [Stroke { points: listed_points(tag) }]
+    "line" => [Stroke { points: [pair(tag, "x1", "y1"), pair(tag, "x2", "y2")] }]
+    "circle" => [oval(tag, pair(tag, "r", "r"))]
+    "ellipse" => [oval(tag, pair(tag, "rx", "ry"))]
+    else => []
+  }
+}
+
+fn oval(tag: Tag, radii: Point) -> Stroke {
+  shape = Affine { ..Affine.scaling(radii), origin: pair(tag, "cx", "cy") }
+  Stroke { points: curves.ellipse(shape), is_closed: true }
+}
+
+fn pair(tag: Tag, x: Str, y: Str) -> Point { point(length(tag, x), length(tag, y)) }
+
+// SVG takes a length that's left out to be 0.
+fn length(tag: Tag, name: Str) -> F64 {
+  text = tag.get(name) else return 0
+  text.trim().trim_suffix("px").to_float()
+    else fail svg_numbers.expected("a number for {name}", text)
+}
+
+fn listed_points(tag: Tag) -> List<Point> {
+  numbers = svg_numbers.read_all(tag.get("points") else "")
+  if numbers.size % 2 != 0 { fail BadSketch { message: "the last point has no y" } }
+  List.filled_by(numbers.size / 2, i => point(numbers[2 * i], numbers[2 * i + 1]))
+}
+
+fn read_transform(text: Str) -> Affine {
+  var whole = Affine {}
+  for part in text.split(')') {
+    if part.is_blank() or part.trim() == "none" { continue }
+    (name, some(arguments)) = part.cut('(') else fail svg_numbers.expected("a transform", part)
+    step = transform(name.replace(",", " ").trim(), svg_numbers.read_all(arguments))
+      else fail svg_numbers.expected("a transform", part)
+    whole = whole.after(step)
+  }
+
+  whole
+}
+
+fn transform(name: Str, numbers: [F64]) -> Affine? {
+  match (name, numbers) {
+    ("matrix", [a, b, c, d, e, f]) => Affine {
+      x_axis: point(a, b),
+      y_axis: point(c, d),
+      origin: point(e, f),
+    }
+    ("translate", [x]) => Affine { origin: point(x, 0) }
+    ("translate", [x, y]) => Affine { origin: point(x, y) }
+    ("scale", [both]) => Affine.scaling(point(both, both))
+    ("scale", [x, y]) => Affine.scaling(point(x, y))
+    ("rotate", [degrees]) => Affine.rotation(degrees.to_radians())
+    ("rotate", [degrees, x, y]) => {
+      turn = Affine.rotation(degrees.to_radians())
+      Affine { ..turn, origin: point(x, y) - turn.apply(point(x, y)) }
+    }
+    ("skewX", [degrees]) => Affine { y_axis: point(degrees.to_radians().tan(), 1) }
+    ("skewY", [degrees]) => Affine { x_axis: point(1, degrees.to_radians().tan()) }
+    else => none
+  }
+}

@@ -1,0 +1,55 @@
+test "shapes are read, apart from backgrounds, definitions and hidden layers" {
+  source = """
+    <?xml version="1.0"?>
+    <svg xmlns="http://www.w3.org/2000/svg"><title>Fish</title><!-- <path d="M0 0h9"/> -->
+      <sodipodi:namedview id="base"><inkscape:grid/></sodipodi:namedview>
+      <rect width="99" height="99"/>
+      <defs><clipPath><path d="M0 0h9v9z"/></clipPath></defs>
+      <g style="opacity:1; display: none"><g><path d="M0 0h9"/></g></g>
+      <path display="none" d="M0 0h9"></path>
+      <polygon points="0,0 4,0 0,3"/>
+      <line x2="1px" y2="2"/>
+    </svg>
+    """
+  expect read(source) == [
+    Stroke { points: [point(0, 0), point(4, 0), point(0, 3)], is_closed: true },
+    Stroke { points: [point(0, 0), point(1, 2)] },
+  ]
+}
+
+test "a group's transform applies after its child's, and ends with the group" {
+  line = `<polyline points="1 1" transform="translate(1) scale(2, 3)"/>`
+  strokes = read(`<svg><g transform="matrix(0 1 1 0 10 20)">` + line + "</g>" + line + "</svg>")
+  expect strokes.map(stroke => stroke.points[0]) == [point(13, 23), point(3, 3)]
+}
+
+test "turns and skews go the way that SVG says" {
+  cases = [
+    ("rotate(90)", point(-2, 1)),
+    ("rotate(90 1 1)", point(0, 1)),
+    ("skewX(45)", point(3, 2)),
+    ("skewY(45)", point(1, 3)),
+  ]
+  for (text, expected) in cases {
+    expect (read_transform(text).apply(point(1, 2)) - expected).length() < 1e-9
+  }
+}
+
+test "an ellipse has its center and both its radii" {
+  bounds = plane.Bounds.around(read(`<svg><ellipse cx="5" cy="6" rx="2" ry="1"/></svg>`)[0].points)
+  expect bounds == plane.Bounds { low: point(3, 5), high: point(7, 7) }
+}
+
+test "a mistake names its element" {
+  expect read(`<svg><circle r="5%"/></svg>`) fails BadSketch {
+    message: `in <circle>: expected a number for r, but found "5%"`,
+  }
+
+  expect read(`<svg><g transform="spin(3)"/></svg>`) fails BadSketch {
+    message: `in <g>: expected a transform, but found "spin(3"`,
+  }
+
+  expect read(`<svg><polygon points="1 2 3"/></svg>`) fails BadSketch {
+    message: "in <polygon>: the last point has no y",
+  }
+}
