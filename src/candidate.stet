@@ -46,16 +46,15 @@ fn look_alike(a: Candidate, b: Candidate) -> Bool {
 }
 
 // The nearest `count` candidates, nearest first, leaving out any that looks like a nearer one.
-pub fn rank(candidates: [Candidate], count: Size) -> List<Candidate> {
+pub fn rank(candidates: [Candidate], count: Int) -> List<Candidate> {
+  require count >= 1
   claim result.size <= count
   claim every i in 0..result.size {
     every j in i..result.size { result[i].distance <= result[j].distance }
   }
 
   // The nearest of all is never passed over.
-  claim every tried in candidates {
-    count == 0 or (result.size > 0 and result[0].distance <= tried.distance)
-  }
+  claim every tried in candidates { result.size > 0 and result[0].distance <= tried.distance }
 
   var best = List<Candidate>()
   for next in candidates.sorted_by(candidate => candidate.distance) {
@@ -64,3 +63,5 @@ pub fn rank(candidates: [Candidate], count: Size) -> List<Candidate> {
 
   best
 }
+
+pub fn Candidate.percent(self) -> Text { "{(F64(@distance) / 1e4).to_fixed(2)}%" }

@@ -51,8 +51,20 @@ pub fn Layout.nudged(self, index: Size, offset: Int) -> Layout? {
   if moved.leg_length(before) > 0 and moved.leg_length(index) > 0 { moved } else { none }
 }
 
+// Whether each corner is within a short way of the other layout's.
+pub fn Layout.is_near(self, other: Layout) -> Bool {
+  require @marks.size == other.marks.size
+
+  for index in 0..@marks.size by @legs_per_edge() {
+    apart = (@marks[index] - other.marks[index]).floor_mod(lap)
+    if min(apart, lap - apart) > lap / 20 { return false }
+  }
+
+  true
+}
+
 // Every layout whose corners are on `stops` evenly spaced marks, and whose paired edges are equally
-// long.
+// long. Of those that differ only in which corner is called the first, there's just one.
 pub fn all_even(scheme: Scheme, stops: Int) -> List<Layout> {
   require stops > 0 and lap % stops == 0
 
@@ -60,7 +72,7 @@ pub fn all_even(scheme: Scheme, stops: Int) -> List<Layout> {
   for lengths in edge_lengths(scheme, [], stops) {
     for start in 0..stops {
       marks = List.filled_by(lengths.size, edge => (start + lengths[..edge].sum()) * (lap / stops))
-      layouts.push(Layout { scheme, marks })
+      if marks[marks.size - scheme.period()] < lap { layouts.push(Layout { scheme, marks }) }
     }
   }
 

@@ -4,16 +4,27 @@
 import cli
 import io
 import system
+import ./candidate
 import ./point_list
+import ./scheme { Scheme }
+import ./search { Effort }
 import ./sketch { BadSketch, Sketch }
 import ./svg_drawing
+import ./track { Track }
 
 // Bends a sketched animal into a tile that covers the page.
 data Options {
-  sketch: cli.FileOrDash,  // an SVG file or a list of points, or - for standard input
+  sketch: cli.FileOrDash,    // an SVG file or a list of points, or - for standard input
+  top: Count = 4,            // how many tiles to show
+  schemes: List<Scheme>,     // try only this scheme, and any others that are named
+  effort: Effort = :normal,  // how hard to look
 }
 
-Options is cli.Cli { sketch as "SKETCH" }
+type Count = Int where it >= 1
+
+Options is cli.Cli {
+  sketch as "SKETCH", top as "-n --top", schemes as "--scheme", effort as "--effort"
+}
 
 fn read_sketch(file: cli.FileOrDash) -> Sketch {
   bytes = io.reader_or_stdin(file.path()).read_all()
@@ -36,6 +47,15 @@ fn main() -> u8 {
     }
   }
 
-  Console.print("an outline of {drawing.outline.size} points")
+  schemes = Scheme.all.filter(scheme => options.schemes.is_empty() or options.schemes.has(scheme))
+  best = candidate.rank(search.candidates(Track(drawing), schemes, options.effort), options.top)
+  if best.is_empty() {
+    return report_error(1, "every tile that was tried crosses itself")
+  }
+
+  for index, each_best in best {
+    Console.print("{index + 1}. {each_best.tile.scheme().name} {each_best.percent()}")
+  }
+
   0
 }

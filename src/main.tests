@@ -7,12 +7,14 @@ fn with_tool(scene: fn()) {
   scenarios.run(main, autostart: false, files: [("kite", kite)], scene)
 }
 
-test "a sketch is read from a file or from standard input" with scenarios {
+test "a sketch is read from a file or from standard input, as points or as SVG" with scenarios {
   with_tool(() => {
-    expect run_command("kite") == CommandResult { stdout: "an outline of 4 points\n" }
-    expect run_command("-", input: kite) == run_command("kite")
-    expect run_command("-", input: `<svg><path d="M0 0l4-2 6 2-6 3z"/></svg>`)
-      == run_command("kite")
+    options = "--effort quick --scheme half-turn -n 1"
+    from_file = run_command("kite {options}")
+    expect from_file.stdout.starts_with("1. half_turn 0.")
+    expect run_command("- {options}", input: kite) == from_file
+    expect run_command("- {options}", input: `<svg><path d="M0 0l4-2 6 2-6 3z"/></svg>`)
+      == from_file
   })
 }
 

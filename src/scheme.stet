@@ -73,6 +73,17 @@ fn hinge(edge: Size, forward: Turn, back: Turn) -> Pairing {
   if edge % 2 == 0 { to(edge + 1, forward) } else { to(edge - 1, back) }
 }
 
+// The pairings repeat after this many edges.
+pub fn Scheme.period(self) -> Size {
+  match self {
+    :slide => 1
+    :third_turn => 2
+    :flip_adjacent | :flip_across | :half_turn => 3
+    :half_turn_flip | :crossed_flips | :quarter_turn | :sixth_turn | :sixth_turn_other =>
+      @edge_count()
+  }
+}
+
 pub fn Scheme.has_flips(self) -> Bool {
   self is :flip_adjacent | :flip_across | :half_turn_flip | :crossed_flips
 }

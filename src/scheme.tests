@@ -37,3 +37,13 @@ test "a scheme's code and its flips agree with its pairings" {
   expect flips == scheme.code.count("G") and slides == scheme.code.count("T")
   expect scheme.has_flips() == (flips > 0)
 }
+
+test "the pairings repeat with the scheme's period" {
+  scheme = each(Scheme.all)
+  count = scheme.edge_count()
+  for edge in 0..count {
+    Pairing { partner, turn } = scheme.pairing(edge)
+    expect scheme.pairing((edge + scheme.period()) % count)
+      == to((partner + scheme.period()) % count, turn)
+  }
+}

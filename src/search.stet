@@ -1,0 +1,106 @@
+// Looks for the layouts that give the nearest tiles. Nothing here is random, so a sketch always
+// gives the same result.
+import parallel
+import ./candidate { Candidate }
+import ./fit { Fitter }
+import ./layout { Layout }
+import ./scheme { Scheme }
+import ./track { Track, lap }
+
+// How hard to look, for each scheme. The corners are first tried at `stops` places around the
+// outline. The best `seeds` of those layouts are improved, and the best `finalists` are polished.
+// A tile has about `points` points.
+pub table Effort | stops: Int | seeds: Size | finalists: Size | points: Int {
+  quick          | 12         | 3           | 1               | 60
+  normal         | 30         | 40          | 4               | 150
+  thorough       | 40         | 200         | 16              | 200
+}
+
+// Every candidate that's worth ranking, in no order.
+pub fn candidates(outline: Track, schemes: [Scheme], effort: Effort) -> List<Candidate> {
+  found = parallel.map(
+    schemes,
+    scheme => Search { outline, scheme, fitter: Fitter(scheme), effort }.run(),
+  )
+  found.join([])
+}
+
+type Search { outline: read Track, scheme: Scheme, fitter: Fitter, effort: Effort }
+
+fn Search.run(self) -> List<Candidate> {
+  var improved = parallel.map(@seeds(), seed => {
+    placed = climb(seed, lap / 48, (next, limit) => @error_under(next, limit))
+    climb(placed.subdivided(), lap / 96, (next, limit) => @error_under(next, limit))
+  })
+
+  improved.sort_by(each_layout => @distance(each_layout) else F64.infinity())
+
+  finalists = spread_out(improved, @effort.finalists, _ => true)
+  polished = parallel.map(finalists, finalist => {
+    climb(finalist.subdivided(), lap / 96, (next, _) => @distance(next))
+  })
+
+  (polished + improved).filter_map(each_layout => @candidate(each_layout))
+}
+
+// The most promising of the even layouts, judged from a few points each.
+fn Search.seeds(self) -> List<Layout> {
+  even = layout.all_even(@scheme, @effort.stops)
+  errors =
+    parallel.map(even, each_layout => @fitter.error(each_layout.cut(@outline, 2 * @effort.stops)))
+  order = List.filled_by(even.size, i => i).sorted_by(i => errors[i])
+  spread_out(
+    order.map(i => even[i]),
+    @effort.seeds,
+    each_layout => @error_under(each_layout, F64.infinity()) is not none,
+  )
+}
+
+// The first `count` usable layouts that are well apart, since close ones lead to the same tile.
+fn spread_out(layouts: [Layout], count: Size, is_usable: fn(Layout) -> Bool) -> List<Layout> {
+  var chosen = List<Layout>()
+  for next in layouts {
+    if chosen.size == count { break }
+    if not chosen.any(other => other.is_near(next)) and is_usable(next) { chosen.push(next) }
+  }
+
+  chosen
+}
+
+fn Search.candidate(self, cuts: Layout) -> Candidate? {
+  Candidate.measure(try @fitter.fit(cuts.cut(@outline, @effort.points)), @outline)
+}
+
+fn Search.distance(self, cuts: Layout) -> F64? { F64((try @candidate(cuts)).distance) }
+
+// The fit's error, if it's under the limit and the tile doesn't cross itself. That's a far cheaper
+// guide than the distance, since most layouts miss the limit and need no tile.
+fn Search.error_under(self, cuts: Layout, limit: F64) -> F64? {
+  edges = cuts.cut(@outline, @effort.points)
+  error = @fitter.error(edges)
+  if error < limit and @fitter.fit(edges) is not none { error } else { none }
+}
+
+// Slides marks one at a time while that lowers the score, by smaller and smaller steps. `score` is
+// told the score to beat, and returns none for a layout that can't be used.
+fn climb(start: Layout, first_step: Int, score: fn(Layout, F64) -> F64?) -> Layout {
+  var best = copy start, lowest = score(start, F64.infinity()) else F64.infinity()
+  var step = first_step
+  while step >= 3 {
+    before = lowest
+    for index in 0..best.marks.size {
+      for offset in [step, -step] {
+        next = best.nudged(index, offset) else continue
+        if score(next, lowest) is some(lower) and lower < lowest {
+          (best, lowest) = (next, lower)
+          break
+        }
+      }
+    }
+
+    // A round that gains less than this isn't worth repeating.
+    if not (lowest < 0.995 * before) { step /= 2 }
+  }
+
+  best
+}

@@ -1,0 +1,36 @@
+import ./plane { Affine, Point, point }
+import ./sketch { Sketch, Stroke }
+import ./svg_drawing
+
+const fish: Str = embed "../examples/fish.svg"
+
+fn nearest(points: [Point], scheme: Scheme, effort: Effort) -> Candidate {
+  found = candidates(Track(Sketch([Stroke { points: copy points }])), [scheme], effort)
+  candidate.rank(found, 1)[0]
+}
+
+fn fish_outline() -> List<Point> { svg_drawing.read(fish)[0].points }
+
+test "a shape that already tiles is found again" {
+  set_time_limit(120s)
+  scheme = each(Scheme.all)
+  tiled = nearest(fish_outline(), scheme, :quick)
+  expect nearest(tiled.outline, scheme, :normal).distance < 10_000
+}
+
+test "a fish stays a fish" {
+  set_time_limit(120s)
+  expect nearest(fish_outline(), :crossed_flips, :normal).distance < 30_000
+}
+
+test "the sketch's size, place, slant, direction and first point make no difference" {
+  scheme = each(Scheme.slide, Scheme.half_turn_flip, Scheme.sixth_turn)
+  drawn = fish_outline()
+  change =
+    Affine { ..Affine.scaling(point(37, 37)), origin: point(-900, 41) }.after(Affine.rotation(1))
+  redrawn = (drawn[50..] + drawn[..50]).reversed().map(at => change.apply(at))
+
+  // The two are rounded to the grid differently.
+  expect (nearest(drawn, scheme, :quick).distance - nearest(redrawn, scheme, :quick).distance).abs()
+    < 10
+}
