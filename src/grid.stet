@@ -100,15 +100,36 @@ pub spec fn Move.takes(self, from: Spot, to: Spot) -> Bool {
     and @turn.turned_y(from.x, from.y) + @slide.y == to.y
 }
 
-// What a move on this grid does to the plane.
-pub fn Grid.in_plane(self, move: Move) -> Affine {
-  (across, up) = (spot(steps_per_unit, 0), spot(0, steps_per_unit))
-  before = Affine { x_axis: @to_plane(across), y_axis: @to_plane(up) }
+// Where any number of moves have taken the grid's axes and origin.
+pub data Placement {
+  x_axis: Spot = spot(1, 0),
+  y_axis: Spot = spot(0, 1),
+  origin: Spot = spot(0, 0),
+}
+
+// The placement that makes `first`, and then this one's moves.
+pub fn Placement.after(self, first: Move) -> Placement {
+  Placement {
+    x_axis: @linear(first.turn.apply(spot(1, 0))),
+    y_axis: @linear(first.turn.apply(spot(0, 1))),
+    origin: @linear(first.slide).plus(@origin),
+  }
+}
+
+fn Placement.linear(self, at: Spot) -> Spot {
+  spot(@x_axis.x * at.x + @y_axis.x * at.y, @x_axis.y * at.x + @y_axis.y * at.y)
+}
+
+pub fn Placement.in_plane(self, grid: Grid) -> Affine {
+  before = Affine { x_axis: grid.to_plane(spot(1, 0)), y_axis: grid.to_plane(spot(0, 1)) }
   after = Affine {
-    x_axis: @to_plane(move.turn.apply(across)),
-    y_axis: @to_plane(move.turn.apply(up)),
-    origin: @to_plane(move.slide),
+    x_axis: grid.to_plane(@x_axis),
+    y_axis: grid.to_plane(@y_axis),
+    origin: grid.to_plane(@origin),
   }
 
   after.after(before.inverse())
 }
+
+// What a move on this grid does to the plane.
+pub fn Grid.in_plane(self, move: Move) -> Affine { Placement {}.after(move).in_plane(self) }

@@ -13,6 +13,19 @@ pub fn signed_area(ring: [Point]) -> F64 {
   twice / 2.0
 }
 
+// Whether a point is inside a ring, by the even-odd rule.
+pub fn contains(ring: [Point], at: Point) -> Bool {
+  var is_inside = false
+  for i, a in ring {
+    b = ring[(i + 1) % ring.size]
+    if (a.y > at.y) != (b.y > at.y) and at.x < a.x + (b.x - a.x) * (at.y - a.y) / (b.y - a.y) {
+      is_inside = not is_inside
+    }
+  }
+
+  is_inside
+}
+
 pub data Bounds { low: Point, high: Point }
 
 pub fn Bounds.around(points: [Point]) -> Bounds {
@@ -28,6 +41,13 @@ pub fn Bounds.around(points: [Point]) -> Bounds {
 }
 
 pub fn Bounds.center(self) -> Point { @low.mix(@high, 0.5) }
+
+pub fn Bounds.overlaps(self, other: Bounds) -> Bool {
+  @low.x <= other.high.x
+    and other.low.x <= @high.x
+    and @low.y <= other.high.y
+    and other.low.y <= @high.y
+}
 
 pub fn Bounds.longer_side(self) -> F64 { (@high - @low).max_abs_component() }
 

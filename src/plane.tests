@@ -23,3 +23,8 @@ test "maps compose from right to left, and can be undone" {
   expect shear.after(flip).apply(point(3, 1)) == point(8, 2)
   expect shear.inverse().apply(point(8, 2)) == point(-3, 1)
 }
+
+test "a ring contains only what's inside it" {
+  expect contains(corner, point(2, 2))
+  expect not contains(corner, point(4, 3)) and not contains(corner, point(0, 2))
+}
