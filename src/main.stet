@@ -1,6 +1,7 @@
-// interlock SKETCH
+// interlock [options] SKETCH
 //
-// Exits with 1 if the sketch can't be used, and with 2 for a wrong option or an unreadable file.
+// Exits with 1 if no tile can be made of the sketch, with 2 for a wrong option or an unreadable
+// file, and with 3 if the picture couldn't be written.
 import cli
 import io
 import system
@@ -8,13 +9,15 @@ import ./candidate
 import ./point_list
 import ./scheme { Scheme }
 import ./search { Effort }
+import ./sheet
 import ./sketch { BadSketch, Sketch }
 import ./svg_drawing
 import ./track { Track }
 
 // Bends a sketched animal into a tile that covers the page.
 data Options {
-  sketch: cli.FileOrDash,    // an SVG file or a list of points, or - for standard input
+  sketch: cli.File,          // an SVG file or a list of points
+  out: cli.File?,            // where to save the SVG, which is otherwise printed
   top: Count = 4,            // how many tiles to show
   schemes: List<Scheme>,     // try only this scheme, and any others that are named
   effort: Effort = :normal,  // how hard to look
@@ -23,15 +26,48 @@ data Options {
 type Count = Int where it >= 1
 
 Options is cli.Cli {
-  sketch as "SKETCH", top as "-n --top", schemes as "--scheme", effort as "--effort"
+  sketch as "SKETCH",
+  out as "-o --out",
+  top as "-n --top",
+  schemes as "--scheme",
+  effort as "--effort"
 }
 
-fn read_sketch(file: cli.FileOrDash) -> Sketch {
-  bytes = io.reader_or_stdin(file.path()).read_all()
+fn read_sketch(file: cli.File) -> Sketch {
+  bytes = io.read(file.path())
   text = bytes.utf8() else fail BadSketch { message: "the sketch isn't UTF-8 text" }
   source = text.trim_prefix("\u{feff}")
   is_svg = source.trim_start().starts_with("<")
   Sketch(if is_svg { svg_drawing.read(source) } else { point_list.read(source) })
+}
+
+fn would_overwrite_sketch(options: Options) -> Bool {
+  out = options.out else return false
+  io.is_same_file(options.sketch.path(), out.path())
+}
+
+type Failure = would_overwrite | write_failed(Text)
+
+fn run(options: Options) {
+  claim before io.save_or_print(_, _) { would_overwrite_sketch returned false }
+
+  if would_overwrite_sketch(options) { fail Failure.would_overwrite }
+
+  drawing = read_sketch(options.sketch)
+  schemes = Scheme.all.filter(scheme => options.schemes.is_empty() or options.schemes.has(scheme))
+  best = candidate.rank(search.candidates(Track(drawing), schemes, options.effort), options.top)
+  if best.is_empty() {
+    fail BadSketch { message: "every tile that was tried crosses itself" }
+  }
+
+  picture = sheet.draw(drawing, best)
+  io.save_or_print(options.out?.path(), add => add(picture)) catch e {
+    fail Failure.write_failed("{e}")
+  }
+
+  for index, found in best {
+    io.print_error("{index + 1}. {found.tile.scheme().option().pad_end(16)} {found.percent()}")
+  }
 }
 
 fn report_error(exit_code: u8, message: Str) -> u8 {
@@ -40,21 +76,13 @@ fn report_error(exit_code: u8, message: Str) -> u8 {
 
 fn main() -> u8 {
   options = cli.read<Options>("interlock") catch e { return cli.report(e) }
-  drawing = read_sketch(options.sketch) catch e {
+  run(options) catch e {
     return match e {
       BadSketch(problem) => report_error(1, problem.message)
       io.Error(problem) => report_error(2, "{problem}")
+      Failure(:would_overwrite) => report_error(2, "--out would overwrite the sketch")
+      Failure(:write_failed(message)) => report_error(3, message)
     }
-  }
-
-  schemes = Scheme.all.filter(scheme => options.schemes.is_empty() or options.schemes.has(scheme))
-  best = candidate.rank(search.candidates(Track(drawing), schemes, options.effort), options.top)
-  if best.is_empty() {
-    return report_error(1, "every tile that was tried crosses itself")
-  }
-
-  for index, each_best in best {
-    Console.print("{index + 1}. {each_best.tile.scheme().name} {each_best.percent()}")
   }
 
   0

@@ -1,28 +1,49 @@
 // These tests run the real main on a simulated machine.
-import server/scenarios { CommandResult, run_command }
+import server/scenarios { CommandResult, read_file, run_command, write_file }
 
 const kite = "0 0\n4 -2\n10 0\n4 3\n"
+const briefly = "--effort quick --scheme half-turn -n 1"
 
 fn with_tool(scene: fn()) {
   scenarios.run(main, autostart: false, files: [("kite", kite)], scene)
 }
 
-test "a sketch is read from a file or from standard input, as points or as SVG" with scenarios {
+test "the picture is printed or saved, and the ranking goes to standard error" with scenarios {
   with_tool(() => {
-    options = "--effort quick --scheme half-turn -n 1"
-    from_file = run_command("kite {options}")
-    expect from_file.stdout.starts_with("1. half_turn 0.")
-    expect run_command("- {options}", input: kite) == from_file
-    expect run_command("- {options}", input: `<svg><path d="M0 0l4-2 6 2-6 3z"/></svg>`)
-      == from_file
+    printed = run_command("kite {briefly}")
+    expect printed.exit_code == 0 and printed.stdout.starts_with("<svg ")
+    expect printed.stderr.starts_with("1. half-turn        0.") and printed.stderr.lines().size == 1
+    expect run_command("kite {briefly} -o out.svg") == CommandResult { stderr: printed.stderr }
+    expect read_file("out.svg") == printed.stdout
+  })
+}
+
+test "a sketch gives the same picture as points and as SVG" with scenarios {
+  with_tool(() => {
+    write_file("kite.svg", "\u{feff}\n<svg><path d='M0 0l4-2 6 2-6 3z'/></svg>")
+    expect run_command("kite.svg {briefly}") == run_command("kite {briefly}")
+  })
+}
+
+test "the sketch is never overwritten" with scenarios {
+  with_tool(() => {
+    expect run_command("kite -o ./kite")
+      == CommandResult { exit_code: 2, stderr: "interlock: --out would overwrite the sketch\n" }
+    expect read_file("kite") == kite
   })
 }
 
 test "each kind of failure has its message and exit code" with scenarios {
   with_tool(() => {
-    expect run_command("-", input: "0 0\n1 1\n2 2\n")
+    write_file("line", "0 0\n1 1\n2 2\n")
+    expect run_command("line")
       == CommandResult { exit_code: 1, stderr: "interlock: the outline encloses no area\n" }
+    write_file("photo", [u8(0xff), 0xd8])
+    expect run_command("photo")
+      == CommandResult { exit_code: 1, stderr: "interlock: the sketch isn't UTF-8 text\n" }
     expect run_command("x")
       == CommandResult { exit_code: 2, stderr: "interlock: \"x\": no such file or folder\n" }
+    expect run_command("kite -n 0").exit_code == 2
+    expect run_command("kite {briefly} -o nowhere/out.svg").exit_code == 3
   })
 }

@@ -17,6 +17,9 @@ pub table Scheme   | code: Str      | grid: Grid  | title: Str {
   sixth_turn_other | "C6C6C3C3C"    | :triangular | "Sixth turns, the other way around"
 }
 
+// The name that --scheme takes.
+pub fn Scheme.option(self) -> Text { @name.replace("_", "-") }
+
 pub fn Scheme.edge_count(self) -> Size {
   if self is :quarter_turn | :sixth_turn | :sixth_turn_other { 5 } else { 6 }
 }

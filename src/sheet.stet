@@ -1,0 +1,152 @@
+// Draws the results as one SVG file, with a row for each tile: the sketch, the tile over the
+// sketch, and a field of copies.
+import markup
+import ./candidate { Candidate }
+import ./field
+import ./grid { Turn }
+import ./plane { Affine, Bounds, Point, point }
+import ./sketch { Sketch }
+
+const page_width = 1240
+const margin = 32
+const title_height = 40
+const panel_width = 300
+const panel_height = 232
+const gap = 16
+const field_height = 2 * panel_height + gap
+const field_left = panel_width + gap
+const field_width = page_width - 2 * margin - field_left
+const row_height = title_height + field_height + margin
+
+// A field has the area of this many tiles.
+const tiles_per_field = 36.0
+
+const ink = "#22303c"
+
+const tile_colors: [Str; field.color_count] = [
+  "#f4e6c8", "#e2795a", "#4f9aa6", "#edb95a", "#9dbb88", "#9a87b5",
+]
+
+const edge_colors = ["#d1453b", "#1f77b4", "#2e9448", "#c98400", "#8a4fb5"]
+
+pub fn draw(drawing: Sketch, best: [Candidate]) -> Text {
+  // One scale serves every panel, so that any two shapes on the sheet can be compared.
+  bounds = Bounds.around(drawing.outline + best.flat_map(found => copy found.outline))
+  size = bounds.high - bounds.low
+  scale = min(F64(panel_width - 36) / size.x, F64(panel_height - 56) / size.y)
+  onto_panel = zoom(scale, bounds.center(), point(F64(panel_width / 2), F64(panel_height / 2)))
+
+  rows = List.filled_by(best.size, index => row(index + 1, drawing, best[index], onto_panel))
+  height = margin + best.size * row_height
+  page: Html = """
+    <svg xmlns="http://www.w3.org/2000/svg" width="{page_width}" height="{height}" viewBox="0 0 {page_width} {height}" font-family="Helvetica, Arial, sans-serif" stroke-linejoin="round" stroke-linecap="round">
+    <title>Creatures that interlock</title>
+    <defs><clipPath id="window"><rect width="{field_width}" height="{field_height}" rx="8"/></clipPath></defs>
+    <rect width="{page_width}" height="{height}" fill="#f6f3ec"/>
+    {rows}</svg>
+
+    """
+  page.xml()
+}
+
+// Scales by `scale`, and takes `from` to `to`.
+fn zoom(scale: F64, from: Point, to: Point) -> Affine {
+  Affine { ..Affine.scaling(point(scale, scale)), origin: to - from * scale }
+}
+
+fn row(rank: Int, drawing: Sketch, found: Candidate, onto_panel: Affine) -> Html {
+  scheme = found.tile.scheme()
+  sketched = path_data(drawing.outline, onto_panel, is_closed: true)
+  """
+    <g transform="translate({margin} {margin + (rank - 1) * row_height + title_height})" fill="{ink}">
+    <text y="-14" font-size="20" font-weight="bold">{rank}. {scheme.title}</text>
+    <text x="{field_left + field_width}" y="-14" font-size="14" text-anchor="end">{scheme.option()} · {scheme.code} · {found.percent()} from the sketch</text>
+    {panel("Sketch")}
+    <path d="{sketched}" fill="#ebe8e1" stroke="{ink}" stroke-width="1.6"/>
+    <g transform="translate(0 {panel_height + gap})">
+    {panel("Tile, over the sketch")}
+    <path d="{sketched}" fill="#ebe8e1"/>
+    {paired_edges(found, onto_panel)}</g>
+    <g transform="translate({field_left} 0)">{repeating_field(rank, found)}</g>
+    </g>
+
+    """
+}
+
+fn panel(caption: Str) -> Html {
+  """
+    <rect width="{panel_width}" height="{panel_height}" rx="8" fill="#fff"/>
+    <text x="10" y="18" font-size="12" fill="#6b7480">{caption}</text>
+    """
+}
+
+// Draws each pair of edges in a color of its own, with a key that names its move.
+fn paired_edges(found: Candidate, onto_panel: Affine) -> Html {
+  scheme = found.tile.scheme()
+  onto_page = onto_panel.after(found.onto_sketch)
+  var leaders = List<Size>(), lines = List<Html>(), dots = List<Html>(), key = List<Html>()
+  for index, edge in found.tile.edges {
+    pairing = scheme.pairing(index)
+    if index <= pairing.partner { leaders.push(index) }
+    color = edge_colors[leaders.find(min(index, pairing.partner)) else panic("it came earlier")]
+    if index <= pairing.partner {
+      key.push("<tspan dx='6' fill='{color}'>{move_name(pairing.turn)}</tspan>")
+    }
+
+    points = edge.map(at => scheme.grid.to_plane(at))
+    lines.push("<path d='{path_data(points, onto_page, is_closed: false)}' stroke='{color}'/>\n")
+    corner = onto_page.apply(points[0])
+    dots.push("<circle cx='{number(corner.x, 2)}' cy='{number(corner.y, 2)}' r='3'/>")
+  }
+
+  """
+    <g fill="none" stroke-width="2.2">{lines}</g>{dots}
+    <text x="4" y="{panel_height - 9}" font-size="11" font-weight="bold">{key}</text>
+    """
+}
+
+table move_name(turn: Turn) -> Str {
+  :no_turn                        => "slide"
+  :half                           => "half turn"
+  :quarter_left or :quarter_right => "quarter turn"
+  :third_left or :third_right     => "third turn"
+  :sixth_left or :sixth_right     => "sixth turn"
+  :flip_x or :flip_y              => "flip"
+}
+
+// The tile is defined once, facing as the sketch does, so that editing it changes every copy.
+fn repeating_field(rank: Int, found: Candidate) -> Html {
+  size = point(F64(field_width), F64(field_height))
+  scale = (size.x * size.y / tiles_per_field / plane.signed_area(found.outline)).sqrt()
+  sketch_onto_page = zoom(scale, found.outline[0], size / 2.0)
+  onto_page = sketch_onto_page.after(found.onto_sketch)
+
+  var copies = List<Html>()
+  for repeat in field.cover(found.tile, onto_page, Bounds { low: point(0, 0), high: size }) {
+    move = onto_page.after(repeat.place).after(onto_page.inverse())
+    copies.push(
+      "<use href='#tile{rank}' transform='{matrix(move)}' fill='{tile_colors[repeat.color]}'/>\n"
+    )
+  }
+
+  """
+    <defs><g id="tile{rank}" stroke="{ink}">
+    <path d="{path_data(found.outline, sketch_onto_page, is_closed: true)}" stroke-width="1.3"/>
+    </g></defs>
+    <g clip-path="url(#window)">
+    {copies}</g>
+    """
+}
+
+fn path_data(points: [Point], onto_page: Affine, is_closed: Bool) -> Text {
+  pairs = points.map(at => pair(onto_page.apply(at), 2))
+  "M{pairs.join(" ")}{if is_closed { "Z" } else { "" }}"
+}
+
+fn matrix(move: Affine) -> Text {
+  "matrix({pair(move.x_axis, 6)} {pair(move.y_axis, 6)} {pair(move.origin, 3)})"
+}
+
+fn pair(at: Point, places: Int) -> Text { "{number(at.x, places)},{number(at.y, places)}" }
+
+fn number(value: F64, places: Int) -> Text { value.round_to(places).to_fixed(places) }
