@@ -6,11 +6,12 @@ import ./tile { Tile }
 import ./track { Track, lap }
 
 // `onto_sketch` takes the tile to `outline`, which has the sketch's area and center. `distance` is
-// in millionths of the square root of that area.
+// in millionths of the square root of that area. `sources` is as in the fit.
 pub type Candidate {
   pub readonly tile: Tile,
   pub readonly onto_sketch: Affine,
   pub readonly outline: List<Point>,
+  pub readonly sources: List<Point>,
   pub readonly distance: Int,
 }
 
@@ -30,6 +31,7 @@ pub fn Candidate.measure(found: Fit, sketch: Track) -> Candidate? {
     tile: found.tile,
     onto_sketch,
     outline,
+    sources: found.sources,
     distance: millionths(outline, drawn, sketch.area),
   }
 }

@@ -9,7 +9,7 @@ fn brick(width: Int, height: Int, pose: Affine = Affine {}) -> Candidate? {
     Frame(:slide, [spot(0, 0), spot(width / 2, 0), spot(width, 0), spot(width, height), spot(0, 0)])
   draft = List.filled_by(6, k => copy frame.corners[k..k + 2])
   square = Sketch([Stroke { points: [point(0, 0), point(1, 0), point(1, 1), point(0, 1)] }])
-  Candidate.measure(Fit { tile: try Tile.average(frame, draft), pose }, Track(square))
+  Candidate.measure(Fit { tile: try Tile.average(frame, draft), pose, sources: [] }, Track(square))
 }
 
 test "a tile's own size makes no difference to its distance" {

@@ -51,8 +51,9 @@ pub fn Fitter.error(self, edges: [List<Point>]) -> F64 {
   @best_pose(edges).error / F64(edges.sum(edge => edge.size - 1))
 }
 
-// `pose` turns the sketch so that it lies along the tile.
-pub data Fit { tile: Tile, pose: Affine }
+// `pose` turns the sketch so that it lies along the tile. `sources` has the point of the sketch
+// that each point of the tile came from.
+pub data Fit { tile: Tile, pose: Affine, sources: List<Point> }
 
 // The nearest tile with its corners eased in, or none if it crosses itself.
 pub fn Fitter.fit(self, edges: [List<Point>]) -> Fit? {
@@ -67,7 +68,7 @@ pub fn Fitter.fit(self, edges: [List<Point>]) -> Fit? {
     eased(edge, corners[k], corners[k + 1]).map(at => @scheme.grid.nearest(at))
   })
 
-  Fit { tile: try Tile.average(half, draft), pose }
+  Fit { tile: try Tile.average(half, draft), pose, sources: tile.join(edges) }
 }
 
 // Bends an edge's ends to meet its corners. A corner answers to more edges than the points beside

@@ -2,10 +2,11 @@
 // sketch, and a field of copies.
 import markup
 import ./candidate { Candidate }
+import ./details
 import ./field
 import ./grid { Turn }
 import ./plane { Affine, Bounds, Point, point }
-import ./sketch { Sketch }
+import ./sketch { Sketch, Stroke }
 
 const page_width = 1240
 const margin = 32
@@ -41,7 +42,8 @@ pub fn draw(drawing: Sketch, best: [Candidate]) -> Text {
   page: Html = """
     <svg xmlns="http://www.w3.org/2000/svg" width="{page_width}" height="{height}" viewBox="0 0 {page_width} {height}" font-family="Helvetica, Arial, sans-serif" stroke-linejoin="round" stroke-linecap="round">
     <title>Creatures that interlock</title>
-    <defs><clipPath id="window"><rect width="{field_width}" height="{field_height}" rx="8"/></clipPath></defs>
+    <clipPath id="panel"><rect width="{panel_width}" height="{panel_height}" rx="8"/></clipPath>
+    <clipPath id="window"><rect width="{field_width}" height="{field_height}" rx="8"/></clipPath>
     <rect width="{page_width}" height="{height}" fill="#f6f3ec"/>
     {rows}</svg>
 
@@ -56,6 +58,7 @@ fn zoom(scale: F64, from: Point, to: Point) -> Affine {
 
 fn row(rank: Int, drawing: Sketch, found: Candidate, onto_panel: Affine) -> Html {
   scheme = found.tile.scheme()
+  carried = details.carry(drawing.details, found.sources, found.outline)
   sketched = path_data(drawing.outline, onto_panel, is_closed: true)
   """
     <g transform="translate({margin} {margin + (rank - 1) * row_height + title_height})" fill="{ink}">
@@ -63,11 +66,13 @@ fn row(rank: Int, drawing: Sketch, found: Candidate, onto_panel: Affine) -> Html
     <text x="{field_left + field_width}" y="-14" font-size="14" text-anchor="end">{scheme.option()} · {scheme.code} · {found.percent()} from the sketch</text>
     {panel("Sketch")}
     <path d="{sketched}" fill="#ebe8e1" stroke="{ink}" stroke-width="1.6"/>
+    <g clip-path="url(#panel)">{line_work(drawing.details, onto_panel)}</g>
     <g transform="translate(0 {panel_height + gap})">
     {panel("Tile, over the sketch")}
     <path d="{sketched}" fill="#ebe8e1"/>
+    <g opacity="0.45">{line_work(carried, onto_panel)}</g>
     {paired_edges(found, onto_panel)}</g>
-    <g transform="translate({field_left} 0)">{repeating_field(rank, found)}</g>
+    <g transform="translate({field_left} 0)">{repeating_field(rank, found, carried)}</g>
     </g>
 
     """
@@ -115,7 +120,7 @@ table move_name(turn: Turn) -> Str {
 }
 
 // The tile is defined once, facing as the sketch does, so that editing it changes every copy.
-fn repeating_field(rank: Int, found: Candidate) -> Html {
+fn repeating_field(rank: Int, found: Candidate, carried: [Stroke]) -> Html {
   size = point(F64(field_width), F64(field_height))
   scale = (size.x * size.y / tiles_per_field / plane.signed_area(found.outline)).sqrt()
   sketch_onto_page = zoom(scale, found.outline[0], size / 2.0)
@@ -132,10 +137,23 @@ fn repeating_field(rank: Int, found: Candidate) -> Html {
   """
     <defs><g id="tile{rank}" stroke="{ink}">
     <path d="{path_data(found.outline, sketch_onto_page, is_closed: true)}" stroke-width="1.3"/>
+    {line_work(carried, sketch_onto_page)}
     </g></defs>
     <g clip-path="url(#window)">
     {copies}</g>
     """
+}
+
+fn line_work(strokes: [Stroke], onto_page: Affine) -> Html {
+  var paths = List<Html>()
+  for stroke in strokes {
+    fill = if details.is_dot(stroke) { ink } else { "none" }
+    paths.push(
+      "<path d='{path_data(stroke.points, onto_page, stroke.is_closed)}' fill='{fill}'/>\n"
+    )
+  }
+
+  "<g stroke='{ink}'>{paths}</g>"
 }
 
 fn path_data(points: [Point], onto_page: Affine, is_closed: Bool) -> Text {

@@ -36,7 +36,7 @@ test "the field that's written has no gaps and no overlaps" {
 
 test "each tile has a field of its own, beside the same sketch" {
   tags = tags_for([:slide, :half_turn, :third_turn], 3)
-  expect tags.filter_map(tag => tag.get("id")) == ["window", "tile1", "tile2", "tile3"]
+  expect tags.filter_map(tag => tag.get("id")) == ["panel", "window", "tile1", "tile2", "tile3"]
 
   // The sketch is drawn once by itself, and once under the tile.
   sketched = tags.first_where(tag => tag.name == "path")?.get("d")

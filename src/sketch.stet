@@ -8,7 +8,8 @@ pub data Stroke { points: List<Point>, is_closed: Bool = false }
 pub data BadSketch { message: Text }
 
 // The outline has a positive area, and its bounds are centered on 0 with a longer side of 1.
-pub type Sketch { pub readonly outline: List<Point> }
+// The details are the other strokes, such as an eye or the rays of a fin.
+pub type Sketch { pub readonly outline: List<Point>, pub readonly details: List<Stroke> }
 
 // Below this share of its bounding square, an outline's area can't be told from rounding error.
 const least_area = 1e-9
@@ -17,20 +18,36 @@ const least_area = 1e-9
 pub fn Sketch.new(strokes: [Stroke]) -> Sketch {
   if strokes.any(stroke => stroke.points.any(p => not p.is_finite())) { fail too_large() }
 
-  drawn = strokes.filter(stroke => stroke.points.size >= 3)
-  largest = drawn.max_by(stroke => plane.signed_area(stroke.points).abs())
-    else fail BadSketch { message: "there's no outline, which needs at least three points" }
+  var others = strokes.filter(stroke => stroke.points.size >= 2)
+  index = others.find_max_by(
+    stroke => (stroke.points.size >= 3, plane.signed_area(stroke.points).abs())
+  ) else fail no_outline()
+  largest = others.remove(index)
+  if largest.points.size < 3 { fail no_outline() }
   if not plane.signed_area(largest.points).is_finite() { fail too_large() }
 
   bounds = Bounds.around(largest.points)
-  var outline = largest.points.map(p => (p - bounds.center()) / bounds.longer_side())
+  var outline = standardized(largest.points, bounds)
   area = plane.signed_area(outline)
   if area.is_nan() or area.abs() < least_area {
     fail BadSketch { message: "the outline encloses no area" }
   }
 
   if area < 0.0 { outline.reverse() }
-  Sketch { outline }
+
+  // A stroke that strays far from the outline is a frame or a signature.
+  details = others
+    .map(stroke => Stroke { ..stroke, points: standardized(stroke.points, bounds) })
+    .filter(stroke => stroke.points.all(p => p.max_abs_component() <= 1.0))
+  Sketch { outline, details }
+}
+
+fn standardized(points: [Point], outline: Bounds) -> List<Point> {
+  points.map(p => (p - outline.center()) / outline.longer_side())
+}
+
+fn no_outline() -> BadSketch {
+  BadSketch { message: "there's no outline, which needs at least three points" }
 }
 
 fn too_large() -> BadSketch {

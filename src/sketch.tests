@@ -14,9 +14,9 @@ test "an outline may be drawn in either direction" {
 }
 
 test "a drawing with nothing to tile is refused" {
-  no_outline = "there's no outline, which needs at least three points"
-  expect Sketch([]) fails BadSketch { message: no_outline }
-  expect Sketch([stroke([(0, 0), (1, 1)])]) fails BadSketch { message: no_outline }
+  too_few = "there's no outline, which needs at least three points"
+  expect Sketch([]) fails BadSketch { message: too_few }
+  expect Sketch([stroke([(0, 0), (1, 1)])]) fails BadSketch { message: too_few }
 
   no_area = "the outline encloses no area"
   expect Sketch([stroke([(0, 0), (1, 1), (2, 2)])]) fails BadSketch { message: no_area }
@@ -27,4 +27,10 @@ test "coordinates that overflow are refused" {
   expect Sketch([stroke([(0, 0), (1e300, 0), (0, 1e300)])]) fails BadSketch {
     message: "the coordinates are too large to work with",
   }
+}
+
+test "other strokes are details, unless they stray far from the outline" {
+  large = stroke([(0, 0), (8, 0), (0, 8)])
+  details = Sketch([stroke([(2, 2), (4, 2)]), large, stroke([(2, 2), (90, 2)])]).details
+  expect details == [stroke([(-0.25, -0.25), (0, -0.25)])]
 }
