@@ -4,6 +4,7 @@ import parallel
 import ./candidate { Candidate }
 import ./fit { Fitter }
 import ./layout { Layout }
+import ./plane { Point }
 import ./scheme { Scheme }
 import ./track { Track, lap }
 
@@ -11,9 +12,9 @@ import ./track { Track, lap }
 // outline. The best `seeds` of those layouts are improved, and the best `finalists` are polished.
 // A tile has about `points` points.
 pub table Effort | stops: Int | seeds: Size | finalists: Size | points: Int {
-  quick          | 12         | 3           | 1               | 60
-  normal         | 30         | 40          | 4               | 150
-  thorough       | 40         | 200         | 16              | 200
+  quick          | 12         | 3           | 2               | 60
+  normal         | 30         | 40          | 8               | 150
+  thorough       | 40         | 200         | 32              | 200
 }
 
 // Every candidate that's worth ranking, in no order.
@@ -33,14 +34,14 @@ fn Search.run(self) -> List<Candidate> {
     climb(placed.subdivided(), lap / 96, (next, limit) => @error_under(next, limit))
   })
 
-  improved.sort_by(each_layout => @distance(each_layout) else F64.infinity())
+  improved.sort_by(each_layout => @blemish(each_layout) else F64.infinity())
 
   finalists = spread_out(improved, @effort.finalists, _ => true)
   polished = parallel.map(finalists, finalist => {
-    climb(finalist.subdivided(), lap / 96, (next, _) => @distance(next))
+    climb(finalist.subdivided(), lap / 96, (next, _) => @blemish(next))
   })
 
-  (polished + improved).filter_map(each_layout => @candidate(each_layout))
+  polished.filter_map(each_layout => @candidate(each_layout))
 }
 
 // The most promising of the even layouts, judged from a few points each.
@@ -71,7 +72,24 @@ fn Search.candidate(self, cuts: Layout) -> Candidate? {
   Candidate.measure(try @fitter.fit(cuts.cut(@outline, @effort.points)), @outline)
 }
 
-fn Search.distance(self, cuts: Layout) -> F64? { F64((try @candidate(cuts)).distance) }
+// Left to itself, the distance would be shaved by growing needles, which print as blots. This only
+// steers the search, and the ranking goes by the distance alone.
+fn Search.blemish(self, cuts: Layout) -> F64? {
+  found = try @candidate(cuts)
+  F64(found.distance) * (1.0 + 0.3 * needles(found.outline))
+}
+
+// Counts the tips and clefts that are sharper than 30 degrees, each by how much sharper it is.
+fn needles(ring: [Point]) -> F64 {
+  var total = 0.0
+  for i, at in ring {
+    (back, ahead) = (ring[(i + ring.size - 1) % ring.size] - at, ring[(i + 1) % ring.size] - at)
+    degrees = back.cross(ahead).abs().atan2(back.dot(ahead)).to_degrees()
+    total += max(1.0 - degrees / 30.0, 0.0)
+  }
+
+  total
+}
 
 // The fit's error, if it's under the limit and the tile doesn't cross itself. That's a far cheaper
 // guide than the distance, since most layouts miss the limit and need no tile.

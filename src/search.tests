@@ -1,4 +1,4 @@
-import ./plane { Affine, Point, point }
+import ./plane { Affine, point }
 import ./sketch { Sketch, Stroke }
 import ./svg_drawing
 
@@ -33,4 +33,15 @@ test "the sketch's size, place, slant, direction and first point make no differe
   // The two are rounded to the grid differently.
   expect (nearest(drawn, scheme, :quick).distance - nearest(redrawn, scheme, :quick).distance).abs()
     < 10
+}
+
+test "a needle counts for more the sharper it is" {
+  expect needles([point(0, 0), point(1, 0), point(0, 1)]) == 0.0
+  expect needles([point(0, 0), point(1, 0), point(0, 0.001)]) > 0.99
+}
+
+test "the best fish have no needles" {
+  set_time_limit(120s)
+  found = candidates(Track(Sketch(svg_drawing.read(fish))), [:crossed_flips], :normal)
+  for best in candidate.rank(found, 3) { expect needles(best.outline) < 0.2 }
 }
