@@ -38,6 +38,12 @@ test "each kind of failure has its message and exit code" with scenarios {
     write_file("line", "0 0\n1 1\n2 2\n")
     expect run_command("line")
       == CommandResult { exit_code: 1, stderr: "interlock: the outline encloses no area\n" }
+    write_file("scribble", "0 0\n1 0\n1 1\n0 1\n".repeat(1440))
+    expect run_command("scribble {briefly}") == CommandResult {
+      exit_code: 1,
+      stderr: "interlock: every tile that was tried crosses itself\n",
+    }
+
     write_file("photo", [u8(0xff), 0xd8])
     expect run_command("photo")
       == CommandResult { exit_code: 1, stderr: "interlock: the sketch isn't UTF-8 text\n" }

@@ -44,6 +44,12 @@ pub fn draw(drawing: Sketch, best: [Candidate]) -> Text {
     <title>Creatures that interlock</title>
     <clipPath id="panel"><rect width="{panel_width}" height="{panel_height}" rx="8"/></clipPath>
     <clipPath id="window"><rect width="{field_width}" height="{field_height}" rx="8"/></clipPath>
+    <defs>
+    <path id="outline" d="{path_data(drawing.outline, onto_panel, is_closed: true)}" fill="#ebe8e1"/>
+    <g id="sketch" clip-path="url(#panel)">
+    <use href="#outline" stroke="{ink}" stroke-width="1.6"/>
+    {line_work(drawing.details, onto_panel)}</g>
+    </defs>
     <rect width="{page_width}" height="{height}" fill="#f6f3ec"/>
     {rows}</svg>
 
@@ -59,17 +65,15 @@ fn zoom(scale: F64, from: Point, to: Point) -> Affine {
 fn row(rank: Int, drawing: Sketch, found: Candidate, onto_panel: Affine) -> Html {
   scheme = found.tile.scheme()
   carried = details.carry(drawing.details, found.sources, found.outline)
-  sketched = path_data(drawing.outline, onto_panel, is_closed: true)
   """
     <g transform="translate({margin} {margin + (rank - 1) * row_height + title_height})" fill="{ink}">
     <text y="-14" font-size="20" font-weight="bold">{rank}. {scheme.title}</text>
     <text x="{field_left + field_width}" y="-14" font-size="14" text-anchor="end">{scheme.option()} · {scheme.code} · {found.percent()} from the sketch</text>
     {panel("Sketch")}
-    <path d="{sketched}" fill="#ebe8e1" stroke="{ink}" stroke-width="1.6"/>
-    <g clip-path="url(#panel)">{line_work(drawing.details, onto_panel)}</g>
+    <use href="#sketch"/>
     <g transform="translate(0 {panel_height + gap})">
     {panel("Tile, over the sketch")}
-    <path d="{sketched}" fill="#ebe8e1"/>
+    <use href="#outline"/>
     <g opacity="0.45">{line_work(carried, onto_panel)}</g>
     {paired_edges(found, onto_panel)}</g>
     <g transform="translate({field_left} 0)">{repeating_field(rank, found, carried)}</g>

@@ -1,5 +1,7 @@
 import html { Tag }
 import random
+import ./crossing
+import ./grid { spot, whole }
 import ./scheme { Scheme }
 import ./search
 import ./svg_drawing
@@ -16,10 +18,12 @@ fn tags_for(schemes: [Scheme], count: Int) -> List<Tag> {
     .filter_map(token => if token is :start(tag) { tag } else { none })
 }
 
-test "the field that's written has no gaps and no overlaps" {
+test "the field that's written has no gaps, no overlaps and no crossing" {
   tags = tags_for([each(Scheme.all)], 1)
   group = tags.find_where(tag => tag.get("id") == "tile1") else panic("the tile is defined")
   ring = svg_path.read(tags[group + 1].get("d") else "")[0].points
+  expect crossing.is_simple(ring.map(at => spot(whole(at.x * 100.0), whole(at.y * 100.0))))
+
   copies = tags.filter(tag => tag.get("href") == "#tile1").map(tag => {
     numbers =
       svg_numbers.read_all((tag.get("transform") else "").trim_prefix("matrix(").trim_suffix(")"))
@@ -36,9 +40,15 @@ test "the field that's written has no gaps and no overlaps" {
 
 test "each tile has a field of its own, beside the same sketch" {
   tags = tags_for([:slide, :half_turn, :third_turn], 3)
-  expect tags.filter_map(tag => tag.get("id")) == ["panel", "window", "tile1", "tile2", "tile3"]
+  expect tags.filter_map(tag => tag.get("id"))
+    == ["panel", "window", "outline", "sketch", "tile1", "tile2", "tile3"]
+  expect tags.count(tag => tag.get("href") == "#sketch") == 3
+}
 
-  // The sketch is drawn once by itself, and once under the tile.
-  sketched = tags.first_where(tag => tag.name == "path")?.get("d")
-  expect tags.count(tag => tag.get("d") == sketched) == 6
+test "any scribble is drawn, or refused with a reason" (corners: [(i8, i8); 7], scheme: Scheme) {
+  set_time_limit(120s)
+  points = corners[..].map(((x, y)) => point(F64(x), F64(y)))
+  drawing = Sketch([Stroke { points }, Stroke { points: copy points[2..5] }]) catch _ { return }
+  best = candidate.rank(search.candidates(Track(drawing), [scheme], :quick), 1)
+  expect not draw(drawing, best).contains("NaN")
 }

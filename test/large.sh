@@ -1,0 +1,18 @@
+#!/bin/sh
+# Runs $PROGRAM on a traced outline of 500,000 points, and on a sliver that needs many copies.
+set -eu
+
+awk 'BEGIN {
+  for (i = 0; i < 500000; i++) {
+    angle = i * 6.283185307 / 500000
+    radius = 100 + 30 * sin(3 * angle) + 12 * cos(5 * angle)
+    printf "%.6f %.6f\n", radius * cos(angle), radius * sin(angle)
+  }
+}' > traced
+"$PROGRAM" traced -o traced.svg 2> ranking
+test "$(wc -l < ranking)" -eq 4
+LC_ALL=C sort -c -s -n -k 3 ranking
+tail -n 1 traced.svg | grep -q '</svg>'
+
+printf '0 0\n1 0.7\n1 0.70001\n0 0.00001\n' > sliver
+"$PROGRAM" sliver -n 1 2> ranking | tail -n 1 | grep -q '</svg>'
