@@ -16,3 +16,17 @@
 4. A tile that's nearer to my sketch is never ranked below one that's farther from it.
 5. How large I drew the sketch, and where on the page, makes no difference to a tile's distance.
 6. My sketch is never overwritten.
+
+## Other rules
+- The same sketch and options always give the same picture.
+- A tile that's within 2% of a better one that's shown is left out as a look-alike, whatever its scheme.
+- Each scheme puts forward at most 2, 8 or 32 tiles, by the effort, so fewer than `-n` may be shown.
+- The search steers away from tips and clefts sharper than 30 degrees. The ranking ignores them.
+- An outline that's left open is closed with a straight line. Separate strokes are never joined.
+- A sketch may cross itself, as when the pen overshoots. It's refused if it encloses no area.
+- A sketch's colors and line widths are ignored, and so is anything with `display: none`.
+- A stroke that strays more than the outline's longer side from its middle is dropped.
+- Details are cut off at the tile's edge. A small closed one, such as an eye, is filled and keeps its
+  shape, and is left out if it doesn't fit.
+- The sketch and the tiles in the small panels all have one scale. Each field holds about 36 tiles.
+- Copies that share an edge never share a color.
