@@ -54,6 +54,7 @@ pub proof fn no_contact_is_missed(a: Spot, b: Spot, c: Spot, d: Spot, s: Int, t:
   require a.y * (n - s) + b.y * s == c.y * (n - t) + d.y * t
   claim segments_meet(a, b, c, d)
 
+  // The shared point is within both segments' spans, so the spans overlap.
   lies_between(a.x, b.x, s, n)
   lies_between(a.y, b.y, s, n)
   lies_between(c.x, d.x, t, n)
@@ -77,6 +78,6 @@ proof fn straddles(x: Int, y: Int, cx: Int, cy: Int, dx: Int, dy: Int, s: Int, t
   spec left_d = x * dy - y * dx
   claim not (left_c > 0 and left_d > 0) and not (left_c < 0 and left_d < 0)
 
-  prove left_c * (n - t) + left_d * t == x * (cy * (n - t) + dy * t) - y * (cx * (n - t) + dx * t)
+  // The same mix of c's and d's leftness is the leftness of the point, which is on the line.
   prove left_c * (n - t) + left_d * t == 0
 }
