@@ -18,6 +18,11 @@ test "a shape that already tiles is found again" {
   expect nearest(tiled.outline, scheme, :normal).distance < 10_000
 }
 
+test "a square is its own nearest tile" {
+  square = [point(0, 0), point(10, 0), point(10, 10), point(0, 10)]
+  expect nearest(square, :slide, :quick).distance < 1000
+}
+
 test "a fish stays a fish" {
   set_time_limit(120s)
   expect nearest(fish_outline(), :crossed_flips, :normal).distance < 30_000
