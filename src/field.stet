@@ -19,6 +19,9 @@ pub fn cover(shape: Tile, onto_page: Affine, window: Bounds) -> List<Repeat> {
   var waiting: List<Visit> = [Visit { placement: Placement {}, color: 0, sense: 1 }]
   var seen = Set.of([Placement {}]), headings = List<Spot>(), repeats = List<Repeat>()
   while waiting.pop() is some(visit) {
+    // No copy waits twice. That only so many of them reach the window is geometry, which is tested.
+    decreases (Int.max_value() - seen.size, waiting.size)
+
     place = visit.placement.in_plane(scheme.grid)
     if not reaches(outline, onto_page.after(place), window) { continue }
 

@@ -2,6 +2,8 @@
 //
 // Exits with 1 if no tile can be made of the sketch, with 2 for a wrong option or an unreadable
 // file, and with 3 if the picture couldn't be written.
+must terminate
+
 import cli
 import io
 import system

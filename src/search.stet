@@ -105,6 +105,9 @@ fn climb(start: Layout, first_step: Int, score: fn(Layout, F64) -> F64?) -> Layo
   var best = copy start, lowest = score(start, F64.infinity()) else F64.infinity()
   var step = first_step
   while step >= 3 {
+    // Each round shortens the step or lowers the score. Positive floats are ordered as their bits.
+    decreases (step, lowest.bits())
+
     before = lowest
     for index in 0..best.marks.size {
       for offset in [step, -step] {

@@ -52,3 +52,19 @@ test "any scribble is drawn, or refused with a reason" (corners: [(i8, i8); 7], 
   best = candidate.rank(search.candidates(Track(drawing), [scheme], :quick), 1)
   expect not draw(drawing, best).contains("NaN")
 }
+
+type Blocks = Int where 1 <= it <= 3
+
+// Many of these tile exactly, which leaves the search with nothing but rounding error to go by.
+test "any row of blocks is drawn" (columns: [(Blocks, Blocks); 2], scheme: Scheme) {
+  set_time_limit(120s)
+  var points: List<Point> = [point(0, 0)], x = 0.0
+  for (width, height) in columns {
+    points.extend([point(x, F64(height)), point(x + F64(width), F64(height))])
+    x += F64(width)
+  }
+
+  drawing = Sketch([Stroke { points: points + [point(x, 0)] }])
+  best = candidate.rank(search.candidates(Track(drawing), [scheme], :quick), 1)
+  expect draw(drawing, best).contains("#tile1")
+}

@@ -7,11 +7,15 @@ const digits = ascii_set("0123456789")
 
 // Skips separators, and returns the byte after them without consuming it.
 pub fn peek(edit input: Scanner) -> u8? {
+  claim input.remaining() <= old input.remaining()
+
   input.skip_while(separators)
   input.peek_byte()
 }
 
 pub fn read(edit input: Scanner) -> F64 {
+  claim if succeeds { input.remaining() < old input.remaining() }
+
   _ = peek(edit input)
   start = input.offset()
   skip_signed_digits(edit input)
@@ -27,6 +31,8 @@ fn skip_signed_digits(edit input: Scanner) {
 
 // An arc's flag is one digit, which needs no separator after it.
 pub fn read_flag(edit input: Scanner) -> Bool {
+  claim input.remaining() <= old input.remaining()
+
   _ = peek(edit input)
   if input.eat("1") { return true }
   if input.eat("0") { return false }

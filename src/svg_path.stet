@@ -18,6 +18,9 @@ type Pen {
 pub fn read(text: Str) -> List<Stroke> {
   var input = scan.new(text), pen = Pen {}, repeated: u8? = none
   while svg_numbers.peek(edit input) is some(next) {
+    invariant repeated is not some('z' | 'Z')
+    decreases input.remaining()
+
     command = if is_command(next) {
       _ = input.next()
       next
@@ -41,6 +44,11 @@ pub fn read(text: Str) -> List<Stroke> {
 fn is_command(letter: u8) -> Bool { "mzlhvcsqta".bytes.has(letter.lower_ascii()) }
 
 fn Pen.obey(edit self, command: u8, edit input: Scanner) {
+  // Every command but Z reads a number.
+  claim if succeeds {
+    input.remaining() <= old input.remaining() - if command is 'z' | 'Z' { 0 } else { 1 }
+  }
+
   at = @points[@points.size - 1]
   base = if command == command.lower_ascii() { at } else { point(0, 0) }
   handle = replace(edit @handle, :straight)
