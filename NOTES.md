@@ -16,6 +16,8 @@
 4. A tile that's nearer to my sketch is never ranked below one that's farther from it.
 5. How large I drew the sketch, and where on the page, makes no difference to a tile's distance.
 6. My sketch is never overwritten.
+7. Whatever I sketch, at any effort and with any schemes, the command ends by itself, with a picture
+   or a reason.
 
 ## Other rules
 - The same sketch and options always give the same picture.

@@ -119,8 +119,11 @@ fn climb(start: Layout, first_step: Int, score: fn(Layout, F64) -> F64?) -> Layo
       }
     }
 
+    // A perfect fit scores 0, or just under it by rounding, and leaves nothing more to gain.
+    is_improving = 0.0 < lowest < before
+
     // A round that gains less than this isn't worth repeating.
-    if not (lowest < 0.995 * before) { step /= 2 }
+    if not (is_improving and lowest < 0.995 * before) { step /= 2 }
   }
 
   best
