@@ -53,3 +53,13 @@ test "each kind of failure has its message and exit code" with scenarios {
     expect run_command("kite {briefly} -o nowhere/out.svg").exit_code == 3
   })
 }
+
+test "a figure eight that's traced over and over is refused with a reason" with scenarios {
+  with_tool(() => {
+    write_file("eight", "0 0\n1 1\n1 0\n0 1\n".repeat(1440) + "0 0\n1 1\n1 0\n0 1.00000001\n")
+    expect run_command("eight {briefly}") == CommandResult {
+      exit_code: 1,
+      stderr: "interlock: the outline's loops run opposite ways, and their areas cancel out\n",
+    }
+  })
+}
