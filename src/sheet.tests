@@ -68,3 +68,17 @@ test "any row of blocks is drawn" (columns: [(Blocks, Blocks); 2], scheme: Schem
   best = candidate.rank(search.candidates(Track(drawing), [scheme], :quick), 1)
   expect draw(drawing, best).contains("#tile1")
 }
+
+// Only the nudge keeps the two loops' areas from canceling. With one lap more than the track has
+// marks, the search sees what looks like a single lap, and still finds tiles.
+test "a figure eight is drawn or refused with a reason, however nearly it cancels" {
+  set_time_limit(120s)
+  height = each(1.0, 0.01, 0.00001)
+  eight = [point(0, 0), point(1, height), point(1, 0), point(0, height)]
+  var points = List.filled(each(1, track.lap + 1), copy eight[..]).join([])
+  points[3].y += 2.2 * 0.1.powi(each(1..=9))
+  drawing = Sketch([Stroke { points }]) catch _ { return }
+  schemes = [Scheme.half_turn, :crossed_flips, :sixth_turn]
+  best = candidate.rank(search.candidates(Track(drawing), schemes, :quick), 2)
+  expect not draw(drawing, best).contains("NaN")
+}
