@@ -25,7 +25,8 @@
 - Each scheme puts forward at most 2, 8 or 32 tiles, by the effort, so fewer than `-n` may be shown.
 - The search steers away from tips and clefts sharper than 30 degrees. The ranking ignores them.
 - An outline that's left open is closed with a straight line. Separate strokes are never joined.
-- A sketch may cross itself, as when the pen overshoots. It's refused if it encloses no area.
+- A sketch may cross itself, as when the pen overshoots. It's refused if it encloses no area, or if
+  its loops run opposite ways and cancel so nearly that no distance can be measured.
 - A sketch's colors and line widths are ignored, and so is anything with `display: none`.
 - A stroke that strays more than the outline's longer side from its middle is dropped.
 - Details are cut off at the tile's edge. A small closed one, such as an eye, is filled and keeps its

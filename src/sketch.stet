@@ -14,6 +14,10 @@ pub type Sketch { pub readonly outline: List<Point>, pub readonly details: List<
 // Below this share of its bounding square, an outline's area can't be told from rounding error.
 const least_area = 1e-9
 
+// Loops that all but cancel put the center of area far off the page, and tiles are laid there. Past
+// this many times the area's square root, their distance in millionths wouldn't fit in an Int.
+const farthest_center = 9e12
+
 // The outline is the stroke that encloses the most.
 pub fn Sketch.new(strokes: [Stroke]) -> Sketch {
   if strokes.any(stroke => stroke.points.any(p => not p.is_finite())) { fail too_large() }
@@ -31,6 +35,10 @@ pub fn Sketch.new(strokes: [Stroke]) -> Sketch {
   area = plane.signed_area(outline)
   if area.is_nan() or area.abs() < least_area {
     fail BadSketch { message: "the outline encloses no area" }
+  }
+
+  if plane.centroid(outline).length() > farthest_center * area.abs().sqrt() {
+    fail BadSketch { message: "the outline's loops run opposite ways, and their areas cancel out" }
   }
 
   if area < 0.0 { outline.reverse() }
