@@ -18,9 +18,9 @@
 6. My sketch is never overwritten.
 7. Whatever I sketch, at any effort and with any schemes, the command ends by itself, with a picture
    or a reason.
+8. The same sketch and options give the same picture, however fast or busy my computer is.
 
 ## Other rules
-- The same sketch and options always give the same picture.
 - A tile that's within 2% of a better one that's shown is left out as a look-alike, whatever its scheme.
 - Each scheme puts forward at most 2, 8 or 32 tiles, by the effort, so fewer than `-n` may be shown.
 - The search steers away from tips and clefts sharper than 30 degrees. The ranking ignores them.

@@ -53,6 +53,10 @@ type Failure = would_overwrite | write_failed(Text)
 fn run(options: Options) {
   claim before io.save_or_print(_, _) { would_overwrite_sketch returned false }
 
+  // Neither the time nor chance has a say in the picture.
+  claim never uses Clock
+  claim never uses Random
+
   if would_overwrite_sketch(options) { fail Failure.would_overwrite }
 
   drawing = read_sketch(options.sketch)

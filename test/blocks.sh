@@ -31,3 +31,9 @@ expect_first 'slide  *0\.0[0-9]' square --effort quick --scheme slide
 expect_first 'flip-adjacent  *0\.0[0-9]' square --effort thorough --scheme flip-adjacent
 expect_first '0\.0[0-9]' ell --effort quick -n 1
 expect_first '0\.0[0-9]' chevron --effort quick -n 1
+
+# Runs that compete for the cores give the same picture as one that doesn't.
+"$PROGRAM" tee --effort quick > alone.svg
+for run in 1 2 3 4 5 6 7 8; do "$PROGRAM" tee --effort quick > "busy$run.svg" & done
+wait
+for picture in busy*.svg; do cmp alone.svg "$picture"; done
