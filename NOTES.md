@@ -1,13 +1,7 @@
 # Notes
 
 ## Open questions about the spec
-- **What form does a sketch take?** The spec doesn't say. It's an SVG file, since that's what an
-  illustrator has, or else a plain list of points.
-- **What is "distance from the sketch, measured at the same scale"?** Here a tile is scaled to the
-  sketch's area and laid on it, center on center. The distance is the root mean square of the gap
-  from each outline to the other, as a share of the square root of that area.
-- **Does an outline that only touches itself cross itself?** Here it does, and is discarded, since
-  it couldn't be cut out in one piece.
+None.
 
 ## Rules that must always hold
 1. Copies of my tile cover the page, with no gaps and no overlaps.
@@ -21,6 +15,12 @@
 8. The same sketch and options give the same picture, however fast or busy my computer is.
 
 ## Other rules
+- A sketch is an SVG file or a list of points.
+- To measure its distance, a tile is scaled to the sketch's area and laid on it, center on center.
+  The distance is the root mean square of the gap from each outline to the other, as a share of the
+  square root of that area.
+- An outline that only touches itself counts as crossing, since it couldn't be cut out in one piece.
+- A shape that already tiles, such as a brick, takes about as long as the fish at the same effort.
 - A tile that's within 2% of a better one that's shown is left out as a look-alike, whatever its scheme.
 - Each scheme puts forward at most 2, 8 or 32 tiles, by the effort, so fewer than `-n` may be shown.
 - The search steers away from tips and clefts sharper than 30 degrees. The ranking ignores them.

@@ -40,7 +40,7 @@ line ends a stroke, and `#` starts a comment.
 Plump animals interlock best. Long, thin legs get averaged away.
 
 ## What's proved
-Tiles are built on a grid of whole numbers, so these hold exactly.
+Tiles are built on a grid of whole numbers, so what's said of them holds exactly.
 - A tile's edges join into one closed outline. Paired edges have the same number of points, and the
   move that the scheme assigns lays each point on its partner's.
 - Every tile is checked for an outline that crosses or touches itself, and is discarded if it has
@@ -48,8 +48,14 @@ Tiles are built on a grid of whole numbers, so these hold exactly.
 - Tiles are ranked in order of their measured distance, and the first is as near as any that the
   search put forward.
 - The picture is written only after a check has found that `-o` isn't the sketch.
+- Reading the sketch and searching for tiles come to an end, whatever the sketch and the options.
+  So does every other loop, though the one that fills a field might do so by running out of memory.
+- Making the picture never uses the clock or a random number.
 
 ## What's only tested
+- How soon the command ends, that a field needs only so many copies, and that it ends with a picture
+  or a reason and not a crash.
+- That runs on a busy computer give the same picture.
 - That the moves don't stretch the tile, and that the copies cover the field with no gaps or overlaps.
 - The distance itself, and that the sketch's size and place don't change it.
 - The check that `-o` isn't the sketch, reading the sketch, and drawing the picture. The SVG rounds
