@@ -18,6 +18,7 @@ type Pen {
 pub fn read(text: Str) -> List<Stroke> {
   var input = scan.new(text), pen = Pen {}, repeated: u8? = none
   while svg_numbers.peek(edit input) is some(next) {
+    // Each pass reads a letter, or else repeats a command that reads a number.
     invariant repeated is not some('z' | 'Z')
     decreases input.remaining()
 
