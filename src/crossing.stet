@@ -39,11 +39,11 @@ fn spans_overlap(a: Int, b: Int, c: Int, d: Int) -> Bool {
   min(a, b) <= max(c, d) and min(c, d) <= max(a, b)
 }
 
-fn same_sign(a: Int, b: Int) -> Bool { (a > 0 and b > 0) or (a < 0 and b < 0) }
+fn same_sign(a: i128, b: i128) -> Bool { (a > 0 and b > 0) or (a < 0 and b < 0) }
 
 // Positive if `at` is to the left of the line from `from` to `to`, and 0 if it's on that line.
-fn leftness(from: Spot, to: Spot, at: Spot) -> Int {
-  (to.x - from.x) * (at.y - from.y) - (to.y - from.y) * (at.x - from.x)
+fn leftness(from: Spot, to: Spot, at: Spot) -> i128 {
+  i128(to.x - from.x) * i128(at.y - from.y) - i128(to.y - from.y) * i128(at.x - from.x)
 }
 
 // No contact is missed: if the point s/n of the way from a to b is also t/n of the way from c to d,

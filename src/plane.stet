@@ -93,8 +93,11 @@ pub fn Affine.after(self, first: Affine) -> Affine {
   }
 }
 
+// How many times larger the map makes an area. It's negative if the map flips.
+pub fn Affine.determinant(self) -> F64 { @x_axis.cross(@y_axis) }
+
 pub fn Affine.inverse(self) -> Affine {
-  determinant = @x_axis.cross(@y_axis)
+  determinant = @determinant()
   back = Affine {
     x_axis: point(@y_axis.y, -@x_axis.y) / determinant,
     y_axis: point(-@y_axis.x, @x_axis.x) / determinant,

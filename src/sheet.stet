@@ -2,6 +2,7 @@
 // sketch, and a field of copies.
 import markup
 import ./candidate { Candidate }
+import ./contour { Contour }
 import ./details
 import ./field
 import ./grid { Turn }
@@ -17,6 +18,7 @@ const gap = 16
 const field_height = 2 * panel_height + gap
 const field_left = panel_width + gap
 const field_width = page_width - 2 * margin - field_left
+const field_size = point(F64(field_width), F64(field_height))
 const row_height = title_height + field_height + margin
 
 // A field has the area of this many tiles.
@@ -65,6 +67,8 @@ fn zoom(scale: F64, from: Point, to: Point) -> Affine {
 fn row(rank: Int, drawing: Sketch, found: Candidate, onto_panel: Affine) -> Html {
   scheme = found.tile.scheme()
   carried = details.carry(drawing.details, found.sources, found.outline)
+  onto_field = field_zoom(found)
+  outline = Contour(found.tile, onto_field.after(found.onto_sketch))
   """
     <g transform="translate({margin} {margin + (rank - 1) * row_height + title_height})" fill="{ink}">
     <text y="-14" font-size="20" font-weight="bold">{rank}. {scheme.title}</text>
@@ -75,11 +79,18 @@ fn row(rank: Int, drawing: Sketch, found: Candidate, onto_panel: Affine) -> Html
     {panel("Tile, over the sketch")}
     <use href="#outline"/>
     <g opacity="0.45">{line_work(carried, onto_panel)}</g>
-    {paired_edges(found, onto_panel)}</g>
-    <g transform="translate({field_left} 0)">{repeating_field(rank, found, carried)}</g>
+    {paired_edges(found, outline, onto_panel, onto_field)}</g>
+    <g transform="translate({field_left} 0)">{repeating_field(rank, found, outline, carried, onto_field)}</g>
     </g>
 
     """
+}
+
+// Takes the sketch to the field, with the tile's first corner in the middle.
+fn field_zoom(found: Candidate) -> Affine {
+  area = plane.signed_area(found.tile.outline()) * found.onto_sketch.determinant()
+  scale = (F64(field_width * field_height) / tiles_per_field / area).sqrt()
+  zoom(scale, found.outline[0], field_size / 2.0)
 }
 
 fn panel(caption: Str) -> Html {
@@ -89,8 +100,14 @@ fn panel(caption: Str) -> Html {
     """
 }
 
-// Draws each pair of edges in a color of its own, with a key that names its move.
-fn paired_edges(found: Candidate, onto_panel: Affine) -> Html {
+// Draws each pair of edges in a color of its own, with a key that names its move. They're the
+// field's outline under a zoom, since rounding them afresh could make them cross.
+fn paired_edges(
+  found: Candidate,
+  outline: Contour,
+  onto_panel: Affine,
+  onto_field: Affine,
+) -> Html {
   scheme = found.tile.scheme()
   onto_page = onto_panel.after(found.onto_sketch)
   var leaders = List<Size>(), lines = List<Html>(), dots = List<Html>(), key = List<Html>()
@@ -102,14 +119,15 @@ fn paired_edges(found: Candidate, onto_panel: Affine) -> Html {
       key.push("<tspan dx='6' fill='{color}'>{move_name(pairing.turn)}</tspan>")
     }
 
-    points = edge.map(at => scheme.grid.to_plane(at))
-    lines.push("<path d='{path_data(points, onto_page, is_closed: false)}' stroke='{color}'/>\n")
-    corner = onto_page.apply(points[0])
+    lines.push("<path d='{outline.edge_path_data(index)}' stroke='{color}'/>\n")
+    corner = onto_page.apply(scheme.grid.to_plane(edge[0]))
     dots.push("<circle cx='{number(corner.x, 2)}' cy='{number(corner.y, 2)}' r='3'/>")
   }
 
+  onto_here = onto_panel.after(onto_field.inverse())
+  scale = onto_here.x_axis.x
   """
-    <g fill="none" stroke-width="2.2">{lines}</g>{dots}
+    <g transform="translate({pair(onto_here.origin, 3)}) scale({scale})" fill="none" stroke-width="{number(2.2 / scale, 3)}">{lines}</g>{dots}
     <text x="4" y="{panel_height - 9}" font-size="11" font-weight="bold">{key}</text>
     """
 }
@@ -124,14 +142,17 @@ table move_name(turn: Turn) -> Str {
 }
 
 // The tile is defined once, facing as the sketch does, so that editing it changes every copy.
-fn repeating_field(rank: Int, found: Candidate, carried: [Stroke]) -> Html {
-  size = point(F64(field_width), F64(field_height))
-  scale = (size.x * size.y / tiles_per_field / plane.signed_area(found.outline)).sqrt()
-  sketch_onto_page = zoom(scale, found.outline[0], size / 2.0)
-  onto_page = sketch_onto_page.after(found.onto_sketch)
+fn repeating_field(
+  rank: Int,
+  found: Candidate,
+  outline: Contour,
+  carried: [Stroke],
+  onto_field: Affine,
+) -> Html {
+  onto_page = onto_field.after(found.onto_sketch)
 
   var copies = List<Html>()
-  for repeat in field.cover(found.tile, onto_page, Bounds { low: point(0, 0), high: size }) {
+  for repeat in field.cover(found.tile, onto_page, Bounds { low: point(0, 0), high: field_size }) {
     move = onto_page.after(repeat.place).after(onto_page.inverse())
     copies.push(
       "<use href='#tile{rank}' transform='{matrix(move)}' fill='{tile_colors[repeat.color]}'/>\n"
@@ -140,8 +161,8 @@ fn repeating_field(rank: Int, found: Candidate, carried: [Stroke]) -> Html {
 
   """
     <defs><g id="tile{rank}" stroke="{ink}">
-    <path d="{path_data(found.outline, sketch_onto_page, is_closed: true)}" stroke-width="1.3"/>
-    {line_work(carried, sketch_onto_page)}
+    <path d="{outline.path_data()}" stroke-width="1.3"/>
+    {line_work(carried, onto_field)}
     </g></defs>
     <g clip-path="url(#window)">
     {copies}</g>

@@ -1,12 +1,15 @@
 import html { Tag }
 import random
+import /test/picture
 import ./crossing
+import ./fit { Fit }
 import ./grid { spot, whole }
-import ./scheme { Scheme }
+import ./scheme { Frame, Scheme }
 import ./search
 import ./svg_drawing
 import ./svg_numbers
 import ./svg_path
+import ./tile { Tile }
 import ./track { Track }
 
 const cat: Str = embed "../examples/cat.svg"
@@ -38,6 +41,31 @@ test "the field that's written has no gaps, no overlaps and no crossing" {
   }
 }
 
+test "a tile that's a hair from touching itself isn't rounded into doing so" {
+  frame = Frame(:slide, [
+    spot(0, 0),
+    spot(250_000, 0),
+    spot(500_000, 0),
+    spot(500_000, 250_000),
+    spot(0, 0),
+  ])
+  var draft = List.filled_by(6, k => copy frame.corners[k..k + 2])
+  draft[0].insert(1, spot(875_000 - each(1, 10, 100), 100_000))
+  draft[3].insert(1, spot(375_000, 250_000))
+  spiked = Tile.average(frame, draft) else panic("the spike stops short of the right side")
+
+  drawing = Sketch([Stroke { points: spiked.outline() }])
+  fitted = Fit {
+    tile: spiked,
+    pose: Affine.rotation(each(0.0, 1.0, 2.0)),
+    sources: spiked.outline(),
+  }
+
+  found = Candidate.measure(fitted, Track(drawing)) else panic("it isn't inside out")
+  svg = draw(drawing, [found])
+  expect picture.rows(svg).size == 1 and picture.faults(svg) == []
+}
+
 test "each tile has a field of its own, beside the same sketch" {
   tags = tags_for([:slide, :half_turn, :third_turn], 3)
   expect tags.filter_map(tag => tag.get("id"))
@@ -50,7 +78,8 @@ test "any scribble is drawn, or refused with a reason" (corners: [(i8, i8); 7], 
   points = corners[..].map(((x, y)) => point(F64(x), F64(y)))
   drawing = Sketch([Stroke { points }, Stroke { points: copy points[2..5] }]) catch _ { return }
   best = candidate.rank(search.candidates(Track(drawing), [scheme], :quick), 1)
-  expect not draw(drawing, best).contains("NaN")
+  svg = draw(drawing, best)
+  expect not svg.contains("NaN") and picture.faults(svg) == []
 }
 
 type Blocks = Int where 1 <= it <= 3
@@ -66,7 +95,8 @@ test "any row of blocks is drawn" (columns: [(Blocks, Blocks); 2], scheme: Schem
 
   drawing = Sketch([Stroke { points: points + [point(x, 0)] }])
   best = candidate.rank(search.candidates(Track(drawing), [scheme], :quick), 1)
-  expect draw(drawing, best).contains("#tile1")
+  svg = draw(drawing, best)
+  expect svg.contains("#tile1") and picture.faults(svg) == []
 }
 
 // Only the nudge keeps the two loops' areas from canceling. With one lap more than the track has
@@ -80,5 +110,6 @@ test "a figure eight is drawn or refused with a reason, however nearly it cancel
   drawing = Sketch([Stroke { points }]) catch _ { return }
   schemes = [Scheme.half_turn, :crossed_flips, :sixth_turn]
   best = candidate.rank(search.candidates(Track(drawing), schemes, :quick), 2)
-  expect not draw(drawing, best).contains("NaN")
+  svg = draw(drawing, best)
+  expect not svg.contains("NaN") and picture.faults(svg) == []
 }

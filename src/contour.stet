@@ -1,0 +1,47 @@
+// A tile's outline in the very numbers that the picture has for it. Rounding can push two sides
+// across each other, so the outline is checked again once it's rounded.
+import ./crossing
+import ./grid { Spot, spot }
+import ./plane { Affine, Point }
+import ./tile { Tile }
+
+// A hundredth of a pixel is nearly always fine enough. Two sides on a tile's grid can't come nearer
+// than about 1e-11 of a field's pixel without touching, so 12 places do for any tile.
+const fewest_places = 2
+const most_places = 12
+
+// The points are in pixels, without their decimal point. Each edge includes both of its corners.
+pub type Contour { edges: List<List<Spot>>, places: Size }
+  claim crossing.is_simple(tile.join(@edges))
+
+// Rounds a tile to the fewest places that keep its sides apart.
+pub fn Contour.new(shape: Tile, onto_page: Affine) -> Contour {
+  on_page =
+    shape.edges.map(edge => edge.map(at => onto_page.apply(shape.scheme().grid.to_plane(at))))
+  for places in fewest_places..=most_places {
+    edges = on_page.map(edge => edge.map(at => rounded(at, places)))
+    if crossing.is_simple(tile.join(edges)) { return Contour { edges, places } }
+  }
+
+  panic("the tile is simple, and the last rounding is finer than its narrowest gap")
+}
+
+fn rounded(at: Point, places: Size) -> Spot {
+  scaled = at * F64(10.pow(places))
+  spot(grid.whole(scaled.x), grid.whole(scaled.y))
+}
+
+// The SVG path data for the whole outline.
+pub fn Contour.path_data(self) -> Text { "M{@pairs(tile.join(@edges))}Z" }
+
+pub fn Contour.edge_path_data(self, edge: Size) -> Text { "M{@pairs(@edges[edge])}" }
+
+fn Contour.pairs(self, points: [Spot]) -> Text {
+  points.map(at => "{decimal(at.x, @places)},{decimal(at.y, @places)}").join(" ")
+}
+
+// Puts the decimal point back, with no float to round it again.
+fn decimal(digits: Int, places: Size) -> Text {
+  (size, one) = (digits.abs(), 10.pow(places))
+  "{if digits < 0 { "-" } else { "" }}{size / one}.{(size % one).zero_pad(places)}"
+}

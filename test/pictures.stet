@@ -1,0 +1,26 @@
+// Has the built program draw every tile that it finds, at each effort, and checks the pictures as
+// they're written.
+import error
+import exec { any_argument }
+import io
+import ./picture
+
+const fish: Str = embed "../examples/fish.svg"
+const bird: Str = embed "../examples/bird.svg"
+const cat: Str = embed "../examples/cat.svg"
+
+fn check(name: Str, drawing: Str, effort: Str) {
+  program = Env.get("PROGRAM") else panic("stet test sets it")
+  io.save("sketch", drawing)
+  svg = exec.output("{program} sketch -n 320 --effort {any_argument(effort)}", timeout: 10m)
+  (count, faults) = (picture.rows(svg).size, picture.faults(svg))
+  if count < 10 or not faults.is_empty() {
+    fail error.other("{name}, {effort}: {count} tiles, {faults}")
+  }
+}
+
+fn main() {
+  check("fish", fish, "quick")
+  check("bird", bird, "normal")
+  check("cat", cat, "thorough")
+}
