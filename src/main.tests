@@ -25,6 +25,33 @@ test "a sketch gives the same picture as points and as SVG" with scenarios {
   })
 }
 
+// The bat's wing tips are equally far from its center, so its last bits could choose between them.
+fn bat(scale: F64, shift: F64) -> Text {
+  right = [
+    (0, -12),
+    (8, -22),
+    (10, -8),
+    (36, -22),
+    (64, -6),
+    (48, 0),
+    (42, 14),
+    (26, 8),
+    (14, 20),
+    (0, 26),
+  ]
+  left = right[1..9].reversed().map(((x, y)) => (-x, y))
+  (right[..] + left).map(((x, y)) => "{F64(x) * scale + shift} {F64(y) * scale + shift}\n").join("")
+}
+
+test "a symmetric sketch gives the same picture at any size and place" with scenarios {
+  with_tool(() => {
+    write_file("bat", bat(1, 0))
+    write_file("moved", bat(each(0.1, 1.0 / 3.0, 700.0), each(10.0, -0.3)))
+    drawn = run_command("bat {briefly}")
+    expect drawn.exit_code == 0 and run_command("moved {briefly}") == drawn
+  })
+}
+
 test "the sketch is never overwritten" with scenarios {
   with_tool(() => {
     expect run_command("kite -o ./kite")

@@ -1,5 +1,5 @@
 // The illustrator's drawing, brought to a standard size, place and direction.
-import ./plane { Bounds, Point }
+import ./plane { Bounds, Point, point }
 
 // One line of the drawing, in the drawing's own units.
 pub data Stroke { points: List<Point>, is_closed: Bool = false }
@@ -23,15 +23,55 @@ pub fn Sketch.new(strokes: [Stroke]) -> Sketch {
   if strokes.any(stroke => stroke.points.any(p => not p.is_finite())) { fail too_large() }
 
   var others = strokes.filter(stroke => stroke.points.size >= 2)
-  index = others.find_max_by(
-    stroke => (stroke.points.size >= 3, plane.signed_area(stroke.points).abs())
-  ) else fail no_outline()
-  largest = others.remove(index)
-  if largest.points.size < 3 { fail no_outline() }
-  if not plane.signed_area(largest.points).is_finite() { fail too_large() }
-
+  largest = others.remove(outline_index(others))
   bounds = Bounds.around(largest.points)
-  var outline = standardized(largest.points, bounds)
+  as_drawn = standardized(largest.points, bounds)
+  var outline = snapped(as_drawn)
+
+  // Snapping can give a straight line an area, and can take a sliver's away.
+  check_area(as_drawn)
+  check_area(outline)
+  if plane.signed_area(outline) < 0.0 { outline.reverse() }
+
+  // A stroke that strays far from the outline is a frame or a signature.
+  details = others
+    .map(stroke => Stroke { ..stroke, points: snapped(standardized(stroke.points, bounds)) })
+    .filter(stroke => stroke.points.all(p => p.max_abs_component() <= 1.0))
+  Sketch { outline, details }
+}
+
+// Of strokes that enclose as much as each other, such as two wings, it's the first. The last bits
+// of their areas depend on where they were drawn, and mustn't decide.
+fn outline_index(strokes: [Stroke]) -> Size {
+  areas = strokes.map(stroke => plane.signed_area(stroke.points).abs())
+  if areas.any(area => not area.is_finite()) { fail too_large() }
+
+  most = areas.max() else fail no_outline()
+  for index, stroke in strokes {
+    if stroke.points.size >= 3 and areas[index] >= 0.999_999 * most { return index }
+  }
+
+  fail no_outline()
+}
+
+fn standardized(points: [Point], outline: Bounds) -> List<Point> {
+  points.map(p => (p - outline.center()) / outline.longer_side())
+}
+
+// Scaling or moving a drawing changes the last bits of its standardized points, and those would
+// settle the search's ties, which a symmetric sketch is full of. Snapping takes them away.
+fn snapped(points: [Point]) -> List<Point> { points.map(p => point(snap(p.x), snap(p.y))) }
+
+// This is about as fine as a tile's grid.
+const snap_steps = 1_048_576
+
+// With an offset of just a half, a curve in a drawing that's 512 wide could land on the line
+// between two steps, where the last bit would decide after all.
+fn snap(value: F64) -> F64 {
+  (value * F64(snap_steps) + 15.0 / 32.0).floor() / F64(snap_steps)
+}
+
+fn check_area(outline: [Point]) {
   area = plane.signed_area(outline)
   if area.is_nan() or area.abs() < least_area {
     fail BadSketch { message: "the outline encloses no area" }
@@ -40,18 +80,6 @@ pub fn Sketch.new(strokes: [Stroke]) -> Sketch {
   if plane.centroid(outline).length() > farthest_center * area.abs().sqrt() {
     fail BadSketch { message: "the outline's loops run opposite ways, and their areas cancel out" }
   }
-
-  if area < 0.0 { outline.reverse() }
-
-  // A stroke that strays far from the outline is a frame or a signature.
-  details = others
-    .map(stroke => Stroke { ..stroke, points: standardized(stroke.points, bounds) })
-    .filter(stroke => stroke.points.all(p => p.max_abs_component() <= 1.0))
-  Sketch { outline, details }
-}
-
-fn standardized(points: [Point], outline: Bounds) -> List<Point> {
-  points.map(p => (p - outline.center()) / outline.longer_side())
 }
 
 fn no_outline() -> BadSketch {

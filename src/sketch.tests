@@ -1,5 +1,3 @@
-import ./plane { point }
-
 fn stroke(pairs: [(F64, F64)]) -> Stroke { Stroke { points: pairs.map(((x, y)) => point(x, y)) } }
 
 test "the largest stroke becomes the outline, centered and one unit wide" {
@@ -33,4 +31,39 @@ test "other strokes are details, unless they stray far from the outline" {
   large = stroke([(0, 0), (8, 0), (0, 8)])
   details = Sketch([stroke([(2, 2), (4, 2)]), large, stroke([(2, 2), (90, 2)])]).details
   expect details == [stroke([(-0.25, -0.25), (0, -0.25)])]
+}
+
+test "of two strokes that enclose as much, the first is the outline wherever they are" {
+  shift = F64(each(0..20)) / 7.0
+  wing = stroke([(1, shift), (0, shift), (0, 4.0 + shift)])
+  other = stroke([(0, 4.0 + shift), (2, shift), (0, 2.0 + shift)])
+  expect Sketch([wing, other]).outline == Sketch([wing]).outline
+}
+
+test "snapping neither gives a straight line an area nor leaves a sliver without one" {
+  no_area = "the outline encloses no area"
+  expect Sketch([stroke([(0, 0), (1, 0.3), (7, 2.1)])]) fails BadSketch { message: no_area }
+  expect Sketch([stroke([(0, 0), (1, 0), (1, 1e-7)])]) fails BadSketch { message: no_area }
+}
+
+type Digit = Int where 1 <= it <= 99
+type Power = Int where -100 <= it <= 100
+
+// All that comes later sees only the Sketch, so equal ones give the same picture.
+test "a drawing's size and place make no difference to its Sketch" (
+  corners: [(i8, i8); 8],
+  size: (Digit, Power),
+  place: (i16, i16),
+) {
+  points = corners[..].map(((x, y)) => point(F64(x), F64(y)))
+  scale = F64(size.0) * 10.0.powi(size.1)
+  moved = points.map(at => (at + point(F64(place.0), F64(place.1)) / 7.0) * scale)
+  expect sketch_of(moved) == sketch_of(points)
+}
+
+// The first six points are one stroke, and the last three are another.
+fn sketch_of(points: [Point]) -> Sketch? {
+  Sketch([Stroke { points: copy points[..6] }, Stroke { points: copy points[5..] }]) catch _ {
+    return none
+  }
 }
