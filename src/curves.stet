@@ -34,7 +34,10 @@ pub fn Arc.between(self, start: Point, end: Point) -> List<Point> {
   shape = Affine.rotation(@degrees.to_radians()).after(Affine.scaling(@radii.abs()))
   (from, to) = (shape.inverse().apply(start), shape.inverse().apply(end))
   half = (to - from) / 2.0
-  radius = max(half.length(), 1.0)
+
+  // An arc that's within rounding of half a circle is taken as one. The square root below would
+  // magnify that rounding, which depends on where the arc was drawn.
+  radius = if half.length() > 1.0 - 1e-9 { half.length() } else { 1.0 }
   side = if @is_large == @is_forward { -1.0 } else { 1.0 }
   height = side * (radius.powi(2) - half.length().powi(2)).sqrt()
   center = from + half + point(-half.y, half.x) * (height / half.length())

@@ -1,3 +1,5 @@
+import ./sketch { Sketch }
+
 test "shapes are read, apart from backgrounds, definitions and hidden layers" {
   source = """
     <?xml version="1.0"?>
@@ -52,4 +54,23 @@ test "a mistake names its element" {
   expect read(`<svg><polygon points="1 2 3"/></svg>`) fails BadSketch {
     message: "in <polygon>: the last point has no y",
   }
+}
+
+// A heart with round lobes, and an eye. Its numbers are scaled, and it starts at `shift`.
+fn heart(scale: F64, shift: F64) -> Sketch {
+  (a, b, c) = (scale, 2.0 * scale, 3.0 * scale)
+  Sketch(read("""
+    <svg><path d="M{shift} {shift} a{a} {a} 0 0 1 {b} 0 a{a} {a} 0 0 1 {b} 0 c0 {a} {-a} {b} {-b} {c} q{-b} {-a} {-b} {-c}z"/>
+    <circle cx="{shift + a}" cy="{shift}" r="{a / 8.0}"/></svg>
+    """))
+}
+
+test "curves and arcs give the same Sketch at any size and place" (size: u16, shift: i16) {
+  scale = (F64(size) + 1.0) / 300.0
+  expect heart(scale, F64(shift) / 30.0 * scale) == heart(1, 0)
+}
+
+test "a half circle isn't bent by the last bits of its ends" {
+  scale = 1.0 / 300.0
+  expect heart(scale, -16_691.0 / 30.0 * scale) == heart(1, 0)
 }
