@@ -58,12 +58,45 @@ pub fn rank(candidates: [Candidate], count: Int) -> List<Candidate> {
   // The nearest of all is never passed over.
   claim every tried in candidates { result.size > 0 and result[0].distance <= tried.distance }
 
+  // Only tiles that were put forward are shown, and none looks like one above it.
+  claim every shown in result { is_among(shown, candidates) }
+  claim every i in 0..result.size {
+    every j in i + 1..result.size { not look_alike(result[i], result[j]) }
+  }
+
+  // A tile is left out only as a look-alike, or because the list is full of tiles that are as near.
+  claim every tried in candidates { is_accounted_for(tried, result, count) }
+
   var best = List<Candidate>()
-  for next in candidates.sorted_by(candidate => candidate.distance) {
+  in_order = candidates.sorted_by(candidate => candidate.distance)
+  for at, next in in_order {
+    invariant best.size <= count
+    invariant every shown in best { is_among(shown, candidates) }
+    invariant every shown in best {
+      every k in at..in_order.size { shown.distance <= in_order[k].distance }
+    }
+
+    invariant every k in 0..at { is_accounted_for(in_order[k], best, count) }
+    invariant every i in 0..best.size {
+      every j in i + 1..best.size { not look_alike(best[i], best[j]) }
+    }
+
     if best.size < count and not best.any(better => look_alike(better, next)) { best.push(next) }
   }
 
   best
+}
+
+spec fn is_among(one: Candidate, candidates: [Candidate]) -> Bool {
+  any other in candidates { identical(one, other) }
+}
+
+spec fn is_accounted_for(tried: Candidate, shown: [Candidate], count: Int) -> Bool {
+  is_among(tried, shown)
+    or (any better in shown {
+      better.distance <= tried.distance and look_alike(better, tried)
+    })
+    or (shown.size == count and every better in shown { better.distance <= tried.distance })
 }
 
 pub fn Candidate.percent(self) -> Text { "{(F64(@distance) / 1e4).to_fixed(2)}%" }

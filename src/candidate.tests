@@ -36,3 +36,13 @@ test "the nearest come first, without their look-alikes" {
   expect ranked_widths(widths, 2) == [1000, 1500]
   expect ranked_widths([], 2) == []
 }
+
+// A brick that's 1 + e wide is about 0.25 e from the square.
+test "a tile is a look-alike within 2% of a nearer one, and not beyond" {
+  expect brick(1075, 1000)?.percent() == "1.81%" and ranked_widths([1075, 1000], 9) == [1000]
+  expect brick(1090, 1000)?.percent() == "2.15%" and ranked_widths([1090, 1000], 9) == [1000, 1090]
+}
+
+test "a tile isn't left out for looking like one that was left out itself" {
+  expect ranked_widths([1120, 1060, 1000], 9) == [1000, 1120]
+}

@@ -53,6 +53,16 @@ type Failure = would_overwrite | write_failed(Text)
 fn run(options: Options) {
   claim before io.save_or_print(_, _) { would_overwrite_sketch returned false }
 
+  // What's drawn is the ranking of all that the search put forward.
+  claim before candidate.rank(tried, count) {
+    count == options.top
+      and any search.candidates(_, _, _) returned found { identical(found, tried) }
+  }
+
+  claim before sheet.draw(_, shown) {
+    any candidate.rank(_, _) returned ranked { identical(ranked, shown) }
+  }
+
   // Neither the time nor chance has a say in the picture.
   claim never uses Clock
   claim never uses Random
