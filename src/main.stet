@@ -16,6 +16,15 @@ import ./sketch { BadSketch, Sketch }
 import ./svg_drawing
 import ./track { Track }
 
+// The only file that's written is one that was found not to be the file that was read.
+claim never uses files except [io.read, io.is_same_file, io.save_or_print]
+
+claim before io.save_or_print(out, _) {
+  if out is some(saved) {
+    every io.read(sketch, _) returned _ { io.is_same_file(sketch, saved) returned false }
+  }
+}
+
 // Bends a sketched animal into a tile that covers the page.
 data Options {
   sketch: cli.File,          // an SVG file or a list of points
