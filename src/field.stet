@@ -2,6 +2,7 @@
 import ./grid { Placement, Spot }
 import ./plane { Affine, Bounds, Point }
 import ./tile { Tile }
+import ./tiling
 
 pub const color_count = 6
 

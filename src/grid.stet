@@ -17,6 +17,17 @@ pub table Grid | y_axis_x: F64 | y_axis_y: F64 {
   triangular   | 0.5           | 0.8660254037844386
 }
 
+// A spot in arithmetic that can't overflow.
+pub spec data ExactSpot { x: Int, y: Int }
+
+pub spec fn Spot.exact(self) -> ExactSpot { ExactSpot { x: @x, y: @y } }
+
+// The square of the distance between two spots, in steps.
+pub spec fn Grid.squared_distance(self, a: ExactSpot, b: ExactSpot) -> Int {
+  (x, y) = (a.x - b.x, a.y - b.y)
+  x * x + y * y + if self is :triangular { x * y } else { 0 }
+}
+
 // The longer side of a sketch is this many steps of the grid.
 pub const steps_per_unit = 1_000_000
 
@@ -98,6 +109,10 @@ pub fn Move.apply(self, at: Spot) -> Spot { @turn.apply(at).plus(@slide) }
 pub spec fn Move.takes(self, from: Spot, to: Spot) -> Bool {
   @turn.turned_x(from.x, from.y) + @slide.x == to.x
     and @turn.turned_y(from.x, from.y) + @slide.y == to.y
+}
+
+pub spec fn Move.image(self, at: ExactSpot) -> ExactSpot {
+  ExactSpot { x: @turn.turned_x(at.x, at.y) + @slide.x, y: @turn.turned_y(at.x, at.y) + @slide.y }
 }
 
 // Where any number of moves have taken the grid's axes and origin.
