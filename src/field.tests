@@ -23,7 +23,9 @@ fn window_on(shape: Tile) -> Bounds {
 }
 
 fn rings_of(shape: Tile, repeats: [Repeat]) -> List<List<Point>> {
-  repeats.map(repeat => shape.outline().map(at => repeat.place.apply(at)))
+  repeats.map(
+    repeat => shape.outline().map(at => repeat.placement.in_plane(shape.scheme().grid).apply(at))
+  )
 }
 
 test "every point of the window is in exactly one copy" {
@@ -54,7 +56,9 @@ test "copies that share an edge differ in color" {
     expect repeat.color < color_count
     for edge in shape.edges {
       for at in edge[1..edge.size - 1] {
-        placed = scheme.grid.nearest(repeat.place.apply(scheme.grid.to_plane(at)))
+        placed = scheme.grid.nearest(
+          repeat.placement.in_plane(shape.scheme().grid).apply(scheme.grid.to_plane(at))
+        )
         colors_at.get_or_insert(placed, []).push(repeat.color)
       }
     }

@@ -122,8 +122,17 @@ pub data Placement {
   origin: Spot = spot(0, 0),
 }
 
+pub spec fn Placement.image(self, at: ExactSpot) -> ExactSpot {
+  ExactSpot {
+    x: @x_axis.x * at.x + @y_axis.x * at.y + @origin.x,
+    y: @x_axis.y * at.x + @y_axis.y * at.y + @origin.y,
+  }
+}
+
 // The placement that makes `first`, and then this one's moves.
 pub fn Placement.after(self, first: Move) -> Placement {
+  claim every at: ExactSpot { result.image(at) == @image(first.image(at)) } by { cases first.turn }
+
   Placement {
     x_axis: @linear(first.turn.apply(spot(1, 0))),
     y_axis: @linear(first.turn.apply(spot(0, 1))),

@@ -153,7 +153,9 @@ fn repeating_field(
 
   var copies = List<Html>()
   for repeat in field.cover(found.tile, onto_page, Bounds { low: point(0, 0), high: field_size }) {
-    move = onto_page.after(repeat.place).after(onto_page.inverse())
+    move = onto_page
+      .after(repeat.placement.in_plane(found.tile.scheme().grid))
+      .after(onto_page.inverse())
     copies.push(
       "<use href='#tile{rank}' transform='{matrix(move)}' fill='{tile_colors[repeat.color]}'/>\n"
     )
