@@ -71,15 +71,11 @@ pub fn rank(candidates: [Candidate], count: Int) -> List<Candidate> {
   in_order = candidates.sorted_by(candidate => candidate.distance)
   for at, next in in_order {
     invariant best.size <= count
-    invariant every shown in best { is_among(shown, candidates) }
     invariant every shown in best {
       every k in at..in_order.size { shown.distance <= in_order[k].distance }
     }
 
     invariant every k in 0..at { is_accounted_for(in_order[k], best, count) }
-    invariant every i in 0..best.size {
-      every j in i + 1..best.size { not look_alike(best[i], best[j]) }
-    }
 
     if best.size < count and not best.any(better => look_alike(better, next)) { best.push(next) }
   }

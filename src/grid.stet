@@ -131,7 +131,7 @@ pub spec fn Placement.image(self, at: ExactSpot) -> ExactSpot {
 
 // The placement that makes `first`, and then this one's moves.
 pub fn Placement.after(self, first: Move) -> Placement {
-  claim every at: ExactSpot { result.image(at) == @image(first.image(at)) } by { cases first.turn }
+  claim every at: ExactSpot { result.image(at) == @image(first.image(at)) }
 
   Placement {
     x_axis: @linear(first.turn.apply(spot(1, 0))),

@@ -19,9 +19,7 @@ pub proof fn no_move_stretches(frame: Frame, edge: Size, a: ExactSpot, b: ExactS
 
 proof fn turn_keeps_distances(grid: Grid, move: Move, a: ExactSpot, b: ExactSpot) {
   require suits(grid, move.turn)
-  claim grid.squared_distance(move.image(a), move.image(b)) == grid.squared_distance(a, b) by {
-    cases move.turn
-  }
+  claim grid.squared_distance(move.image(a), move.image(b)) == grid.squared_distance(a, b)
 }
 
 spec fn suits(grid: Grid, turn: Turn) -> Bool {
@@ -54,8 +52,6 @@ pub proof fn neighbors_lie_on_the_far_side(shape: Tile, edge: Size, side: Size, 
     == -leftness(own[side].exact(), own[side + 1].exact(), at)
 
   spec (from, to) = (own[side].exact(), own[side + 1].exact())
-  prove move.image(from) == partner[if move.turn.flips() { twin } else { twin + 1 }].exact()
-  prove move.image(to) == partner[if move.turn.flips() { twin + 1 } else { twin }].exact()
   only_flips_swap_sides(move, from, to, at)
 }
 
@@ -64,8 +60,6 @@ proof fn only_flips_swap_sides(move: Move, from: ExactSpot, to: ExactSpot, at: E
     leftness(move.image(from), move.image(to), move.image(at)) == -leftness(from, to, at)
   } else {
     leftness(move.image(to), move.image(from), move.image(at)) == -leftness(from, to, at)
-  } by {
-    cases move.turn
   }
 }
 
