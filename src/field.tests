@@ -1,9 +1,11 @@
 import math { tau }
 import random
+import ./grid { spot }
 import ./plane { point }
 import ./scheme { Scheme }
 import ./search
 import ./sketch { Sketch, Stroke }
+import ./tile
 import ./track { Track }
 
 // Tiles for a jagged star, which has deep notches and is drawn with `seed`.
@@ -42,6 +44,76 @@ test "every point of the window is in exactly one copy" {
       at = window.low + (window.high - window.low) * point(rng.float(), rng.float())
       expect rings.count(ring => plane.contains(ring, at)) == 1
     }
+  }
+}
+
+// Any tile at all, and not only one that the search would find: its corners fall anywhere, and its
+// edges zigzag.
+fn wild_tile(scheme: Scheme, edit rng: random.Rng) -> Tile {
+  loop {
+    var free = [spot(0, 0); 5]
+    for edit corner in free { corner = jitter(edit rng, 400_000) }
+    frame = Frame(scheme, free)
+    var draft = List<List<Spot>>()
+    for k in 0..scheme.edge_count() {
+      (start, end) = (frame.corners[k], frame.corners[k + 1])
+      var edge: List<Spot> = [start, end]
+      for third in 1..=2 {
+        along =
+          spot(start.x + (end.x - start.x) * third / 3, start.y + (end.y - start.y) * third / 3)
+        edge.insert(third, along.plus(jitter(edit rng, 150_000)))
+      }
+
+      draft.push(edge)
+    }
+
+    if Tile.average(frame, draft) is some(shape) { return shape }
+  }
+}
+
+fn jitter(edit rng: random.Rng, most: Int) -> Spot {
+  x = rng.below(2 * most) - most
+  spot(x, rng.below(2 * most) - most)
+}
+
+// The sides that no other copy has, each with its copy on the same hand. The number of copies over
+// a point can only change across one of these.
+fn open_sides(shape: Tile, repeats: [Repeat]) -> List<(Spot, Spot)> {
+  var balance = Map<(Spot, Spot), Int>()
+  for repeat in repeats {
+    Placement { x_axis, y_axis, origin } = repeat.placement
+    var ring = tile.join(shape.edges).map(
+      at => origin.plus(spot(x_axis.x * at.x + y_axis.x * at.y, x_axis.y * at.x + y_axis.y * at.y))
+    )
+    if x_axis.x * y_axis.y < x_axis.y * y_axis.x { ring.reverse() }
+    for i, from in ring {
+      to = ring[(i + 1) % ring.size]
+      balance.get_or_insert((from, to), 0) += 1
+      balance.get_or_insert((to, from), 0) -= 1
+    }
+  }
+
+  balance.filter_map((side, count) => if count > 0 { side } else { none })
+}
+
+// This samples no points. If no open side comes into the window, all of it is covered as many times
+// as any one point is.
+test "any tile covers the whole window exactly once" (seed: u32) {
+  set_time_limit(120s)
+  var rng = random.new(seed)
+  for scheme in Scheme.all {
+    shape = wild_tile(scheme, edit rng)
+    corner = shape.outline()[0]
+    reach = point(1.5, 1) * plane.signed_area(shape.outline()).abs().sqrt()
+    window = Bounds { low: corner - reach, high: corner + reach }
+    repeats = cover(shape, Affine {}, window)
+    for (from, to) in open_sides(shape, repeats) {
+      expect not Bounds.around([scheme.grid.to_plane(from), scheme.grid.to_plane(to)])
+        .overlaps(window)
+    }
+
+    at = corner + reach * 0.123_456_789
+    expect rings_of(shape, repeats).count(ring => plane.contains(ring, at)) == 1
   }
 }
 
