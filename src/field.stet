@@ -48,29 +48,7 @@ fn spread(frame: Frame, view: View) -> List<Repeat> {
   while waiting.pop() is some(visit) {
     // No copy waits twice. That only so many of them reach the window is geometry, which is tested.
     decreases (Int.max_value() - seen.size, waiting.size)
-    invariant seen.has(Placement {})
-    invariant every next in waiting {
-      seen.has(next.placement) and follows(repeats, repeats.size, frame.moves, next.placement)
-    }
-
-    invariant every repeat in repeats { seen.has(repeat.placement) }
-    invariant every i in 0..waiting.size {
-      every j in i + 1..waiting.size { waiting[i].placement != waiting[j].placement }
-    }
-
-    invariant every next in waiting {
-      every repeat in repeats { next.placement != repeat.placement }
-    }
-
-    invariant every i in 0..repeats.size {
-      every j in i + 1..repeats.size { repeats[i].placement != repeats[j].placement }
-    }
-
-    invariant every i in 0..repeats.size { follows(repeats, i, frame.moves, repeats[i].placement) }
-    invariant every placement in seen {
-      is_settled(repeats, view, placement) or any next in waiting { next.placement == placement }
-    }
-
+    invariant is_sorted_out(repeats, waiting, seen, frame.moves, view)
     invariant every repeat in repeats {
       every move in frame.moves { seen.has(repeat.placement.after(move)) }
     }
@@ -86,24 +64,7 @@ fn spread(frame: Frame, view: View) -> List<Repeat> {
 
     repeats.push(Repeat { placement: visit.placement, color })
     for edge, move in frame.moves {
-      invariant seen.has(Placement {})
-      invariant every next in waiting {
-        seen.has(next.placement) and follows(repeats, repeats.size, frame.moves, next.placement)
-      }
-
-      invariant every repeat in repeats { seen.has(repeat.placement) }
-      invariant every i in 0..waiting.size {
-        every j in i + 1..waiting.size { waiting[i].placement != waiting[j].placement }
-      }
-
-      invariant every next in waiting {
-        every repeat in repeats { next.placement != repeat.placement }
-      }
-
-      invariant every placement in seen {
-        is_settled(repeats, view, placement) or any next in waiting { next.placement == placement }
-      }
-
+      invariant is_sorted_out(repeats, waiting, seen, frame.moves, view)
       invariant every i in 0..repeats.size - 1 {
         every earlier in frame.moves { seen.has(repeats[i].placement.after(earlier)) }
       }
@@ -124,6 +85,8 @@ fn spread(frame: Frame, view: View) -> List<Repeat> {
     }
   }
 
+  // Nothing is waiting any more.
+  prove every placement in seen { is_settled(repeats, view, placement) }
   repeats
 }
 
@@ -136,6 +99,31 @@ spec fn follows(repeats: [Repeat], count: Int, moves: [Move], placement: Placeme
 
 spec fn is_settled(repeats: [Repeat], view: View, placement: Placement) -> Bool {
   not view.shows(placement) or any repeat in repeats { repeat.placement == placement }
+}
+
+// Each placement that's been seen is in just one of the two lists, unless it's out of sight.
+spec fn is_sorted_out(
+  repeats: [Repeat],
+  waiting: [Visit],
+  seen: Set<Placement>,
+  moves: [Move],
+  view: View,
+) -> Bool {
+  seen.has(Placement {})
+    and (every placement in seen {
+      is_settled(repeats, view, placement) or any next in waiting { next.placement == placement }
+    })
+    and (every i, repeat in repeats {
+      seen.has(repeat.placement)
+        and follows(repeats, i, moves, repeat.placement)
+        and every j in 0..i { repeats[j].placement != repeat.placement }
+    })
+    and every i, next in waiting {
+      seen.has(next.placement)
+        and follows(repeats, repeats.size, moves, next.placement)
+        and (every j in 0..i { waiting[j].placement != next.placement })
+        and every repeat in repeats { repeat.placement != next.placement }
+    }
 }
 
 fn alternating(edge: Size) -> Int {
