@@ -63,6 +63,24 @@ pub proof fn no_contact_is_missed(a: Spot, b: Spot, c: Spot, d: Spot, s: Int, t:
   straddles(d.x - c.x, d.y - c.y, a.x - c.x, a.y - c.y, b.x - c.x, b.y - c.y, t, s, n)
 }
 
+// The same of a whole ring, and without the check's helpers: if it's simple, then two sides that
+// aren't neighbors have no point in common.
+pub proof fn simple_ring_never_touches(ring: [Spot], i: Size, j: Size, s: Int, t: Int, n: Int) {
+  require ring.size >= 4, is_simple(ring)
+  require i + 2 <= j < ring.size, not (i == 0 and j == ring.size - 1)
+  require n > 0, 0 <= s <= n, 0 <= t <= n
+
+  spec (a, b, c, d) = (ring[i], ring[i + 1], ring[j], ring[(j + 1) % ring.size])
+  claim a.x * (n - s) + b.x * s != c.x * (n - t) + d.x * t
+    or a.y * (n - s) + b.y * s != c.y * (n - t) + d.y * t
+
+  prove not sides_meet(ring, i, j)
+  if a.x * (n - s) + b.x * s == c.x * (n - t) + d.x * t
+      and a.y * (n - s) + b.y * s == c.y * (n - t) + d.y * t {
+    no_contact_is_missed(a, b, c, d, s, t, n)
+  }
+}
+
 proof fn lies_between(a: Int, b: Int, s: Int, n: Int) {
   require 0 <= s <= n
   claim min(a, b) * n <= a * (n - s) + b * s <= max(a, b) * n

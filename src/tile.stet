@@ -52,6 +52,8 @@ pub fn Tile.average(half: Frame, draft: [List<Spot>]) -> Tile? {
 
 // Joins edges into a ring that has each corner once.
 pub fn join<T: Copy>(edges: [List<T>]) -> List<T> {
+  claim identical(result, edges.flat_map(edge => edge[..edge.size - 1]))
+
   var ring = List<T>()
   for edge in edges { ring.extend(edge[..edge.size - 1]) }
   ring
