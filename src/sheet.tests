@@ -14,10 +14,13 @@ import ./track { Track }
 
 const cat: Str = embed "../examples/cat.svg"
 
-fn tags_for(schemes: [Scheme], count: Int) -> List<Tag> {
+fn cats(schemes: [Scheme], count: Int) -> Text {
   drawing = Sketch(svg_drawing.read(cat))
-  best = candidate.rank(search.candidates(Track(drawing), schemes, :quick), count)
-  html.tokens(draw(drawing, best))
+  draw(drawing, candidate.rank(search.candidates(Track(drawing), schemes, :quick), count))
+}
+
+fn tags_for(schemes: [Scheme], count: Int) -> List<Tag> {
+  html.tokens(cats(schemes, count))
     .filter_map(token => if token is :start(tag) { tag } else { none })
 }
 
@@ -39,6 +42,20 @@ test "the field that's written has no gaps, no overlaps and no crossing" {
     at = point(rng.float() * F64(field_width), rng.float() * F64(field_height))
     expect copies.count(placed => plane.contains(placed, at)) == 1
   }
+}
+
+test "every edge in a written field has just one copy on each side" {
+  svg = cats([each(Scheme.all)], 1)
+  expect picture.rows(svg).size == 1 and picture.faults(svg) == []
+}
+
+test "the check of a picture notices a copy that's missing, doubled or stretched" {
+  svg = cats([:half_turn], 1)
+  first = svg.lines().first_where(line => line.starts_with("<use href='#tile1'"))
+    else panic("it has copies")
+  expect picture.faults(svg.replace(first, "")) == ["tile 1: an edge has no partner"]
+  expect picture.faults(svg.replace(first, first.repeat(2))) == ["tile 1: two copies overlap"]
+  expect picture.faults(svg.replace("(1.000000", "(1.001000")) == ["tile 1: a copy is stretched"]
 }
 
 test "a tile that's a hair from touching itself isn't rounded into doing so" {
@@ -79,7 +96,7 @@ test "any scribble is drawn, or refused with a reason" (corners: [(i8, i8); 7], 
   drawing = Sketch([Stroke { points }, Stroke { points: copy points[2..5] }]) catch _ { return }
   best = candidate.rank(search.candidates(Track(drawing), [scheme], :quick), 1)
   svg = draw(drawing, best)
-  expect not svg.contains("NaN") and picture.faults(svg) == []
+  expect not svg.contains("NaN") and picture.rows(svg).all(row => row.outline_fault() is none)
 }
 
 type Blocks = Int where 1 <= it <= 3
@@ -111,5 +128,5 @@ test "a figure eight is drawn or refused with a reason, however nearly it cancel
   schemes = [Scheme.half_turn, :crossed_flips, :sixth_turn]
   best = candidate.rank(search.candidates(Track(drawing), schemes, :quick), 2)
   svg = draw(drawing, best)
-  expect not svg.contains("NaN") and picture.faults(svg) == []
+  expect not svg.contains("NaN") and picture.rows(svg).all(row => row.outline_fault() is none)
 }

@@ -2,21 +2,40 @@
 import html { Tag }
 import /src/crossing
 import /src/grid { Spot, spot }
+import /src/plane { Affine, Bounds, Point, point }
+import /src/svg_numbers
+import /src/svg_path
 import /src/tile
 
-// One tile's part of the picture. `outline` is the field's, and `edges` are the small panel's.
-pub data Row { outline: Text = "", edges: List<Text> = [] }
+// One tile's part of the picture. `outline` is the field's path, and `edges` are the small panel's.
+pub data Row {
+  window: Bounds,
+  outline: Text = "",
+  edges: List<Text> = [],
+  copies: List<Affine> = [],
+}
 
 pub fn rows(svg: Str) -> List<Row> {
   tags = html.tokens(svg).filter_map(token => if token is :start(tag) { tag } else { none })
+  frame = tags[(tags.find_where(tag => tag.get("id") == "window") else panic("it's defined")) + 1]
+  size = point(numbers(frame, "width")[0], numbers(frame, "height")[0])
+
   var found = List<Row>()
   for index, tag in tags {
-    if attribute(tag, "transform").starts_with("translate(32 ") { found.push(Row {}) }
+    if attribute(tag, "transform").starts_with("translate(32 ") {
+      found.push(Row { window: Bounds { low: point(0, 0), high: size } })
+    }
+
     if found.is_empty() { continue }
 
+    name = "tile{found.size}"
     edit row = found[found.size - 1]
-    if attribute(tag, "id") == "tile{found.size}" { row.outline = attribute(tags[index + 1], "d") }
+    if attribute(tag, "id") == name { row.outline = attribute(tags[index + 1], "d") }
     if tag.name == "path" and tag.get("stroke") is not none { row.edges.push(attribute(tag, "d")) }
+    if attribute(tag, "href") == "#{name}" {
+      [a, b, c, d, e, f] = numbers(tag, "transform") else panic("a matrix has six numbers")
+      row.copies.push(Affine { x_axis: point(a, b), y_axis: point(c, d), origin: point(e, f) })
+    }
   }
 
   found
@@ -24,23 +43,95 @@ pub fn rows(svg: Str) -> List<Row> {
 
 fn attribute(tag: Tag, name: Str) -> Str { tag.get(name) else "" }
 
+// An attribute's numbers, without the transforms' names.
+fn numbers(tag: Tag, name: Str) -> List<F64> {
+  var text: Text = attribute(tag, name)
+  for word in ["matrix(", "translate(", "scale(", ")"] { text = text.replace(word, " ") }
+  svg_numbers.read_all(text) catch _ { panic("they're numbers") }
+}
+
+fn points_of(path: Str) -> List<Point> {
+  strokes = svg_path.read(path) catch _ { panic("it's a path") }
+  copy strokes[0].points
+}
+
 // Says what's wrong with each row that breaks a rule.
 pub fn faults(svg: Str) -> List<Text> {
   var found = List<Text>()
   for index, row in rows(svg) {
-    if row.fault() is some(fault) { found.push("tile {index + 1}: {fault}") }
+    if (row.outline_fault() else row.field_fault()) is some(fault) {
+      found.push("tile {index + 1}: {fault}")
+    }
   }
 
   found
 }
 
-pub fn Row.fault(self) -> Text? {
-  if not crossing.is_simple(exact_points(@outline)) { return "the field's outline crosses itself" }
-  if not crossing.is_simple(tile.join(@edges.map(edge => exact_points(edge)))) {
-    return "the panel's outline crosses itself"
+pub fn Row.outline_fault(self) -> Text? {
+  ring = exact_points(@outline)
+  if not crossing.is_simple(ring) { return "the outline crosses itself" }
+  if tile.join(@edges.map(edge => exact_points(edge))) != ring {
+    return "the panel has another outline"
   }
 
   none
+}
+
+// How far rounding can leave a point from its partner, in pixels.
+const rounding = 0.02
+
+// If every edge in the window has just one copy on each side, the whole window is covered as many
+// times as any one point is.
+fn Row.field_fault(self) -> Text? {
+  edges = @edges.map(edge => points_of(edge))
+  var placed = List<List<Point>>()
+  for move in @copies {
+    (x, y) = (move.x_axis, move.y_axis)
+    if (x.length() - 1.0).abs() + (y.length() - 1.0).abs() + x.dot(y).abs() > 1e-5 {
+      return "a copy is stretched"
+    }
+
+    for edge in edges {
+      points = edge.map(at => move.apply(at))
+      placed.push(if x.cross(y) < 0.0 { points.reversed() } else { points })
+    }
+  }
+
+  for edge in placed {
+    // An edge that's lost in the rounding has no direction.
+    if Bounds.around(edge).longer_side() < 4.0 * rounding or not @shows(edge) { continue }
+
+    back = edge.reversed()
+    if placed.count(other => coincide(other, edge)) != 1 { return "two copies overlap" }
+    if placed.count(other => coincide(other, back)) != 1 { return "an edge has no partner" }
+  }
+
+  ring = points_of(@outline)
+  probe = @window.high * 0.123_456_789
+  count = @copies.count(move => plane.contains(ring.map(at => move.apply(at)), probe))
+  if count != 1 { "the field is covered {count} times" } else { none }
+}
+
+fn Row.shows(self, edge: [Point]) -> Bool {
+  inside = Bounds {
+    low: @window.low + point(rounding, rounding),
+    high: @window.high - point(rounding, rounding),
+  }
+
+  for i in 1..edge.size {
+    if Bounds.around(edge[i - 1..i + 1]).overlaps(inside) { return true }
+  }
+
+  false
+}
+
+fn coincide(a: [Point], b: [Point]) -> Bool {
+  if a.size != b.size { return false }
+  for i, at in a {
+    if (at - b[i]).length_squared() > rounding * rounding { return false }
+  }
+
+  true
 }
 
 // A path's points in units of 1e-12, read without a float.
