@@ -58,6 +58,17 @@ test "the check of a picture notices a copy that's missing, doubled or stretched
   expect picture.faults(svg.replace("(1.000000", "(1.001000")) == ["tile 1: a copy is stretched"]
 }
 
+test "the check of a picture notices a wrong distance, and a wrong order" {
+  drawing = Sketch(svg_drawing.read(cat))
+  best = candidate.rank(search.candidates(Track(drawing), [:slide, :half_turn], :quick), 2)
+  svg = draw(drawing, best)
+  expect picture.faults(svg) == []
+  expect picture.faults(draw(drawing, best.reversed())) == ["tile 2: out of order"]
+
+  flattered = picture.faults(svg.replace(best[0].percent(), "3.00%"))
+  expect flattered.size == 1 and flattered[0].ends_with("away, not 3%")
+}
+
 test "a tile that's a hair from touching itself isn't rounded into doing so" {
   frame = Frame(:slide, [
     spot(0, 0),
@@ -79,8 +90,8 @@ test "a tile that's a hair from touching itself isn't rounded into doing so" {
   }
 
   found = Candidate.measure(fitted, Track(drawing)) else panic("it isn't inside out")
-  svg = draw(drawing, [found])
-  expect picture.rows(svg).size == 1 and picture.faults(svg) == []
+  [written] = picture.rows(draw(drawing, [found])) else panic("it has one tile")
+  expect written.outline_fault() is none and written.field_fault() is none
 }
 
 test "each tile has a field of its own, beside the same sketch" {

@@ -7,9 +7,13 @@ import /src/svg_numbers
 import /src/svg_path
 import /src/tile
 
-// One tile's part of the picture. `outline` is the field's path, and `edges` are the small panel's.
+// One tile's part of the picture. `outline` is the field's path, and `edges` are the small panel's,
+// which `onto_sketch` lays over the sketch. `percent` is the distance in the caption.
 pub data Row {
   window: Bounds,
+  sketch: Text,
+  percent: F64,
+  onto_sketch: Affine = Affine {},
   outline: Text = "",
   edges: List<Text> = [],
   copies: List<Affine> = [],
@@ -20,10 +24,17 @@ pub fn rows(svg: Str) -> List<Row> {
   frame = tags[(tags.find_where(tag => tag.get("id") == "window") else panic("it's defined")) + 1]
   size = point(numbers(frame, "width")[0], numbers(frame, "height")[0])
 
+  sketch = tags.first_where(tag => tag.get("id") == "outline") else panic("it's defined")
+  captions = svg.split_text("% from the sketch").list()
+
   var found = List<Row>()
   for index, tag in tags {
     if attribute(tag, "transform").starts_with("translate(32 ") {
-      found.push(Row { window: Bounds { low: point(0, 0), high: size } })
+      found.push(Row {
+        window: Bounds { low: point(0, 0), high: size },
+        sketch: attribute(sketch, "d"),
+        percent: captions[found.size].cut_last(' ').1?.to_float() else panic("it's a number"),
+      })
     }
 
     if found.is_empty() { continue }
@@ -32,6 +43,11 @@ pub fn rows(svg: Str) -> List<Row> {
     edit row = found[found.size - 1]
     if attribute(tag, "id") == name { row.outline = attribute(tags[index + 1], "d") }
     if tag.name == "path" and tag.get("stroke") is not none { row.edges.push(attribute(tag, "d")) }
+    if attribute(tag, "transform").contains("scale(") {
+      [x, y, scale] = numbers(tag, "transform") else panic("it's a slide and a scale")
+      row.onto_sketch = Affine { ..Affine.scaling(point(scale, scale)), origin: point(x, y) }
+    }
+
     if attribute(tag, "href") == "#{name}" {
       [a, b, c, d, e, f] = numbers(tag, "transform") else panic("a matrix has six numbers")
       row.copies.push(Affine { x_axis: point(a, b), y_axis: point(c, d), origin: point(e, f) })
@@ -57,9 +73,13 @@ fn points_of(path: Str) -> List<Point> {
 
 // Says what's wrong with each row that breaks a rule.
 pub fn faults(svg: Str) -> List<Text> {
-  var found = List<Text>()
+  var found = List<Text>(), above = 0.0
   for index, row in rows(svg) {
-    if (row.outline_fault() else row.field_fault()) is some(fault) {
+    if row.percent < replace(edit above, row.percent) {
+      found.push("tile {index + 1}: out of order")
+    }
+
+    if (row.outline_fault() else row.field_fault() else row.distance_fault()) is some(fault) {
       found.push("tile {index + 1}: {fault}")
     }
   }
@@ -82,7 +102,7 @@ const rounding = 0.02
 
 // If every edge in the window has just one copy on each side, the whole window is covered as many
 // times as any one point is.
-fn Row.field_fault(self) -> Text? {
+pub fn Row.field_fault(self) -> Text? {
   edges = @edges.map(edge => points_of(edge))
   var placed = List<List<Point>>()
   for move in @copies {
@@ -132,6 +152,54 @@ fn coincide(a: [Point], b: [Point]) -> Bool {
   }
 
   true
+}
+
+// The program measures from the tile's own points, and 240 of the sketch's. For the examples,
+// that's within this many points of a percent of the distance between the two whole outlines.
+const sampling = 0.15
+
+// Measures the distance as NOTES.md words it, on the two outlines that the panel shows.
+fn Row.distance_fault(self) -> Text? {
+  (drawn, shown) = (points_of(@sketch), points_of(@outline).map(at => @onto_sketch.apply(at)))
+  area = plane.signed_area(drawn)
+  if (plane.signed_area(shown) / area - 1.0).abs() > 1e-3 { return "its area isn't the sketch's" }
+  if (plane.centroid(shown) - plane.centroid(drawn)).length() > 0.05 { return "it's off center" }
+
+  mean = (mean_squared_gap(drawn, shown) + mean_squared_gap(shown, drawn)) / 2.0
+  measured = 100.0 * (mean / area).sqrt()
+  if (measured - @percent).abs() > sampling {
+    "it's {measured}% away, not {@percent}%"
+  } else {
+    none
+  }
+}
+
+// Walks around one ring in steps of two pixels or less.
+fn mean_squared_gap(from: [Point], to: [Point]) -> F64 {
+  var total = 0.0, walked = 0.0
+  for i, start in from {
+    side = from[(i + 1) % from.size] - start
+    steps = grid.whole((side.length() / 2.0).ceil())
+    for step in 0..steps {
+      total += squared_gap(start + side * ((F64(step) + 0.5) / F64(steps)), to) * side.length()
+        / F64(steps)
+    }
+
+    walked += side.length()
+  }
+
+  total / walked
+}
+
+fn squared_gap(at: Point, ring: [Point]) -> F64 {
+  var least = F64.infinity()
+  for i, start in ring {
+    side = ring[(i + 1) % ring.size] - start
+    share = if side == point(0, 0) { 0.0 } else { (at - start).dot(side) / side.length_squared() }
+    least = min(least, (start + side * share.clamp(0, 1) - at).length_squared())
+  }
+
+  least
 }
 
 // A path's points in units of 1e-12, read without a float.
