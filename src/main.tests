@@ -18,6 +18,20 @@ test "the picture is printed or saved, and the ranking goes to standard error" w
   })
 }
 
+test "the ranking that's printed is the picture's, of the schemes that were named" with scenarios {
+  with_tool(() => {
+    write_file("bat", bat(1, 0))
+    printed = run_command("bat --effort quick --scheme slide --scheme third-turn -n 3")
+    captions = printed.stdout.lines().filter(line => line.contains(" from the sketch"))
+    expect captions.size == 3 and printed.stderr.lines().size == 3
+    for index, line in printed.stderr.lines() {
+      [place, name, percent] = line.words().list() else panic("a line has three words")
+      expect place == "{index + 1}." and name is "slide" | "third-turn"
+      expect captions[index].contains(">{name} · ") and captions[index].contains(" · {percent} ")
+    }
+  })
+}
+
 test "a sketch gives the same picture as points and as SVG" with scenarios {
   with_tool(() => {
     write_file("kite.svg", "\u{feff}\n<svg><path d='M0 0l4-2 6 2-6 3z'/></svg>")
