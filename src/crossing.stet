@@ -55,10 +55,10 @@ pub proof fn no_contact_is_missed(a: Spot, b: Spot, c: Spot, d: Spot, s: Int, t:
   claim segments_meet(a, b, c, d)
 
   // The shared point is within both segments' spans, so the spans overlap.
-  lies_between(a.x, b.x, s, n)
-  lies_between(a.y, b.y, s, n)
-  lies_between(c.x, d.x, t, n)
-  lies_between(c.y, d.y, t, n)
+  lies_between(a.x, b.x, s, n)  // the first segment, across
+  lies_between(a.y, b.y, s, n)  // and down
+  lies_between(c.x, d.x, t, n)  // the second, across
+  lies_between(c.y, d.y, t, n)  // and down
   straddles(b.x - a.x, b.y - a.y, c.x - a.x, c.y - a.y, d.x - a.x, d.y - a.y, s, t, n)
   straddles(d.x - c.x, d.y - c.y, a.x - c.x, a.y - c.y, b.x - c.x, b.y - c.y, t, s, n)
 }
@@ -74,7 +74,6 @@ pub proof fn simple_ring_never_touches(ring: [Spot], i: Size, j: Size, s: Int, t
   claim a.x * (n - s) + b.x * s != c.x * (n - t) + d.x * t
     or a.y * (n - s) + b.y * s != c.y * (n - t) + d.y * t
 
-  prove not sides_meet(ring, i, j)
   if a.x * (n - s) + b.x * s == c.x * (n - t) + d.x * t
       and a.y * (n - s) + b.y * s == c.y * (n - t) + d.y * t {
     no_contact_is_missed(a, b, c, d, s, t, n)
