@@ -1,5 +1,5 @@
 // Finds out, in exact arithmetic, whether an outline crosses or touches itself.
-import ./grid { Spot }
+import ./grid { ExactSpot, Spot }
 
 // Whether no two sides share a point, apart from neighbors. That also rules out a repeated point
 // and a side that doubles back, since the sides around those would touch.
@@ -78,6 +78,44 @@ pub proof fn simple_ring_never_touches(ring: [Spot], i: Size, j: Size, s: Int, t
       and a.y * (n - s) + b.y * s == c.y * (n - t) + d.y * t {
     no_contact_is_missed(a, b, c, d, s, t, n)
   }
+}
+
+// Neighbors aren't compared, and needn't be: all that they share is the corner between them.
+pub proof fn simple_ring_never_doubles_back(ring: [Spot], i: Size, s: Int, t: Int, n: Int) {
+  require ring.size >= 4, is_simple(ring), i < ring.size
+  require n > 0, 0 <= s <= n, 0 <= t <= n
+  claim if along(ring, i, s, n) == along(ring, next(ring, i), t, n) { s == n and t == 0 }
+
+  // Otherwise the shorter side's far end would lie on the longer, and that's on another side too.
+  if t >= n - s and t > 0 {
+    next_but_one_is_apart(ring, i, t - (n - s), 0, t)
+  } else if s < n {
+    next_but_one_is_apart(ring, (if i == 0 { ring.size } else { i }) - 1, n - s, t, n - s)
+  }
+}
+
+proof fn next_but_one_is_apart(ring: [Spot], i: Size, s: Int, t: Int, n: Int) {
+  require ring.size >= 4, is_simple(ring), i < ring.size
+  require n > 0, 0 <= s <= n, 0 <= t <= n
+
+  spec j = next(ring, next(ring, i))
+  claim along(ring, i, s, n) != along(ring, j, t, n)
+
+  if i < j {
+    simple_ring_never_touches(ring, i, j, s, t, n)
+  } else {
+    simple_ring_never_touches(ring, j, i, t, s, n)
+  }
+}
+
+// The point that's s/n of the way along a side, times n.
+spec fn along(ring: [Spot], side: Int, s: Int, n: Int) -> ExactSpot {
+  (a, b) = (ring[side], ring[next(ring, side)])
+  ExactSpot { x: a.x * (n - s) + b.x * s, y: a.y * (n - s) + b.y * s }
+}
+
+spec fn next(ring: [Spot], corner: Int) -> Int {
+  if corner + 1 == ring.size { 0 } else { corner + 1 }
 }
 
 proof fn lies_between(a: Int, b: Int, s: Int, n: Int) {
