@@ -6,7 +6,7 @@ None.
 ## Rules that must always hold
 1. Copies of my tile cover the page, with no gaps and no overlaps.
 2. Paired edges have the same number of points, and their move lays one exactly on the other.
-3. I'm never shown a tile whose outline crosses or touches itself.
+3. I'm never shown a tile whose outline crosses or touches itself, as it's written in the SVG.
 4. A tile that's nearer to my sketch is never ranked below one that's farther from it.
 5. How large I drew the sketch, and where on the page, makes no difference to a tile's distance.
 6. My sketch is never overwritten.
@@ -16,6 +16,7 @@ None.
 
 ## Other rules
 - A sketch is an SVG file or a list of points.
+- If several strokes enclose the most, to within a millionth, the first is the outline.
 - To measure its distance, a tile is scaled to the sketch's area and laid on it, center on center.
   The distance is the root mean square of the gap from each outline to the other, as a share of the
   square root of that area.
@@ -27,9 +28,11 @@ None.
 - An outline that's left open is closed with a straight line. Separate strokes are never joined.
 - A sketch may cross itself, as when the pen overshoots. It's refused if it encloses no area, or if
   its loops run opposite ways and cancel so nearly that no distance can be measured.
+- A sliver that's thinner than about a millionth of its length may be refused as having no area.
 - A sketch's colors and line widths are ignored, and so is anything with `display: none`.
 - A stroke that strays more than the outline's longer side from its middle is dropped.
 - Details are cut off at the tile's edge. A small closed one, such as an eye, is filled and keeps its
   shape, and is left out if it doesn't fit.
 - The sketch and the tiles in the small panels all have one scale. Each field holds about 36 tiles.
+- A tile's outline is written to a hundredth of a pixel, or finer if it would touch itself.
 - Copies that share an edge never share a color.

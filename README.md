@@ -40,24 +40,62 @@ line ends a stroke, and `#` starts a comment.
 Plump animals interlock best. Long, thin legs get averaged away.
 
 ## What's proved
-Tiles are built on a grid of whole numbers, so what's said of them holds exactly.
-- A tile's edges join into one closed outline. Paired edges have the same number of points, and the
-  move that the scheme assigns lays each point on its partner's.
-- Every tile is checked for an outline that crosses or touches itself, and is discarded if it has
-  one. That check compares every two sides that aren't neighbors, and misses no contact.
-- Tiles are ranked in order of their measured distance, and the first is as near as any that the
-  search put forward.
-- The picture is written only after a check has found that `-o` isn't the sketch.
+Tiles are built on a grid of whole numbers, so what's said of them holds exactly. None of these
+proofs rules out a crash.
+
+**The tile**
+- Its edges join into one closed outline. Paired edges have the same number of points, and the move
+  that the scheme assigns lays each point on its partner's.
+- The crossing check misses no contact. In an outline that passes it, two sides have no point in
+  common, apart from the corner between neighbors.
+
+**Covering the page**
+- No move stretches the tile, and the moves of two paired edges undo each other.
+- A copy and its neighbor lie on opposite sides of the edge that they share.
+- Going from copy to copy around a corner leads back to the first, exactly where it was. One full
+  turn at each corner accounts for all of the tile's angles.
+- Each copy in a field is placed by the tile's own moves, and none is placed twice. The tile and
+  every copy's neighbors are there, unless they were judged to be out of sight.
+
+The first three are what Poincaré's polygon theorem asks of such a tile, to conclude that its copies
+leave no gaps and no overlaps. The theorem itself isn't proved here, so that step is only tested.
+
+**The ranking**
+- The tiles that are chosen for the picture come from those that the search put forward, in order of
+  their measured distance. The first is as near as any of those.
+- A tile is left out only if it was judged a look-alike of one that's shown and is at least as near,
+  or if `-n` tiles are shown that are all at least as near. No tile that's shown was judged a
+  look-alike of one above it.
+
+**The command**
+- It saves a file only after the system has said that it isn't the file that the sketch was read
+  from.
 - Reading the sketch and searching for tiles come to an end, whatever the sketch and the options.
   So does every other loop, though the one that fills a field might do so by running out of memory.
 - Making the picture never uses the clock or a random number.
 
+## What's checked on every run
+- Every tile goes through the crossing check, and is discarded if it fails.
+- A tile's outline goes through it again once it's rounded for the SVG, and gets more decimal places
+  until it passes. If 12 weren't enough, the command would crash and not show it.
+
+It's proved that no tile or rounded outline is made without passing. That the SVG has just those
+checked numbers is only tested.
+
 ## What's only tested
+- That the copies cover the field with no gaps or overlaps, which includes judging what's out of
+  sight. This is tested on random tiles of every scheme. It's also tested on the SVG as it's
+  written, edge by edge, for the fish at quick effort, the bird at normal and the cat at thorough.
+  Rounding there may leave paired edges up to a fiftieth of a pixel apart.
+- The distance itself, and judging what's a look-alike. Those three pictures' distances are measured
+  again from the SVG, and agree with their captions to 0.15 of a percentage point.
+- That the sketch's size and place don't change the picture. A sketch's points are snapped to about
+  a millionth of its size, which hides the rounding in a scaled or moved copy. A point that's all
+  but on the line between two steps could still snap either way, and so change the ranking.
+- That the picture and the printed ranking show the chosen tiles, in the proved order.
 - How soon the command ends, that a field needs only so many copies, and that it ends with a picture
   or a reason and not a crash.
 - That runs on a busy computer give the same picture.
-- That the moves don't stretch the tile, and that the copies cover the field with no gaps or overlaps.
-- The distance itself, and that the sketch's size and place don't change it.
-- The check that `-o` isn't the sketch, reading the sketch, and drawing the picture. The SVG rounds
-  points to a hundredth of a pixel.
+- That the system knows the sketch by its other names, such as a link.
+- Reading the sketch, drawing the picture, and coloring the copies.
 - That the search finds good tiles. It samples corner positions, so it may miss the best of all.
