@@ -141,3 +141,18 @@ test "a figure eight is drawn or refused with a reason, however nearly it cancel
   svg = draw(drawing, best)
   expect not svg.contains("NaN") and picture.rows(svg).all(row => row.outline_fault() is none)
 }
+
+// A body with a row of legs on each side, which are longer than they're far apart.
+fn centipede(legs: Size, length: F64) -> Sketch {
+  top = List
+    .filled_by(legs, leg => F64(leg) * 10.0)
+    .flat_map(x => [point(x, 0), point(x + 2.0, -length), point(x + 4.0, 0)])
+  Sketch([Stroke { points: top + top.reversed().map(at => point(at.x, 20.0 - at.y)) }])
+}
+
+test "a centipede's nearest tile comes first" {
+  set_time_limit(120s)
+  drawing = centipede(30, 25)
+  best = candidate.rank(search.candidates(Track(drawing), Scheme.all, :quick), 3)
+  expect picture.rows(draw(drawing, best)).map(row => row.measured_percent()).is_sorted()
+}

@@ -158,15 +158,25 @@ fn coincide(a: [Point], b: [Point]) -> Bool {
 // that's within this many points of a percent of the distance between the two whole outlines.
 const sampling = 0.15
 
-// Measures the distance as NOTES.md words it, on the two outlines that the panel shows.
+// The sketch and the tile, as the small panel shows them.
+fn Row.outlines(self) -> (List<Point>, List<Point>) {
+  (points_of(@sketch), points_of(@outline).map(at => @onto_sketch.apply(at)))
+}
+
+// Measures the distance as NOTES.md words it.
+pub fn Row.measured_percent(self) -> F64 {
+  (drawn, shown) = @outlines()
+  mean = (mean_squared_gap(drawn, shown) + mean_squared_gap(shown, drawn)) / 2.0
+  100.0 * (mean / plane.signed_area(drawn)).sqrt()
+}
+
 fn Row.distance_fault(self) -> Text? {
-  (drawn, shown) = (points_of(@sketch), points_of(@outline).map(at => @onto_sketch.apply(at)))
+  (drawn, shown) = @outlines()
   area = plane.signed_area(drawn)
   if (plane.signed_area(shown) / area - 1.0).abs() > 1e-3 { return "its area isn't the sketch's" }
   if (plane.centroid(shown) - plane.centroid(drawn)).length() > 0.05 { return "it's off center" }
 
-  mean = (mean_squared_gap(drawn, shown) + mean_squared_gap(shown, drawn)) / 2.0
-  measured = 100.0 * (mean / area).sqrt()
+  measured = @measured_percent()
   if (measured - @percent).abs() > sampling {
     "it's {measured}% away, not {@percent}%"
   } else {
