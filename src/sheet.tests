@@ -1,4 +1,5 @@
 import html { Tag }
+import math { pi }
 import random
 import /test/picture
 import ./crossing
@@ -155,4 +156,23 @@ test "a centipede's nearest tile comes first" {
   drawing = centipede(30, 25)
   best = candidate.rank(search.candidates(Track(drawing), Scheme.all, :quick), 3)
   expect picture.rows(draw(drawing, best)).map(row => row.measured_percent()).is_sorted()
+}
+
+type Spikes = Int where 3 <= it <= 60
+type Reach = Int where 1 <= it <= 20
+
+test "a caption gives the distance between the whole outlines, however spiky they are" (
+  spikes: Spikes,
+  reach: Reach,
+  scheme: Scheme,
+) {
+  set_time_limit(120s)
+  points = List.filled_by(2 * spikes, i => {
+    radius = F64(10 + i % 2 * reach)
+    Affine.rotation(F64(i) * pi / F64(spikes)).apply(point(radius, 0)) * point(1.3, 1)
+  })
+
+  drawing = Sketch([Stroke { points }])
+  best = candidate.rank(search.candidates(Track(drawing), [scheme], :quick), 1)
+  expect picture.faults(draw(drawing, best)) == []
 }

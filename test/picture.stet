@@ -154,9 +154,9 @@ fn coincide(a: [Point], b: [Point]) -> Bool {
   true
 }
 
-// The program measures from the tile's own points, and 240 of the sketch's. For the examples,
-// that's within this many points of a percent of the distance between the two whole outlines.
-const sampling = 0.15
+// The caption and the two outlines are all rounded, which can part them by this many points of a
+// percent.
+const caption_rounding = 0.02
 
 // The sketch and the tile, as the small panel shows them.
 fn Row.outlines(self) -> (List<Point>, List<Point>) {
@@ -177,19 +177,19 @@ fn Row.distance_fault(self) -> Text? {
   if (plane.centroid(shown) - plane.centroid(drawn)).length() > 0.05 { return "it's off center" }
 
   measured = @measured_percent()
-  if (measured - @percent).abs() > sampling {
+  if (measured - @percent).abs() > caption_rounding {
     "it's {measured}% away, not {@percent}%"
   } else {
     none
   }
 }
 
-// Walks around one ring in steps of two pixels or less.
+// Walks around one ring in steps of half a pixel or less.
 fn mean_squared_gap(from: [Point], to: [Point]) -> F64 {
   var total = 0.0, walked = 0.0
   for i, start in from {
     side = from[(i + 1) % from.size] - start
-    steps = grid.whole((side.length() / 2.0).ceil())
+    steps = grid.whole((side.length() * 2.0).ceil())
     for step in 0..steps {
       total += squared_gap(start + side * ((F64(step) + 0.5) / F64(steps)), to) * side.length()
         / F64(steps)
