@@ -19,7 +19,7 @@ None.
 - If several strokes enclose the most, to within a millionth, the first is the outline.
 - To measure its distance, a tile is scaled to the sketch's area and laid on it, center on center.
   The distance is the root mean square of the gap from each outline to the other, as a share of the
-  square root of that area.
+  square root of that area. The gap is taken at about 4,000 evenly spaced places on each outline.
 - An outline that only touches itself counts as crossing, since it couldn't be cut out in one piece.
 - A shape that already tiles, such as a brick, takes about as long as the fish at the same effort.
 - A tile that's within 2% of a better one that's shown is left out as a look-alike, whatever its scheme.

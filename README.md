@@ -13,7 +13,7 @@ The ranking goes to standard error:
 
     1. crossed-flips    2.43%
     2. half-turn        2.60%
-    3. half-turn-flip   2.74%
+    3. half-turn-flip   2.73%
     4. crossed-flips    2.75%
 
 The percentage is the typical gap between the tile's outline and yours, as a share of the sketch's
@@ -87,8 +87,9 @@ checked numbers is only tested.
   sight. This is tested on random tiles of every scheme. It's also tested on the SVG as it's
   written, edge by edge, for the fish at quick effort, the bird at normal and the cat at thorough.
   Rounding there may leave paired edges up to a fiftieth of a pixel apart.
-- The distance itself, and judging what's a look-alike. Those three pictures' distances are measured
-  again from the SVG, and agree with their captions to 0.15 of a percentage point.
+- The distance itself, and judging what's a look-alike. Distances are measured again from the
+  SVG, for those three pictures and for stars with up to 60 spikes, and agree with their captions to
+  0.02 of a percentage point.
 - That the sketch's size and place don't change the picture. A sketch's points are snapped to about
   a millionth of its size, which hides the rounding in a scaled or moved copy. A point that's all
   but on the line between two steps could still snap either way, and so change the ranking.

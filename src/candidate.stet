@@ -3,7 +3,7 @@ import ./distance
 import ./fit { Fit }
 import ./plane { Affine, Point }
 import ./tile { Tile }
-import ./track { Track, lap }
+import ./track { Track }
 
 // `onto_sketch` takes the tile to `outline`, which has the sketch's area and center. `distance` is
 // in millionths of the square root of that area. `sources` is as in the fit.
@@ -15,36 +15,46 @@ pub type Candidate {
   pub readonly distance: Int,
 }
 
-const measured_points = 240
-
 // Returns none for a tile that averaging has turned inside out.
 pub fn Candidate.measure(found: Fit, sketch: Track) -> Candidate? {
+  Laid { onto_sketch, outline } = try lay_over(found, sketch)
+  Candidate {
+    tile: found.tile,
+    onto_sketch,
+    outline,
+    sources: found.sources,
+    distance: millionths(distance.between(outline, sketch.ring), sketch.area),
+  }
+}
+
+// These are as in a Candidate.
+pub data Laid { onto_sketch: Affine, outline: List<Point> }
+
+// Returns none for a tile that's inside out.
+pub fn lay_over(found: Fit, sketch: Track) -> Laid? {
   ring = found.tile.outline()
   if plane.signed_area(ring) <= 0.0 { return none }
 
   turn_back = found.pose.inverse()
   turned = ring.map(at => turn_back.apply(at))
   onto_sketch = distance.overlay(turned, sketch.area, sketch.center).after(turn_back)
-  outline = ring.map(at => onto_sketch.apply(at))
-  drawn = List.filled_by(measured_points, i => sketch.at(i * lap / measured_points))
-  Candidate {
-    tile: found.tile,
-    onto_sketch,
-    outline,
-    sources: found.sources,
-    distance: millionths(outline, drawn, sketch.area),
-  }
+  Laid { onto_sketch, outline: ring.map(at => onto_sketch.apply(at)) }
 }
 
-fn millionths(a: [Point], b: [Point], area: F64) -> Int {
-  (1e6 * distance.between(a, b) / area.sqrt()).round().to_int() else panic("the area isn't 0")
+// A gap in millionths of an area's square root.
+pub fn millionths(gap: F64, area: F64) -> Int {
+  (1e6 * gap / area.sqrt()).round().to_int() else panic("the area isn't 0")
 }
 
 // Tiles nearer to each other than this would look the same on the page.
 const look_alike_distance = 20_000
 
+// A tile has far less detail than a sketch may, and there are many pairs to compare.
+const look_alike_samples = 509
+
 fn look_alike(a: Candidate, b: Candidate) -> Bool {
-  millionths(a.outline, b.outline, plane.signed_area(a.outline)) < look_alike_distance
+  gap = distance.between(a.outline, b.outline, look_alike_samples)
+  millionths(gap, plane.signed_area(a.outline)) < look_alike_distance
 }
 
 // The nearest `count` candidates, nearest first, leaving out any that looks like a nearer one.

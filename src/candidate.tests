@@ -39,8 +39,8 @@ test "the nearest come first, without their look-alikes" {
 
 // A brick that's 1 + e wide is about 0.25 e from the square.
 test "a tile is a look-alike within 2% of a nearer one, and not beyond" {
-  expect brick(1075, 1000)?.percent() == "1.81%" and ranked_widths([1075, 1000], 9) == [1000]
-  expect brick(1090, 1000)?.percent() == "2.15%" and ranked_widths([1090, 1000], 9) == [1000, 1090]
+  expect brick(1075, 1000)?.percent() == "1.79%" and ranked_widths([1075, 1000], 9) == [1000]
+  expect brick(1090, 1000)?.percent() == "2.12%" and ranked_widths([1090, 1000], 9) == [1000, 1090]
 }
 
 test "a tile isn't left out for looking like one that was left out itself" {

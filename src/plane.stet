@@ -26,6 +26,21 @@ pub fn contains(ring: [Point], at: Point) -> Bool {
   is_inside
 }
 
+// Points that are equally far apart along a ring, starting from its first. It has to have a length.
+pub fn evenly_spaced(ring: [Point], count: Size) -> List<Point> {
+  path = ring + ring[..1]
+  var lengths: List<F64> = [0.0]
+  for i in 1..path.size {
+    lengths.push(lengths[i - 1] + (path[i] - path[i - 1]).length())
+  }
+
+  List.filled_by(count, i => {
+    along = lengths[ring.size] * F64(i) / F64(count)
+    end = lengths.partition_point(length => length <= along)
+    path[end - 1].mix(path[end], (along - lengths[end - 1]) / (lengths[end] - lengths[end - 1]))
+  })
+}
+
 pub data Bounds { low: Point, high: Point }
 
 pub fn Bounds.around(points: [Point]) -> Bounds {
@@ -47,6 +62,11 @@ pub fn Bounds.overlaps(self, other: Bounds) -> Bool {
     and other.low.x <= @high.x
     and @low.y <= other.high.y
     and other.low.y <= @high.y
+}
+
+// It's 0 for a point that's inside.
+pub fn Bounds.squared_gap(self, at: Point) -> F64 {
+  (at - at.max(@low).min(@high)).length_squared()
 }
 
 pub fn Bounds.longer_side(self) -> F64 { (@high - @low).max_abs_component() }

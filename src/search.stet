@@ -2,7 +2,8 @@
 // gives the same result.
 import parallel
 import ./candidate { Candidate }
-import ./fit { Fitter }
+import ./distance
+import ./fit { Fit, Fitter }
 import ./layout { Layout }
 import ./plane { Point }
 import ./scheme { Scheme }
@@ -41,7 +42,7 @@ fn Search.run(self) -> List<Candidate> {
     climb(finalist.subdivided(), lap / 96, (next, _) => @blemish(next))
   })
 
-  polished.filter_map(each_layout => @candidate(each_layout))
+  polished.filter_map(each_layout => Candidate.measure(try @fit(each_layout), @outline))
 }
 
 // The most promising of the even layouts, judged from a few points each.
@@ -68,15 +69,18 @@ fn spread_out(layouts: [Layout], count: Size, is_usable: fn(Layout) -> Bool) -> 
   chosen
 }
 
-fn Search.candidate(self, cuts: Layout) -> Candidate? {
-  Candidate.measure(try @fitter.fit(cuts.cut(@outline, @effort.points)), @outline)
-}
+fn Search.fit(self, cuts: Layout) -> Fit? { @fitter.fit(cuts.cut(@outline, @effort.points)) }
+
+// The distance is estimated from this many points of the sketch.
+const rough_points = 240
 
 // Left to itself, the distance would be shaved by growing needles, which print as blots. This only
 // steers the search, and the ranking goes by the distance alone.
 fn Search.blemish(self, cuts: Layout) -> F64? {
-  found = try @candidate(cuts)
-  F64(found.distance) * (1.0 + 0.3 * needles(found.outline))
+  laid = try candidate.lay_over(try @fit(cuts), @outline)
+  drawn = List.filled_by(rough_points, i => @outline.at(i * lap / rough_points))
+  gap = candidate.millionths(distance.estimate(laid.outline, drawn), @outline.area)
+  F64(gap) * (1.0 + 0.3 * needles(laid.outline))
 }
 
 // Counts the tips and clefts that are sharper than 30 degrees, each by how much sharper it is.
