@@ -67,3 +67,18 @@ fn sketch_of(points: [Point]) -> Sketch? {
     return none
   }
 }
+
+test "a snail's outline is its body, and not the spiral on its shell" {
+  body = stroke([(-50, -50), (50, -50), (50, 50), (-50, 50)])
+  spiral = List.filled_by(
+    200,
+    i => (F64(i) / 5.0 * (F64(i) / 4.0).cos(), F64(i) / 5.0 * (F64(i) / 4.0).sin()),
+  )
+  expect Sketch([body, stroke(spiral)]).outline == Sketch([body]).outline
+}
+
+test "a fish that's drawn as one crossing line doesn't lose to its eye" {
+  fish = stroke([(0, 0), (100, 60), (100, 0), (0, 61)])
+  eye = stroke([(10, 25), (20, 25), (20, 35), (10, 35)])
+  expect Sketch([fish, eye]).outline == Sketch([fish]).outline
+}
