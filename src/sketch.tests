@@ -82,3 +82,27 @@ test "a fish that's drawn as one crossing line doesn't lose to its eye" {
   eye = stroke([(10, 25), (20, 25), (20, 35), (10, 35)])
   expect Sketch([fish, eye]).outline == Sketch([fish]).outline
 }
+
+type Laps = Int where 1 <= it <= 9
+
+test "no scribble inside an outline is taken for it, however it winds" (
+  corners: [(i8, i8); 8],
+  laps: Laps,
+) {
+  scribble = stroke(List.filled(laps, corners[..].map(((x, y)) => (F64(x), F64(y)))).join([]))
+  body = stroke([(-130, -130), (130, -130), (130, 130), (-130, 130)])
+  expect outline_index([scribble, body]) == 1
+}
+
+test "loops that run opposite ways enclose as much as they would apart" (
+  left: Digit,
+  right: Digit,
+) {
+  (a, b) = (F64(left), F64(right))
+  eight = stroke([(-a, -a), (b, b), (b, -b), (-a, a)])
+  side = (a * a + b * b).sqrt()
+  for (scale, larger) in [(0.98, 0), (1.02, 1)] {
+    square = stroke([(0, 0), (side * scale, 0), (side * scale, side * scale), (0, side * scale)])
+    expect outline_index([eight, square]) == larger
+  }
+}
