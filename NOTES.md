@@ -17,6 +17,8 @@ None.
 ## Other rules
 - A sketch is an SVG file or a list of points.
 - If several strokes enclose the most, to within a millionth, the first is the outline.
+- What a stroke encloses counts once, whichever way and however often it's circled. For a stroke that
+  crosses itself, that's measured to about 1%.
 - To measure its distance, a tile is scaled to the sketch's area and laid on it, center on center.
   The distance is the root mean square of the gap from each outline to the other, as a share of the
   square root of that area. The gap is taken at about 4,000 evenly spaced places on each outline.

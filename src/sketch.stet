@@ -43,7 +43,7 @@ pub fn Sketch.new(strokes: [Stroke]) -> Sketch {
 // Of strokes that enclose as much as each other, such as two wings, it's the first. The last bits
 // of their areas depend on where they were drawn, and mustn't decide.
 fn outline_index(strokes: [Stroke]) -> Size {
-  areas = strokes.map(stroke => plane.signed_area(stroke.points).abs())
+  areas = strokes.map(stroke => plane.enclosed_area(stroke.points))
   if areas.any(area => not area.is_finite()) { fail too_large() }
 
   most = areas.max() else fail no_outline()
