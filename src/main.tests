@@ -104,3 +104,11 @@ test "a figure eight that's traced over and over is refused with a reason" with 
     }
   })
 }
+
+test "an SVG file that's cut short is refused" with scenarios {
+  with_tool(() => {
+    write_file("cut.svg", "<svg><circle cx='3' r='0.2'/><path d='M0 0l4-2 6")
+    expect run_command("cut.svg {briefly}")
+      == CommandResult { exit_code: 1, stderr: "interlock: the file ends before its </svg>\n" }
+  })
+}
