@@ -74,3 +74,13 @@ test "a half circle isn't bent by the last bits of its ends" {
   scale = 1.0 / 300.0
   expect heart(scale, -16_691.0 / 30.0 * scale) == heart(1, 0)
 }
+
+const fish: Str = embed "../examples/fish.svg"
+
+test "a file that's cut anywhere never gives just some of its strokes" {
+  source = each(fish, "<svg><svg><line x2='1'/></svg><g><line y2='1'/></g></svg>")
+  for size in 0..source.size {
+    strokes = read(source[..size]) catch BadSketch(_) { continue }
+    expect strokes.is_empty() or strokes == read(source)
+  }
+}
