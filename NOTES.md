@@ -15,7 +15,7 @@ None.
 8. The same sketch and options give the same picture, however fast or busy my computer is.
 
 ## Other rules
-- A sketch is an SVG file or a list of points.
+- A sketch is an SVG file or a list of points. An SVG file that's cut short is refused.
 - If several strokes enclose the most, to within a millionth, the first is the outline.
 - What a stroke encloses counts once, whichever way and however often it's circled. For a stroke that
   crosses itself, that's measured to about 1%.

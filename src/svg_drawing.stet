@@ -1,5 +1,5 @@
 // Reads the lines that an SVG file draws.
-import html { Tag }
+import html { Tag, Token }
 import ./curves
 import ./plane { Affine, Point, point }
 import ./sketch { BadSketch, Stroke }
@@ -9,7 +9,7 @@ import ./svg_path
 pub fn read(source: Str) -> List<Stroke> {
   // There's an entry for each open element: its transform, or none if what it holds isn't drawn.
   var open: List<Affine?> = [Affine {}], strokes = List<Stroke>()
-  for token in html.tokenizer(source) {
+  for token in tokens_of(source) {
     if token is :end(_) and open.size > 1 { _ = open.pop() }
     :start(tag) = token else continue
 
@@ -24,6 +24,19 @@ pub fn read(source: Str) -> List<Stroke> {
   }
 
   strokes
+}
+
+// The tokenizer forgives a file that's cut short, which may have lost the outline itself.
+fn tokens_of(source: Str) -> List<Token> {
+  tokens = html.tokens(source)
+  opened =
+    tokens.count(token => token is :start(tag) and tag.name == "svg" and not tag.is_self_closing)
+  closed = tokens.count(token => token is :end(name) and name == "svg")
+  if closed < opened {
+    fail BadSketch { message: "the file ends before its </svg>" }
+  }
+
+  tokens
 }
 
 fn is_hidden(tag: Tag) -> Bool {
