@@ -84,3 +84,11 @@ test "a file that's cut anywhere never gives just some of its strokes" {
     expect strokes.is_empty() or strokes == read(source)
   }
 }
+
+test "an outline that's written as <svg:path> is read" {
+  source = """
+    <svg xmlns="http://www.w3.org/2000/svg" xmlns:svg="http://www.w3.org/2000/svg">
+    <svg:path d="M0 0h9v9z"/><circle r="1"/></svg>
+    """
+  expect read(source).size == 2
+}
