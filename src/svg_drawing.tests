@@ -92,3 +92,14 @@ test "an outline that's written as <svg:path> is read" {
     """
   expect read(source).size == 2
 }
+
+test "a prefix changes nothing if it's SVG's, and otherwise makes the elements another language's" {
+  prefix = each("svg", "ns0", "S")
+  prefixed = fish
+    .replace("<", "<{prefix}:")
+    .replace("<{prefix}:/", "</{prefix}:")
+    .replace("xmlns=", "xmlns:{prefix}=")
+  expect read(prefixed) == read(fish)
+  expect read(prefixed.replace("2000/svg", "1998/Math/MathML")) == []
+  expect read(prefixed[..prefixed.size - 9]) fails BadSketch { .. }
+}
