@@ -28,7 +28,7 @@ pub fn read(source: Str) -> List<Stroke> {
 
 // The tokenizer forgives a file that's cut short, which may have lost the outline itself.
 fn tokens_of(source: Str) -> List<Token> {
-  tokens = html.tokens(source)
+  tokens = without_prefixes(html.tokens(source))
   opened =
     tokens.count(token => token is :start(tag) and tag.name == "svg" and not tag.is_self_closing)
   closed = tokens.count(token => token is :end(name) and name == "svg")
@@ -37,6 +37,30 @@ fn tokens_of(source: Str) -> List<Token> {
   }
 
   tokens
+}
+
+// A file may declare a prefix for SVG's own elements, as in <svg:path>.
+fn without_prefixes(take tokens: List<Token>) -> List<Token> {
+  var prefixes = Set<Text>()
+  for edit token in tokens {
+    if edit token is :start(tag) {
+      for (name, value) in tag.attributes {
+        if name.strip_prefix("xmlns:") is some(prefix) and value == "http://www.w3.org/2000/svg" {
+          prefixes.add(prefix)
+        }
+      }
+
+      tag.name = unprefixed(tag.name, prefixes)
+    }
+
+    if edit token is :end(name) { name = unprefixed(name, prefixes) }
+  }
+
+  tokens
+}
+
+fn unprefixed(name: Str, prefixes: Set<Text>) -> Text {
+  if name.cut(':') is (prefix, some(rest)) and prefixes.has(prefix) { rest } else { name }
 }
 
 fn is_hidden(tag: Tag) -> Bool {
