@@ -103,3 +103,15 @@ test "a prefix changes nothing if it's SVG's, and otherwise makes the elements a
   expect read(prefixed.replace("2000/svg", "1998/Math/MathML")) == []
   expect read(prefixed[..prefixed.size - 9]) fails BadSketch { .. }
 }
+
+test "a layer that's hidden by its class, as Illustrator saves it, is ignored" {
+  source = """
+    <svg xmlns="http://www.w3.org/2000/svg"><style type="text/css">
+      .st0\{display:none;}
+      .st1\{display:inline;fill:none;stroke:#000000;}
+    </style>
+    <g id="guides" class="st0"><circle class="st1" r="90"/></g>
+    <polygon class="st1" points="0,0 4,0 0,3"/></svg>
+    """
+  expect read(source).size == 1
+}
