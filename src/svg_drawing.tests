@@ -115,3 +115,41 @@ test "a layer that's hidden by its class, as Illustrator saves it, is ignored" {
     """
   expect read(source).size == 1
 }
+
+// Whether a line in a group is read, given a style sheet and the attributes of each.
+fn is_read(css: Str, group: Str, line: Str) -> Bool {
+  read("<svg><g {group}><line x2='1' {line}/></g><style>{css}</style></svg>").size == 1
+}
+
+// These are the answers that a browser gives.
+test is_read {
+  "", "", ""                                         => true
+  "", "", `display="none"`                           => false
+  "", `display=" none "`, `display="inline"`         => false
+  "", "", `style="fill:red;&#10;&#9;display : none"` => false
+  "", "", `style="DISPLAY:None !important"`          => false
+  "", "", `style="/* off */display:none"`            => false
+  "", "", `style="font-family:'a;display:none;'"`    => true
+  "", "", `style="display:none;display:inline"`      => true
+  "", `display="none" style="display:inline"`, ""    => true
+  `.a{display:none}`, `class="b a"`, ""              => false
+  `.a{display:none}`, `class="aa A"`, ""             => true
+  `.b,.a{display:none}`, "", `class="a"`             => false
+  `#a{display:none}`, `id="a"`, ""                   => false
+  `line{display:none}`, "", `display="inline"`       => false
+  `path.a{display:none}`, "", `class="a"`            => true
+  `.a.b{display:none}`, "", `class="a"`              => true
+  `.b .a{display:none}`, "", `class="a"`             => true
+  `.a{display:none}.b{display:inline}`, "", `class="b a"` => true
+  `#a{display:none}.b{display:inline}`, "", `id="a" class="b"` => false
+  `.a{display:none}`, "", `class="a" style="display:inline"` => true
+  `.a{display:none!important}`, "", `class="a" style="display:inline"` => false
+  `<![CDATA[/* } */ .a{display:none}]]>`, "", `class="a"` => false
+  `@charset "x"; .a{display:none}`, "", `class="a"`  => false
+  `@media print{.b{fill:red}.a{display:none}}`, "", `class="a"` => true
+  `@font-face{src:url(a;b)}.a{display:none}`, "", `class="a"` => false
+  "", `visibility="hidden"`, ""                      => false
+  `.a{visibility:collapse}`, "", `class="a"`         => false
+  "", `visibility="hidden"`, `visibility="visible"`  => true
+  "", `visibility="hidden"`, `visibility="inherit"`  => false
+}
