@@ -31,7 +31,9 @@ None.
 - A sketch may cross itself, as when the pen overshoots. It's refused if it encloses no area, or if
   its loops run opposite ways and cancel so nearly that no distance can be measured.
 - A sliver that's thinner than about a millionth of its length may be refused as having no area.
-- A sketch's colors and line widths are ignored, and so is anything with `display: none`.
+- A sketch's colors and line widths are ignored, and so is anything that's hidden by `display` or
+  `visibility`. A style sheet's rule counts if it picks elements by their own name, id or classes,
+  and isn't inside `@media` or the like.
 - A stroke that strays more than the outline's longer side from its middle is dropped.
 - Details are cut off at the tile's edge. A small closed one, such as an eye, is filled and keeps its
   shape, and is left out if it doesn't fit.

@@ -5,17 +5,24 @@ import ./plane { Affine, Point, point }
 import ./sketch { BadSketch, Stroke }
 import ./svg_numbers
 import ./svg_path
+import ./svg_style { Styles }
+
+// What a group passes on to the elements inside it.
+type Context { onto_page: Affine = Affine {}, is_visible: Bool = true }
 
 pub fn read(source: Str) -> List<Stroke> {
-  // There's an entry for each open element: its transform, or none if what it holds isn't drawn.
-  var open: List<Affine?> = [Affine {}], strokes = List<Stroke>()
-  for token in tokens_of(source) {
+  tokens = tokens_of(source)
+  styles = Styles(tokens)
+
+  // There's an entry for each open element, which is none if what it holds isn't drawn.
+  var open: List<Context?> = [Context {}], strokes = List<Stroke>()
+  for token in tokens {
     if token is :end(_) and open.size > 1 { _ = open.pop() }
     :start(tag) = token else continue
 
-    var inner: Affine? = none
-    if open[open.size - 1] is some(outer) and not is_hidden(tag) {
-      inner = add_element(edit strokes, tag, outer) catch problem {
+    var inner: Context? = none
+    if open[open.size - 1] is some(outer) and styles.value(tag, :display) != "none" {
+      inner = add_element(edit strokes, tag, outer, styles) catch problem {
         fail BadSketch { message: "in <{tag.name}>: {problem.message}" }
       }
     }
@@ -63,19 +70,22 @@ fn unprefixed(name: Str, prefixes: Set<Text>) -> Text {
   if name.cut(':') is (prefix, some(rest)) and prefixes.has(prefix) { rest } else { name }
 }
 
-fn is_hidden(tag: Tag) -> Bool {
-  style = (tag.get("style") else "").replace(" ", "")
-  tag.get("display") == "none" or style.split(';').has("display:none")
-}
-
-// Adds an element's own strokes, and returns the transform for its children if it's a group.
-fn add_element(edit strokes: List<Stroke>, tag: Tag, outer: Affine) -> Affine? {
-  onto_page = outer.after(read_transform(tag.get("transform") else ""))
-  for stroke in strokes_of(tag) {
-    strokes.push(Stroke { ..stroke, points: stroke.points.map(at => onto_page.apply(at)) })
+// Adds an element's own strokes, and returns the context for its children if it's a group.
+fn add_element(edit strokes: List<Stroke>, tag: Tag, outer: Context, styles: Styles) -> Context? {
+  onto_page = outer.onto_page.after(read_transform(tag.get("transform") else ""))
+  is_visible = match styles.value(tag, :visibility) else "inherit" {
+    "visible" => true
+    "hidden" | "collapse" => false
+    else => outer.is_visible
   }
 
-  if tag.name is "svg" | "g" | "a" | "switch" { onto_page } else { none }
+  if is_visible {
+    for stroke in strokes_of(tag) {
+      strokes.push(Stroke { ..stroke, points: stroke.points.map(at => onto_page.apply(at)) })
+    }
+  }
+
+  if tag.name is "svg" | "g" | "a" | "switch" { Context { onto_page, is_visible } } else { none }
 }
 
 // A <rect> is left out, since it's nearly always the page's background and would be taken for the

@@ -153,3 +153,7 @@ test is_read {
   "", `visibility="hidden"`, `visibility="visible"`  => true
   "", `visibility="hidden"`, `visibility="inherit"`  => false
 }
+
+test "a style sheet that's only for printing hides nothing" {
+  expect read(`<svg><style media="print">line{display:none}</style><line/></svg>`).size == 1
+}

@@ -1,0 +1,112 @@
+// Finds an element's `display` and `visibility`, wherever the file sets them.
+import html { Tag, Token }
+import html/css_syntax { cut_outside, split_outside }
+
+pub type Property = display | visibility
+
+type Declaration { property: Property, value: Text, is_important: Bool }
+
+// A selector such as `g.layer#top`. Without a name, it's for any element.
+type Selector { name: Text?, ids: List<Text> = [], classes: List<Text> = [] }
+
+// The rules in a file's <style> elements, with the strongest last.
+pub type Styles { rules: List<(Selector, Declaration)> = [] }
+
+pub fn Styles.new(tokens: [Token]) -> Styles {
+  var css = "", is_in_style = false
+  for token in tokens {
+    match token {
+      :start(tag) => is_in_style = opens_screen_style(tag)
+      :end(_) => is_in_style = false
+      :text(text) => if is_in_style { css.add(text) }
+      :comment(_) => {}
+    }
+  }
+
+  Styles { rules: rules_in(css_syntax.strip_comments(css)).sorted_by(rule => rule.0.strength()) }
+}
+
+fn opens_screen_style(tag: Tag) -> Bool {
+  tag.name == "style"
+    and not tag.is_self_closing
+    and css_syntax.evaluate_media(tag.get("media") else "all", (_, _) => none) == true
+}
+
+// An element's own value, in lower case. Its style overrides the rules, and they override its
+// attribute, except that what's important overrides all that isn't.
+pub fn Styles.value(self, tag: Tag, property: Property) -> Text? {
+  from_rules = @rules.filter_map(rule => if rule.0.matches(tag) { copy rule.1 } else { none })
+  own = declarations_in(css_syntax.strip_comments(tag.get("style") else ""))
+  all = (from_rules + own).filter(each_one => each_one.property == property)
+  if (all.last_where(each_one => each_one.is_important) else all.last()) is some(winner) {
+    return winner.value
+  }
+
+  tag.get(property.name).map(value => value.trim().lower_ascii())
+}
+
+const rule_start = ascii_set("\{;")
+const rule_end = ascii_set("}")
+
+// What's inside an at-rule, such as @media, is skipped along with it.
+fn rules_in(css: Str) -> List<(Selector, Declaration)> {
+  var rules = List<(Selector, Declaration)>(), rest = css
+  while cut_outside(rest, rule_start) is (selectors, some(after)) {
+    decreases rest.size
+
+    if rest[selectors.size] == ';' {
+      rest = after
+      continue
+    }
+
+    (body, next) = cut_outside(after, rule_end)
+    for selector in split_outside(selectors, ",").filter_map(text => read_selector(text)) {
+      for declaration in declarations_in(body) { rules.push((copy selector, copy declaration)) }
+    }
+
+    rest = next else ""
+  }
+
+  rules
+}
+
+fn declarations_in(css: Str) -> List<Declaration> {
+  split_outside(css.lower_ascii(), ";").filter_map(text => {
+    (name, some(rest)) = text.cut(':') else return none
+    (value, mark) = rest.cut('!')
+    Declaration {
+      property: try Property.from_name(name.trim()),
+      value: value.trim(),
+      is_important: mark is not none,
+    }
+  })
+}
+
+// Returns none for a selector that asks about anything but the element's name, id and classes.
+fn read_selector(text: Str) -> Selector? {
+  plain = text.trim_prefix("*")
+  if text.is_empty() or not plain.bytes.all(c => css_syntax.is_ident_byte(c) or c is '.' | '#') {
+    return none
+  }
+
+  var selector = Selector { name: none }
+  for part in plain.replace(".", " .").replace("#", " #").words() {
+    if part.strip_prefix(".") is some(class) {
+      selector.classes.push(class)
+    } else if part.strip_prefix("#") is some(id) {
+      selector.ids.push(id)
+    } else {
+      selector.name = part.lower_ascii()
+    }
+  }
+
+  selector
+}
+
+fn Selector.strength(self) -> (Size, Size, Bool) { (@ids.size, @classes.size, @name is not none) }
+
+fn Selector.matches(self, tag: Tag) -> Bool {
+  (@name is none or @name == tag.name)
+    and @ids.all(id => tag.get("id") == id)
+    and @classes.all(class => (tag.get("class") else "").words().has(class))
+}
