@@ -157,3 +157,8 @@ test is_read {
 test "a style sheet that's only for printing hides nothing" {
   expect read(`<svg><style media="print">line{display:none}</style><line/></svg>`).size == 1
 }
+
+test "an eye that's pasted in as an <svg> of its own is read at its place and size" {
+  eye = `<svg x="20" y="10" width="6" height="6" viewBox="0 0 600 600"><line x2="600"/></svg>`
+  expect read("<svg>{eye}</svg>") == [Stroke { points: [point(20, 10), point(26, 10)] }]
+}
