@@ -162,3 +162,28 @@ test "an eye that's pasted in as an <svg> of its own is read at its place and si
   eye = `<svg x="20" y="10" width="6" height="6" viewBox="0 0 600 600"><line x2="600"/></svg>`
   expect read("<svg>{eye}</svg>") == [Stroke { points: [point(20, 10), point(26, 10)] }]
 }
+
+// Where an inner <svg> with these attributes puts its point (1, 2), on a page that's 200 by 100.
+fn placed(attributes: Str) -> Text {
+  page = each("viewBox='0 0 200 100' width='9cm'", "width='200' height='100'")
+  at = read("<svg {page}><svg {attributes}><line x1='1' y1='2'/></svg></svg>")[0].points[0]
+  "{at.x.round_to(2)} {at.y.round_to(2)}"
+}
+
+// These are the answers that a browser gives.
+test placed {
+  ""                           => "1 2"
+  `x="5" y="-7"`               => "6 -5"
+  `viewBox="0 0 200 100"`      => "1 2"
+  `viewBox="0 0 20 10"`        => "10 20"
+  `x="10%" y="10%" width="50%" viewBox="0 0 10 10"` => "30 30"
+  `width="40" height="20" viewBox="10 20 10 10"` => "-8 -36"
+  `width="20" height="40" viewBox="0,0,10,10"` => "2 14"
+  `width="40" height="20" viewBox="0 0 10 10" preserveAspectRatio="none"` => "4 4"
+  `width="40" height="20" viewBox="0 0 10 10" preserveAspectRatio="xMaxYMin"` => "22 4"
+  `width="40" height="20" viewBox="0 0 10 10" preserveAspectRatio="xMinYMax slice"` => "4 -12"
+  `width="1in" height="72pt" viewBox="0 0 1 1"` => "96 192"
+  `width="25.4mm" height="100px" viewBox="0 0 2 2"` => "48 98"
+  `x="1" transform="scale(2)"` => "4 4"
+  `width="auto" height="10" viewBox="0 0 10 10"` => "96 2"
+}
