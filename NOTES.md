@@ -34,6 +34,7 @@ None.
 - A sketch's colors and line widths are ignored, and so is anything that's hidden by `display` or
   `visibility`. A style sheet's rule counts if it picks elements by their own name, id or classes,
   and isn't inside `@media` or the like.
+- An `<svg>` inside another is placed and scaled as a browser does it, but isn't cut off at its edges.
 - A stroke that strays more than the outline's longer side from its middle is dropped.
 - Details are cut off at the tile's edge. A small closed one, such as an eye, is filled and keeps its
   shape, and is left out if it doesn't fit.

@@ -6,9 +6,10 @@ import ./sketch { BadSketch, Stroke }
 import ./svg_numbers
 import ./svg_path
 import ./svg_style { Styles }
+import ./svg_viewport { Viewport }
 
-// What a group passes on to the elements inside it.
-type Context { onto_page: Affine = Affine {}, is_visible: Bool = true }
+// What a group passes on to the elements inside it. There's no viewport until the first <svg>.
+type Context { onto_page: Affine = Affine {}, is_visible: Bool = true, viewport: Viewport? = none }
 
 pub fn read(source: Str) -> List<Stroke> {
   tokens = tokens_of(source)
@@ -85,7 +86,19 @@ fn add_element(edit strokes: List<Stroke>, tag: Tag, outer: Context, styles: Sty
     }
   }
 
-  if tag.name is "svg" | "g" | "a" | "switch" { Context { onto_page, is_visible } } else { none }
+  match tag.name {
+    "svg" => {
+      viewport = if outer.viewport is some(around) {
+        around.inside(tag)
+      } else {
+        Viewport.of_page(tag)
+      }
+
+      Context { onto_page: onto_page.after(viewport.onto_outer), is_visible, viewport }
+    }
+    "g" | "a" | "switch" => Context { ..outer, onto_page, is_visible }
+    else => none
+  }
 }
 
 // A <rect> is left out, since it's nearly always the page's background and would be taken for the
@@ -112,8 +125,7 @@ fn pair(tag: Tag, x: Str, y: Str) -> Point { point(length(tag, x), length(tag, y
 // SVG takes a length that's left out to be 0.
 fn length(tag: Tag, name: Str) -> F64 {
   text = tag.get(name) else return 0
-  text.trim().trim_suffix("px").to_float()
-    else fail svg_numbers.expected("a number for {name}", text)
+  svg_numbers.pixels(text) else fail svg_numbers.expected("a number for {name}", text)
 }
 
 fn listed_points(tag: Tag) -> List<Point> {

@@ -45,6 +45,27 @@ pub fn read_all(text: Str) -> List<F64> {
   numbers
 }
 
+table Unit | per_inch: F64 {
+  px       | 96.0
+  pt       | 72.0
+  pc       | 6.0
+  mm       | 25.4
+  cm       | 2.54
+  inch     | 1.0
+}
+
+// A length that's a plain number, or has a unit of a fixed size.
+pub fn pixels(length: Str) -> F64? {
+  text = length.trim()
+  for unit in Unit.all {
+    if text.strip_suffix(unit.name[..2]) is some(number) {
+      return (try number.to_float()) * (Unit.px.per_inch / unit.per_inch)
+    }
+  }
+
+  text.to_float()
+}
+
 pub fn expected(what: Str, rest: Str) -> BadSketch {
   found: Text = if rest.is_empty() { "the end" } else { "\"{rest.first_bytes(12)}\"" }
   BadSketch { message: "expected {what}, but found {found}" }
