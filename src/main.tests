@@ -112,3 +112,10 @@ test "an SVG file that's cut short is refused" with scenarios {
       == CommandResult { exit_code: 1, stderr: "interlock: the file ends before its </svg>\n" }
   })
 }
+
+test "an eye in a list of points is filled if it ends where it began" with scenarios {
+  with_tool(() => {
+    write_file("eyed", kite + "\n3 0\n3.5 0\n3.5 0.5\n3 0.5\n3 0\n")
+    expect run_command("eyed {briefly}").stdout.count("Z' fill='#22303c'") == 3
+  })
+}
