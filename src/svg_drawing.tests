@@ -187,3 +187,17 @@ test placed {
   `x="1" transform="scale(2)"` => "4 4"
   `width="auto" height="10" viewBox="0 0 10 10"` => "96 2"
 }
+
+test "a detail is closed if it comes back to its start, however it's written" (x: i8, y: i8) {
+  at = "{F64(x) / 70.0} {F64(y) / 70.0}"
+  (detail, is_closed) = each(
+    ("<path d='M{at} l.1 0 .2 .3z'/>", true),
+    ("<path d='M{at} l.1 0 .2 .3 -.3 -.3'/>", true),
+    ("<path d='M{at} a.1 .1 0 0 1 .2 0a.1 .1 0 0 1 -.2 0'/>", true),
+    ("<path d='M{at} c.3 0 0 .3 0 0'/>", true),
+    ("<polyline points='{at} 3 3 3 4 {at}'/>", true),
+    ("<path d='M{at} l.1 0 .2 .3 -.3 -.2'/>", false),
+    ("<path d='M{at} h.1 h-.1'/>", false),
+  )
+  expect Sketch(read("<svg><circle r='9'/>{detail}</svg>")).details[0].is_closed == is_closed
+}
