@@ -37,7 +37,7 @@ None.
 - An `<svg>` inside another is placed and scaled as a browser does it, but isn't cut off at its edges.
 - A stroke that strays more than the outline's longer side from its middle is dropped.
 - Details are cut off at the tile's edge. A small closed one, such as an eye, is filled and keeps its
-  shape, and is left out if it doesn't fit.
+  shape, and is left out if it doesn't fit. A stroke that ends where it began counts as closed.
 - The sketch and the tiles in the small panels all have one scale. Each field holds about 36 tiles.
 - A tile's outline is written to a hundredth of a pixel, or finer if it would touch itself.
 - Copies that share an edge never share a color.

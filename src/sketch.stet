@@ -35,7 +35,7 @@ pub fn Sketch.new(strokes: [Stroke]) -> Sketch {
 
   // A stroke that strays far from the outline is a frame or a signature.
   details = others
-    .map(stroke => Stroke { ..stroke, points: snapped(standardized(stroke.points, bounds)) })
+    .map(stroke => detail(stroke, bounds))
     .filter(stroke => stroke.points.all(p => p.max_abs_component() <= 1.0))
   Sketch { outline, details }
 }
@@ -52,6 +52,13 @@ fn outline_index(strokes: [Stroke]) -> Size {
   }
 
   fail no_outline()
+}
+
+// A stroke that goes around and ends where it began is closed, whether or not the file says so.
+fn detail(stroke: Stroke, outline: Bounds) -> Stroke {
+  points = snapped(standardized(stroke.points, outline))
+  comes_back = points.size > 3 and points.first() == points.last()
+  Stroke { points, is_closed: stroke.is_closed or comes_back }
 }
 
 fn standardized(points: [Point], outline: Bounds) -> List<Point> {
