@@ -42,6 +42,11 @@ test "an ellipse has its center and both its radii" {
   expect bounds == plane.Bounds { low: point(3, 5), high: point(7, 7) }
 }
 
+test "a shape's lengths may have units" {
+  expect read(`<svg><circle cx="6pc" r="2.54cm"/></svg>`)
+    == read(`<svg><circle cx="96" r="96"/></svg>`)
+}
+
 test "a mistake names its element" {
   expect read(`<svg><circle r="5%"/></svg>`) fails BadSketch {
     message: `in <circle>: expected a number for r, but found "5%"`,
