@@ -1,7 +1,24 @@
 # Notes
 
 ## Open questions about the spec
-None.
+1. Should a frame or a background that's drawn as a path be skipped? Only `<rect>` is. A path around
+   the whole page, as icon sets have, encloses the most and is tiled, even if it has no paint or an
+   opacity of 0. The other way is to skip what has no paint, which needs fills and strokes to be read.
+2. Should more of SVG be read, or refused? These are passed over with no warning, and can change which
+   line is the outline: `<use>` clones and `<rect>`, a transform that's set by CSS,
+   `transform-origin`, a page that's stretched by `preserveAspectRatio="none"`, and hiding by a rule
+   such as `.layer path` or by a DOCTYPE's entity. Every child of a `<switch>` is read, and not just
+   one. Refusing such files would also turn away many that work today.
+3. What's the area of an outline that crosses itself? Its tiles are scaled to an area in which a loop
+   counts each time it's circled, and opposite loops cancel. So a kite that's traced twice is 12.7%
+   from its best tile, and 0.01% if it's traced once. The other way is to use only its outer edge.
+4. Does rule 5 cover a resized copy that's rounded when it's saved? Today that's another sketch, and
+   the search may find other tiles for it. Copies of a bat that were saved to three decimal places had
+   a third tile at 1.92% or at 2.23%. Coarser snapping would make that rarer, but can't rule it out.
+5. Should more effort never give a worse tile? Each effort searches afresh, so a sea urchin gets 4.50%
+   at quick and 6.94% at normal. The other way is to rank the lower efforts' tiles as well.
+6. Does rule 6 cover the shell? Only `-o` is checked. `> sketch` empties the sketch before the command
+   starts, and `>> sketch` adds the picture to it. Only the second could be refused.
 
 ## Rules that must always hold
 1. Copies of my tile cover the page, with no gaps and no overlaps.
@@ -15,7 +32,7 @@ None.
 8. The same sketch and options give the same picture, however fast or busy my computer is.
 
 ## Other rules
-- A sketch is an SVG file or a list of points. An SVG file that's cut short is refused.
+- A sketch is an SVG file or a list of points, in UTF-8. An SVG file that's cut short is refused.
 - If several strokes enclose the most, to within a millionth, the first is the outline.
 - What a stroke encloses counts once, whichever way and however often it's circled. For a stroke that
   crosses itself, that's measured to about 1%.

@@ -32,7 +32,9 @@ file, and with 3 if the picture couldn't be written.
 ## The sketch
 Draw the outline as one line, in an SVG file. The line that encloses the most is taken as the
 outline, and the others are details. Paths, polygons, polylines, lines, circles and ellipses are
-read, with their transforms. Rectangles, text, images and `<use>` clones are ignored.
+read, with their `transform` attributes. Hidden layers, rectangles, text, images, `<use>` clones and
+CSS transforms are ignored. Remove or hide any frame that's drawn as a path, or it'll be taken for
+the outline.
 
 A text file will also do. It has `x y` or `x,y` on each line, with y running down the page. A blank
 line ends a stroke, and `#` starts a comment.
@@ -69,7 +71,7 @@ leave no gaps and no overlaps. The theorem itself isn't proved here, so that ste
 
 **The command**
 - It saves a file only after the system has said that it isn't the file that the sketch was read
-  from.
+  from. That covers `-o`, and not the shell's `>` or `>>`.
 - Reading the sketch and searching for tiles come to an end, whatever the sketch and the options.
   So does every other loop, though the one that fills a field might do so by running out of memory.
 - Making the picture never uses the clock or a random number.
@@ -92,11 +94,13 @@ checked numbers is only tested.
   0.02 of a percentage point.
 - That the sketch's size and place don't change the picture. A sketch's points are snapped to about
   a millionth of its size, which hides the rounding in a scaled or moved copy. A point that's all
-  but on the line between two steps could still snap either way, and so change the ranking.
+  but on the line between two steps could still snap either way, and so change the ranking. So can
+  saving a resized copy with only a few decimal places.
 - That the picture and the printed ranking show the chosen tiles, in the proved order.
 - How soon the command ends, that a field needs only so many copies, and that it ends with a picture
   or a reason and not a crash.
 - That runs on a busy computer give the same picture.
 - That the system knows the sketch by its other names, such as a link.
 - Reading the sketch, drawing the picture, and coloring the copies.
-- That the search finds good tiles. It samples corner positions, so it may miss the best of all.
+- That the search finds good tiles. It samples corner positions, so it may miss the best of all, and
+  more effort sometimes gives a worse tile.
