@@ -62,7 +62,8 @@ type Failure = would_overwrite | write_failed(Text)
 fn run(options: Options) {
   claim before io.save_or_print(_, _) { would_overwrite_sketch returned false }
 
-  // What's drawn is the ranking of all that the search put forward.
+  // What's drawn is the ranking of all that the search put forward, at the effort that was named.
+  claim before search.candidates(_, _, effort) { effort == options.effort }
   claim before candidate.rank(tried, count) {
     count == options.top
       and any search.candidates(_, _, _) returned found { identical(found, tried) }

@@ -11,7 +11,7 @@ import ./track { Track, lap }
 
 // How hard to look, for each scheme. The corners are first tried at `stops` places around the
 // outline. The best `seeds` of those layouts are improved, and the best `finalists` are polished.
-// A tile has about `points` points.
+// A tile has about `points` points. The rows go from least effort to most.
 pub table Effort | stops: Int | seeds: Size | finalists: Size | points: Int {
   quick          | 12         | 3           | 2               | 60
   normal         | 30         | 40          | 8               | 150
@@ -25,6 +25,23 @@ pub fn candidates(outline: Track, schemes: [Scheme], effort: Effort) -> List<Can
     scheme => Search { outline, scheme, fitter: Fitter(scheme), effort }.run(),
   )
   found.join([])
+}
+
+// Nothing calls this, which only states the rule. If less effort gives a tile, then more effort
+// does too, and its first is at least as near.
+pub fn more_effort_is_never_worse(
+  outline: Track,
+  schemes: [Scheme],
+  less: Effort,
+  more: Effort,
+  count: Int,
+) -> Bool {
+  require Int(less) <= Int(more), count >= 1
+  claim result
+
+  before = candidate.rank(candidates(outline, schemes, less), count)
+  after = candidate.rank(candidates(outline, schemes, more), count)
+  before.is_empty() or (after.size > 0 and after[0].distance <= before[0].distance)
 }
 
 type Search { outline: read Track, scheme: Scheme, fitter: Fitter, effort: Effort }
