@@ -15,9 +15,7 @@
 4. Does rule 5 cover a resized copy that's rounded when it's saved? Today that's another sketch, and
    the search may find other tiles for it. Copies of a bat that were saved to three decimal places had
    a third tile at 1.92% or at 2.23%. Coarser snapping would make that rarer, but can't rule it out.
-5. Should more effort never give a worse tile? Each effort searches afresh, so a sea urchin gets 4.50%
-   at quick and 6.94% at normal. The other way is to rank the lower efforts' tiles as well.
-6. Does rule 6 cover the shell? Only `-o` is checked. `> sketch` empties the sketch before the command
+5. Does rule 6 cover the shell? Only `-o` is checked. `> sketch` empties the sketch before the command
    starts, and `>> sketch` adds the picture to it. Only the second could be refused.
 
 ## Rules that must always hold
@@ -30,6 +28,8 @@
 7. Whatever I sketch, at any effort and with any schemes, the command ends by itself, with a picture
    or a reason.
 8. The same sketch and options give the same picture, however fast or busy my computer is.
+9. With the same sketch and schemes, more effort never gives a first tile that's farther from my
+   sketch.
 
 ## Other rules
 - A sketch is an SVG file or a list of points, in UTF-8. An SVG file that's cut short is refused.
@@ -42,7 +42,7 @@
 - An outline that only touches itself counts as crossing, since it couldn't be cut out in one piece.
 - A shape that already tiles, such as a brick, takes about as long as the fish at the same effort.
 - A tile that's within 2% of a better one that's shown is left out as a look-alike, whatever its scheme.
-- Each scheme puts forward at most 2, 8 or 32 tiles, by the effort, so fewer than `-n` may be shown.
+- Each scheme puts forward at most 2, 10 or 42 tiles, by the effort, so fewer than `-n` may be shown.
 - The search steers away from tips and clefts sharper than 30 degrees. The ranking ignores them.
 - An outline that's left open is closed with a straight line. Separate strokes are never joined.
 - A sketch may cross itself, as when the pen overshoots. It's refused if it encloses no area, or if

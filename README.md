@@ -24,7 +24,7 @@ size, when the two have the same area.
 | `-o FILE` | Save the SVG, which is otherwise printed. |
 | `-n N` | Show up to N tiles. The default is 4. |
 | `--scheme NAME` | Try only the schemes that you name. `--help` lists them. |
-| `--effort NAME` | `quick`, `normal` (about a second) or `thorough` (a few seconds). |
+| `--effort NAME` | `quick`, `normal` (about a second) or `thorough` (several seconds). Each ranks the lower efforts' tiles along with its own. |
 
 It exits with 1 if no tile can be made of the sketch, with 2 for a wrong option or an unreadable
 file, and with 3 if the picture couldn't be written.
@@ -68,6 +68,8 @@ leave no gaps and no overlaps. The theorem itself isn't proved here, so that ste
 - A tile is left out only if it was judged a look-alike of one that's shown and is at least as near,
   or if `-n` tiles are shown that are all at least as near. No tile that's shown was judged a
   look-alike of one above it.
+- With the same sketch and schemes, more effort never gives a first tile whose measured distance is
+  greater, and never gives no tile where less effort gave one.
 
 **The command**
 - It saves a file only after the system has said that it isn't the file that the sketch was read
@@ -102,5 +104,4 @@ checked numbers is only tested.
 - That runs on a busy computer give the same picture.
 - That the system knows the sketch by its other names, such as a link.
 - Reading the sketch, drawing the picture, and coloring the copies.
-- That the search finds good tiles. It samples corner positions, so it may miss the best of all, and
-  more effort sometimes gives a worse tile.
+- That the search finds good tiles. It samples corner positions, so it may miss the best of all.

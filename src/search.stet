@@ -18,8 +18,18 @@ pub table Effort | stops: Int | seeds: Size | finalists: Size | points: Int {
   thorough       | 40         | 200         | 32              | 200
 }
 
-// Every candidate that's worth ranking, in no order.
+// Every candidate that's worth ranking. A harder search can miss a tile that an easier one finds,
+// so the lower efforts' tiles are there too. They come later, and so lose a tie.
 pub fn candidates(outline: Track, schemes: [Scheme], effort: Effort) -> List<Candidate> {
+  var found = List<Candidate>()
+  for each_effort in reverse Effort.all {
+    if Int(each_effort) <= Int(effort) { found.append(found_at(outline, schemes, each_effort)) }
+  }
+
+  found
+}
+
+fn found_at(outline: Track, schemes: [Scheme], effort: Effort) -> List<Candidate> {
   found = parallel.map(
     schemes,
     scheme => Search { outline, scheme, fitter: Fitter(scheme), effort }.run(),

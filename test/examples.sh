@@ -14,7 +14,7 @@ diff - rankings <<'END'
 fish, quick: half-turn 2.66% half-turn-flip 2.74% half-turn 2.90% flip-across 2.95%
 fish, normal: crossed-flips 2.43% half-turn 2.60% half-turn-flip 2.73% crossed-flips 2.75%
 bird, quick: crossed-flips 2.46% half-turn 2.48% half-turn 3.18% sixth-turn-other 3.42%
-bird, normal: half-turn 2.30% half-turn 2.42% crossed-flips 2.44% half-turn 2.49%
+bird, normal: half-turn 2.30% half-turn 2.42% crossed-flips 2.44% crossed-flips 2.46%
 cat, quick: half-turn-flip 3.04% half-turn 3.41% half-turn 3.44% crossed-flips 3.45%
 cat, normal: half-turn-flip 2.48% half-turn-flip 3.02% half-turn 3.11% crossed-flips 3.37%
 END

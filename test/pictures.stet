@@ -12,7 +12,7 @@ const cat: Str = embed "../examples/cat.svg"
 fn check(name: Str, drawing: Str, effort: Str) {
   program = Env.get("PROGRAM") else panic("stet test sets it")
   io.save("sketch", drawing)
-  svg = exec.output("{program} sketch -n 320 --effort {any_argument(effort)}", timeout: 10m)
+  svg = exec.output("{program} sketch -n 420 --effort {any_argument(effort)}", timeout: 10m)
   (count, faults) = (picture.rows(svg).size, picture.faults(svg))
   if count < 10 or not faults.is_empty() {
     fail error.other("{name}, {effort}: {count} tiles, {faults}")
