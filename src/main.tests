@@ -119,3 +119,26 @@ test "an eye in a list of points is filled if it ends where it began" with scena
     expect run_command("eyed {briefly}").stdout.count("Z' fill='#22303c'") == 3
   })
 }
+
+const fish: Str = embed "../examples/fish.svg"
+
+test "a frame that can't be seen leaves the fish's picture as it is" with scenarios {
+  frame = each(
+    `<path d="M0 0h400v320H0z" fill="none" stroke="none"/>`,
+    `<style>.box { stroke: none }</style><path class="box" d="M0 0h400v320H0z"/>`,
+    `<g opacity="0"><path d="M5 5h390v310H5z" fill="red"/></g>`,
+  )
+  with_tool(() => {
+    write_file("fish", fish)
+    write_file("framed", fish.replace("<circle", frame + "<circle"))
+    drawn = run_command("fish {briefly}")
+    expect drawn.exit_code == 0 and run_command("framed {briefly}") == drawn
+  })
+}
+
+test "a drawing that paints nothing at all is still tiled" with scenarios {
+  with_tool(() => {
+    write_file("unpainted", "<svg fill='none'><path d='M0 0l4-2 6 2-6 3z'/></svg>")
+    expect run_command("unpainted {briefly}") == run_command("kite {briefly}")
+  })
+}
