@@ -206,3 +206,83 @@ test "a detail is closed if it comes back to its start, however it's written" (x
   )
   expect Sketch(read("<svg><circle r='9'/>{detail}</svg>")).details[0].is_closed == is_closed
 }
+
+// Whether a shape in a group is read along with a plain one, given a style sheet and the attributes
+// of the group and the shape.
+fn is_painted(css: Str, group: Str, shape: Str) -> Bool {
+  plain = "<circle r='1' style='fill:red'/>"
+  read("<svg>{plain}<g {group}><path d='M0 0h9v9z' {shape}/></g><style>{css}</style></svg>").size
+    == 2
+}
+
+// These are the answers that a browser gives.
+test is_painted {
+  "", "", ""                                         => true
+  "", "", `fill="none"`                              => false
+  "", "", `stroke="none"`                            => true
+  "", "", `fill="none" stroke="red"`                 => true
+  "", "", `fill=" None " stroke="NONE"`              => false
+  "", "", `fill="none" stroke=""`                    => false
+  "", `fill="none"`, ""                              => false
+  "", `fill="none"`, `fill="white"`                  => true
+  "", `fill="none"`, `fill="inherit"`                => false
+  "", `fill="none"`, `style="fill:unset"`            => false
+  "", `fill="none"`, `style="fill:revert"`           => false
+  "", `fill="none"`, `style="fill:initial"`          => true
+  "", `fill="none"`, `stroke="red" style="stroke:"`  => true
+  "", `stroke="red"`, `fill="none"`                  => true
+  "", `stroke="red"`, `fill="none" stroke="inherit"` => true
+  "", `stroke="red"`, `style="fill:none;stroke:initial"` => false
+  "", "", `fill="red" style="fill:none"`             => false
+  "", "", `fill="none" style="fill:url(#a) none"`    => true
+  `.a{fill:none}`, "", `class="a" fill="red"`        => false
+  `.a{fill:none}`, `class="a"`, `fill="red"`         => true
+  `.a{fill:none}.b{stroke:red}`, `class="b"`, `class="a"` => true
+  `.a{fill:red}.b{fill:none}`, "", `class="b a"`     => false
+  `#a{fill:red}path{fill:none}`, "", `id="a"`        => true
+  `*{fill:none}`, "", `fill="red"`                   => false
+  `g{fill:none!important}`, `style="fill:red"`, ""   => false
+  "", "", `opacity="0"`                              => false
+  "", "", `opacity="0.00"`                           => false
+  "", "", `opacity="-1"`                             => false
+  "", "", `style="opacity:0%"`                       => false
+  "", "", `style="opacity:.0"`                       => false
+  "", "", `opacity="0.01"`                           => true
+  "", "", `opacity="0" style="opacity:1"`            => true
+  "", `opacity="0"`, `opacity="1" stroke="red"`      => false
+  `#a{opacity:0}`, `id="a"`, ""                      => false
+}
+
+test "only none and an opacity of 0 count as no paint" {
+  shape =
+    each(`fill="transparent"`, `fill-opacity="0"`, `fill="none" stroke="red" stroke-width="0"`)
+  expect is_painted("", "", shape)
+}
+
+// Some of these would be refused if they could be seen.
+test "no shape that paints nothing changes what's read, however it's written" {
+  shape = each(
+    "<path d='M0 0h400v320H0z' ATTRIBUTES/>",
+    "<path d='M90 150h9v9zm20 0h9' ATTRIBUTES></path>",
+    "<polygon points='0 0 900 0 0' ATTRIBUTES/>",
+    "<circle r='50%' ATTRIBUTES/>",
+    "<ellipse rx='1e999' ry='1' ATTRIBUTES/>",
+    "<line x2='9' transform='rotate(9deg)' ATTRIBUTES/>",
+  )
+  added = each(
+    shape.replace("ATTRIBUTES", "stroke='none'"),
+    shape.replace("ATTRIBUTES", "style='fill:red;opacity:0'"),
+    shape.replace("ATTRIBUTES", "id='a'") + "<style>#a\{stroke:none}</style>",
+    "<a stroke='none'><svg>{shape}</svg></a>",
+    "<svg opacity='0' width='1em'><g fill='red' opacity='1'>{shape}</g></svg>",
+  )
+  before = each("<path d=\"M30", "<circle", "</svg>")
+  expect read(fish.replace(before, added + before)) == read(fish)
+}
+
+test "if no shape that's read paints anything, they all count" {
+  shapes = "<path d='M0 0h9v9z' fill='none'/><g opacity='0'><circle r='1'/></g>"
+  unread = each("", "<rect/>", "<path/>", "<polygon/>", "<circle r='9' visibility='hidden'/>")
+  expect read("<svg>{shapes}{unread}</svg>")[..2]
+    == read("<svg><path d='M0 0h9v9z'/><circle r='1'/></svg>")
+}
