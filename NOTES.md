@@ -1,21 +1,18 @@
 # Notes
 
 ## Open questions about the spec
-1. Should a frame or a background that's drawn as a path be skipped? Only `<rect>` is. A path around
-   the whole page, as icon sets have, encloses the most and is tiled, even if it has no paint or an
-   opacity of 0. The other way is to skip what has no paint, which needs fills and strokes to be read.
-2. Should more of SVG be read, or refused? These are passed over with no warning, and can change which
+1. Should more of SVG be read, or refused? These are passed over with no warning, and can change which
    line is the outline: `<use>` clones and `<rect>`, a transform that's set by CSS,
    `transform-origin`, a page that's stretched by `preserveAspectRatio="none"`, and hiding by a rule
    such as `.layer path` or by a DOCTYPE's entity. Every child of a `<switch>` is read, and not just
    one. Refusing such files would also turn away many that work today.
-3. What's the area of an outline that crosses itself? Its tiles are scaled to an area in which a loop
+2. What's the area of an outline that crosses itself? Its tiles are scaled to an area in which a loop
    counts each time it's circled, and opposite loops cancel. So a kite that's traced twice is 12.7%
    from its best tile, and 0.01% if it's traced once. The other way is to use only its outer edge.
-4. Does rule 5 cover a resized copy that's rounded when it's saved? Today that's another sketch, and
+3. Does rule 5 cover a resized copy that's rounded when it's saved? Today that's another sketch, and
    the search may find other tiles for it. Copies of a bat that were saved to three decimal places had
    a third tile at 1.92% or at 2.23%. Coarser snapping would make that rarer, but can't rule it out.
-5. Does rule 6 cover the shell? Only `-o` is checked. `> sketch` empties the sketch before the command
+4. Does rule 6 cover the shell? Only `-o` is checked. `> sketch` empties the sketch before the command
    starts, and `>> sketch` adds the picture to it. Only the second could be refused.
 
 ## Rules that must always hold
@@ -30,6 +27,7 @@
 8. The same sketch and options give the same picture, however fast or busy my computer is.
 9. With the same sketch and schemes, more effort never gives a first tile that's farther from my
    sketch.
+10. Adding a shape that paints nothing to a drawing that I can see never changes the picture.
 
 ## Other rules
 - A sketch is an SVG file or a list of points, in UTF-8. An SVG file that's cut short is refused.
@@ -51,6 +49,8 @@
 - A sketch's colors and line widths are ignored, and so is anything that's hidden by `display` or
   `visibility`. A style sheet's rule counts if it picks elements by their own name, id or classes,
   and isn't inside `@media` or the like.
+- As in a browser, the fill is black and the stroke is `none` unless something sets them, groups pass
+  both on, and an opacity below 0 is 0. A mistake in a shape that paints nothing is ignored with it.
 - An `<svg>` inside another is placed and scaled as a browser does it, but isn't cut off at its edges.
 - A stroke that strays more than the outline's longer side from its middle is dropped.
 - Details are cut off at the tile's edge. A small closed one, such as an eye, is filled and keeps its

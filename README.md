@@ -33,8 +33,12 @@ file, and with 3 if the picture couldn't be written.
 Draw the outline as one line, in an SVG file. The line that encloses the most is taken as the
 outline, and the others are details. Paths, polygons, polylines, lines, circles and ellipses are
 read, with their `transform` attributes. Hidden layers, rectangles, text, images, `<use>` clones and
-CSS transforms are ignored. Remove or hide any frame that's drawn as a path, or it'll be taken for
-the outline.
+CSS transforms are ignored.
+
+So is a shape that paints nothing: one whose fill and stroke are both `none`, or that has an
+`opacity` of 0, itself or on a group around it. If no shape paints anything, they're all used.
+Anything else counts as painted, even `transparent` or a `fill-opacity` of 0. So a white or a visible
+frame that's drawn as a path is taken for the outline, unless you remove or hide it.
 
 A text file will also do. It has `x y` or `x,y` on each line, with y running down the page. A blank
 line ends a stroke, and `#` starts a comment.
@@ -103,5 +107,6 @@ checked numbers is only tested.
   or a reason and not a crash.
 - That runs on a busy computer give the same picture.
 - That the system knows the sketch by its other names, such as a link.
-- Reading the sketch, drawing the picture, and coloring the copies.
+- Reading the sketch, which includes leaving out the shapes that paint nothing.
+- Drawing the picture, and coloring the copies.
 - That the search finds good tiles. It samples corner positions, so it may miss the best of all.

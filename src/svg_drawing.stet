@@ -5,16 +5,28 @@ import ./plane { Affine, Point, point }
 import ./sketch { BadSketch, Stroke }
 import ./svg_numbers
 import ./svg_path
-import ./svg_style { Styles }
+import ./svg_style { Paint, Styles }
 import ./svg_viewport { Viewport }
 
 // What a group passes on to the elements inside it. There's no viewport until the first <svg>.
-type Context { onto_page: Affine = Affine {}, is_visible: Bool = true, viewport: Viewport? = none }
+type Context {
+  onto_page: Affine = Affine {},
+  is_visible: Bool = true,
+  paint: Paint = Paint {},
+  viewport: Viewport? = none,
+}
 
+// A shape that paints nothing is left out, unless that would leave no line at all.
 pub fn read(source: Str) -> List<Stroke> {
   tokens = tokens_of(source)
   styles = Styles(tokens)
+  painted = strokes_in(tokens, styles, needs_paint: true)
+  if painted.any(stroke => stroke.points.size >= 2) { return painted }
 
+  strokes_in(tokens, styles, needs_paint: false)
+}
+
+fn strokes_in(tokens: [Token], styles: Styles, needs_paint: Bool) -> List<Stroke> {
   // There's an entry for each open element, which is none if what it holds isn't drawn.
   var open: List<Context?> = [Context {}], strokes = List<Stroke>()
   for token in tokens {
@@ -23,8 +35,14 @@ pub fn read(source: Str) -> List<Stroke> {
 
     var inner: Context? = none
     if open[open.size - 1] is some(outer) and styles.value(tag, :display) != "none" {
-      inner = add_element(edit strokes, tag, outer, styles) catch problem {
-        fail BadSketch { message: "in <{tag.name}>: {problem.message}" }
+      paint = outer.paint.inside(tag, styles)
+
+      // What's in a group may have a fill or a stroke of its own, but can't undo its opacity.
+      may_paint = paint.has_opacity and (paint.has_fill or paint.has_stroke or is_group(tag))
+      if may_paint or not needs_paint {
+        inner = add_element(edit strokes, tag, Context { ..outer, paint }, styles) catch problem {
+          fail BadSketch { message: "in <{tag.name}>: {problem.message}" }
+        }
       }
     }
 
@@ -33,6 +51,8 @@ pub fn read(source: Str) -> List<Stroke> {
 
   strokes
 }
+
+fn is_group(tag: Tag) -> Bool { tag.name is "svg" | "g" | "a" | "switch" }
 
 // The tokenizer forgives a file that's cut short, which may have lost the outline itself.
 fn tokens_of(source: Str) -> List<Token> {
@@ -86,19 +106,11 @@ fn add_element(edit strokes: List<Stroke>, tag: Tag, outer: Context, styles: Sty
     }
   }
 
-  match tag.name {
-    "svg" => {
-      viewport = if outer.viewport is some(around) {
-        around.inside(tag)
-      } else {
-        Viewport.of_page(tag)
-      }
+  if not is_group(tag) { return none }
+  if tag.name != "svg" { return Context { ..outer, onto_page, is_visible } }
 
-      Context { onto_page: onto_page.after(viewport.onto_outer), is_visible, viewport }
-    }
-    "g" | "a" | "switch" => Context { ..outer, onto_page, is_visible }
-    else => none
-  }
+  viewport = if outer.viewport is some(around) { around.inside(tag) } else { Viewport.of_page(tag) }
+  Context { ..outer, onto_page: onto_page.after(viewport.onto_outer), is_visible, viewport }
 }
 
 // A <rect> is left out, since it's nearly always the page's background and would be taken for the

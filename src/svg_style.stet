@@ -1,8 +1,8 @@
-// Finds an element's `display` and `visibility`, wherever the file sets them.
+// Finds the properties that decide whether an element can be seen, wherever the file sets them.
 import html { Tag, Token }
 import html/css_syntax { cut_outside, split_outside }
 
-pub type Property = display | visibility
+pub type Property = display | visibility | opacity | fill | stroke
 
 type Declaration { property: Property, value: Text, is_important: Bool }
 
@@ -45,6 +45,29 @@ pub fn Styles.value(self, tag: Tag, property: Property) -> Text? {
   tag.get(property.name).map(value => value.trim().lower_ascii())
 }
 
+// Whether an element's fill and stroke are anything but none, and whether it and the groups around
+// it all have an opacity above 0. The defaults are a browser's.
+pub data Paint { has_fill: Bool = true, has_stroke: Bool = false, has_opacity: Bool = true }
+
+// The paint of an element that's inside a group with this paint.
+pub fn Paint.inside(self, tag: Tag, styles: Styles) -> Paint {
+  opacity = styles.value(tag, :opacity)?.trim_suffix("%").to_float() else 1.0
+  Paint {
+    has_fill: is_paint(styles.value(tag, :fill), @has_fill, initially: Paint {}.has_fill),
+    has_stroke: is_paint(styles.value(tag, :stroke), @has_stroke, initially: Paint {}.has_stroke),
+    has_opacity: @has_opacity and opacity > 0.0,
+  }
+}
+
+fn is_paint(value: Text?, inherited: Bool, initially: Bool) -> Bool {
+  match value else "" {
+    "none" => false
+    "" | "inherit" | "unset" | "revert" => inherited
+    "initial" => initially
+    else => true
+  }
+}
+
 const rule_start = ascii_set("\{;")
 const rule_end = ascii_set("}")
 
@@ -74,6 +97,7 @@ fn declarations_in(css: Str) -> List<Declaration> {
   split_outside(css.lower_ascii(), ";").filter_map(text => {
     (name, some(rest)) = text.cut(':') else return none
     (value, mark) = rest.cut('!')
+    if value.is_blank() { return none }
     Declaration {
       property: try Property.from_name(name.trim()),
       value: value.trim(),
