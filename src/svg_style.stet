@@ -9,8 +9,9 @@ type Declaration { property: Property, value: Text, is_important: Bool }
 // A selector such as `g.layer#top`. Without a name, it's for any element.
 type Selector { name: Text?, ids: List<Text> = [], classes: List<Text> = [] }
 
-// The rules in a file's <style> elements, with the strongest last.
-pub type Styles { rules: List<(Selector, Declaration)> = [] }
+// The rules in a file's <style> elements, with the strongest last. A file may have a class for each
+// of thousands of shapes, so `by_key` has the positions of the rules under each selector's key.
+pub type Styles { rules: List<(Selector, Declaration)>, by_key: Map<Text, List<Size>> }
 
 pub fn Styles.new(tokens: [Token]) -> Styles {
   var css = "", is_in_style = false
@@ -23,7 +24,10 @@ pub fn Styles.new(tokens: [Token]) -> Styles {
     }
   }
 
-  Styles { rules: rules_in(css_syntax.strip_comments(css)).sorted_by(rule => rule.0.strength()) }
+  rules = rules_in(css_syntax.strip_comments(css)).sorted_by(rule => rule.0.strength())
+  var by_key = Map<Text, List<Size>>()
+  for position, rule in rules { by_key.get_or_insert(rule.0.key(), []).push(position) }
+  Styles { rules, by_key }
 }
 
 fn opens_screen_style(tag: Tag) -> Bool {
@@ -35,7 +39,8 @@ fn opens_screen_style(tag: Tag) -> Bool {
 // An element's own value, in lower case. Its style overrides the rules, and they override its
 // attribute, except that what's important overrides all that isn't.
 pub fn Styles.value(self, tag: Tag, property: Property) -> Text? {
-  from_rules = @rules.filter_map(rule => if rule.0.matches(tag) { copy rule.1 } else { none })
+  positions = keys_of(tag).flat_map(key => copy (@by_key.get(key) else return [])).sorted()
+  from_rules = positions.filter(at => @rules[at].0.matches(tag)).map(at => copy @rules[at].1)
   own = declarations_in(css_syntax.strip_comments(tag.get("style") else ""))
   all = (from_rules + own).filter(each_one => each_one.property == property)
   if (all.last_where(each_one => each_one.is_important) else all.last()) is some(winner) {
@@ -128,6 +133,13 @@ fn read_selector(text: Str) -> Selector? {
 }
 
 fn Selector.strength(self) -> (Size, Size, Bool) { (@ids.size, @classes.size, @name is not none) }
+
+// An id or a class that an element must have to match, or else "".
+fn Selector.key(self) -> Text { @ids.first() else @classes.first() else "" }
+
+fn keys_of(tag: Tag) -> List<Str> {
+  ["", tag.get("id") else ""] + (tag.get("class") else "").words().list()
+}
 
 fn Selector.matches(self, tag: Tag) -> Bool {
   (@name is none or @name == tag.name)
