@@ -10,6 +10,12 @@ pub fn Spot.plus(self, other: Spot) -> Spot { spot(@x + other.x, @y + other.y) }
 
 pub fn Spot.minus(self, other: Spot) -> Spot { spot(@x - other.x, @y - other.y) }
 
+pub fn Spot.dot(self, other: Spot) -> Int { @x * other.x + @y * other.y }
+
+pub fn Spot.cross(self, other: Spot) -> Int { @x * other.y - @y * other.x }
+
+pub fn Spot.in_steps(self) -> Point { point(F64(@x), F64(@y)) }
+
 // The grid's y axis is at 90 degrees to its x axis if it's square, and at 60 if it's triangular.
 // A turn by a third or a sixth only takes whole numbers to whole numbers on the triangular one.
 pub table Grid | y_axis_x: F64 | y_axis_y: F64 {
