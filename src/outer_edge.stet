@@ -25,11 +25,11 @@ pub fn of(ring: [Point]) -> List<Point> {
   var first_visits = Map<Spot, Size>()
   for visit, at in spots { _ = first_visits.get_or_insert(at, visit) }
 
-  Network { pieces, ends } = Network(drawn)
-  stops = walk.around(pieces).map(leg => {
-    at = leg.first_point()
-    corner = leg.first_corner() else return Stop { at, visit: none, is_junction: true }
-    Stop { at, visit: first_visits.get(corner), is_junction: ends.get(corner) != 2 }
+  pieces = pieces_of(drawn)
+  stops = walk.around(pieces.keys()).map(leg => Stop {
+    at: leg.first_point(),
+    visit: if leg.first_corner() is some(corner) { first_visits.get(corner) } else { none },
+    side: pieces.get(undirected(leg.side)) else panic("the walk keeps to the pieces"),
   })
 
   in_pen_order(trimmed(stops)).map(stop => {
@@ -57,16 +57,13 @@ fn touches_itself(ring: [Side]) -> Bool {
   touching is not none
 }
 
-// The drawn sides, cut wherever they pass a corner, so that lines which touched in the drawing
-// still do after rounding. Each piece is there once. `ends` counts how often each corner ends a
-// piece of a different side, which is twice unless something else touches the line there.
-data Network { pieces: List<Side>, ends: Map<Spot, Int> }
-
-fn Network.new(drawn: [Side]) -> Network {
+// Cuts the sides wherever they pass a corner, so that lines which touched in the drawing still do
+// after rounding. Each piece is there once, with the number of the first side that drew it.
+fn pieces_of(drawn: [Side]) -> Map<Side, Size> {
   distinct = Set.of(drawn.map(side => undirected(side))).keys()
   index = SideIndex(distinct)
-  var pieces = Set<Side>(), ends = Map<Spot, Int>()
-  for side in distinct {
+  var pieces = Map<Side, Size>()
+  for number, side in distinct {
     var corners: List<Spot> = [side.from, side.to]
     for other in index.near(side.from.in_steps(), side.to.in_steps()) {
       for at in [distinct[other].from, distinct[other].to] {
@@ -77,12 +74,11 @@ fn Network.new(drawn: [Side]) -> Network {
     corners.sort_by(at => (side.heading().dot(at), at.x, at.y))
     corners.dedup()
     for i in 1..corners.size {
-      pieces.add(undirected(Side { from: corners[i - 1], to: corners[i] }))
-      for at in corners[i - 1..=i] { ends.increment(at) }
+      _ = pieces.get_or_insert(undirected(Side { from: corners[i - 1], to: corners[i] }), number)
     }
   }
 
-  Network { pieces: pieces.keys(), ends }
+  pieces
 }
 
 fn undirected(side: Side) -> Side {
@@ -90,8 +86,8 @@ fn undirected(side: Side) -> Side {
 }
 
 // A point of the edge, in steps. `visit` is where the ring first has it, and is none for a
-// crossing.
-data Stop { at: Point, visit: Size?, is_junction: Bool }
+// crossing. `side` is the number of the piece that the edge goes on along.
+data Stop { at: Point, visit: Size?, side: Size }
 
 // Takes off the whiskers, which have no width, and the points that other lines left along a side.
 fn trimmed(stops: [Stop]) -> List<Stop> {
@@ -124,7 +120,10 @@ fn is_needless(before: Stop, stop: Stop, after: Stop) -> Bool {
   (coming, going) = (stop.at - before.at, after.at - stop.at)
   longest = max(max(coming.length(), going.length()), (coming + going).length())
   is_in_line = coming.cross(going).abs() <= F64(sides.slack) * longest
-  is_in_line and (stop.is_junction or coming.dot(going) <= 0.0)
+
+  // A point partway along a straight stretch stays if it was there the first time that was drawn.
+  is_original = stop.visit == 0 or (stop.side - before.side).abs() == 1
+  is_in_line and (coming.dot(going) <= 0.0 or not is_original)
 }
 
 // Starts where the pen was first, and goes the way that it went. So an outline that's retraced

@@ -33,6 +33,12 @@ test "a whisker is cut off, wherever the walk comes to it" {
   expect has_edge([0, 0, 9, 0, 1, 1, 9, 9, 1, 1, 9, 0, 0, 9], [0, 0, 9, 0, 0, 9])
 }
 
+test "a straight stretch keeps the points of its first lap, and gets none from other lines" {
+  lap: List<F64> = [1, 1, 2, 2, 7, 7, 0, 7, 0, 0]
+  expect has_edge(lap + [3, 3, 4, 4, 5, 5, 1, 5, 2, 2, 1, 3], lap)
+  expect has_edge([0, 0, 3, 3, 1, 5, 3, 3, 7, 7, 0, 7], [0, 0, 7, 7, 0, 7])
+}
+
 test "a line that shuts nothing in has no edge" {
   expect of(ring_of([0, 0, 3, 1, 21, 7, 21, 0, 21, 7])) == []
   expect of(ring_of([0, 0, 0, 0, 1, 0])) == [] and of(ring_of([2, 2, 2, 2, 2, 2])) == []

@@ -16,7 +16,7 @@ fn Share.is_before(self, other: Share) -> Bool {
 fn Share.float(self) -> F64 { F64(@part) / F64(@whole) }
 
 // The walk joins `side` at `start`, and follows it as far as the next leg.
-pub type Leg { side: Side, start: Share }
+pub type Leg { pub readonly side: Side, start: Share }
 
 pub fn Leg.first_point(self) -> Point { @point_at(@start.float()) }
 
