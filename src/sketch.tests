@@ -1,3 +1,5 @@
+import /test/flood
+
 fn stroke(pairs: [(F64, F64)]) -> Stroke { Stroke { points: pairs.map(((x, y)) => point(x, y)) } }
 
 test "the largest stroke becomes the outline, centered and one unit wide" {
@@ -105,4 +107,64 @@ test "loops that run opposite ways enclose as much as they would apart" (
     square = stroke([(0, 0), (side * scale, 0), (side * scale, side * scale), (0, side * scale)])
     expect outline_index([eight, square]) == larger
   }
+}
+
+type Place = Int where 0 <= it <= 6
+
+test "a scribble's outline has the area that a flood leaves dry" (corners: [(Place, Place); 8]) {
+  // The wedge fixes the sketch's size at 8, and gives it an area.
+  line =
+    stroke([(0.0, 0.0), (8.0, 0.0), (8.0, 1.0)] + corners[..].map(((x, y)) => (F64(x), F64(y))))
+  points = line.points[..3] + line.points[..1] + line.points[3..]
+  area = plane.signed_area(Sketch([Stroke { points }]).outline)
+  expect (64.0 * area - flood.dry_area(points)).abs() < 1e-3
+}
+
+type Corner = Int where 0 <= it <= 7
+type Tenths = Int where 0 <= it <= 10
+
+// The pen goes along a side or toward the middle, by so many tenths of the way.
+type Flourish = along(Tenths) | back(Tenths) | inward(Tenths) | through_middle(Corner)
+
+const compass = [(1, 0), (1, 1), (0, 1), (-1, 1), (-1, 0), (-1, -1), (0, -1), (1, -1)]
+
+test "lines inside an outline, or along it again, make no difference to its Sketch" (
+  reaches: [Digit; 8],
+  is_mirrored: Bool,
+  flourishes: [Flourish; 6],
+) {
+  mirror = point(if is_mirrored { -1.0 } else { 1.0 }, 1)
+  star =
+    List.filled_by(8, i => point(F64(compass[i].0), F64(compass[i].1)) * F64(reaches[i]) * mirror)
+  middle = point(0, 0)
+
+  var points = star + star[..1], corner = 0
+  for flourish in flourishes {
+    next = match flourish {
+      :along(_) => (corner + 1) % 8
+      :back(_) => (corner + 7) % 8
+      :inward(_) => corner
+      :through_middle(other) => other
+    }
+
+    points.extend(match flourish {
+      :along(tenths) | :back(tenths) => [star[corner].mix(star[next], F64(tenths) / 10.0)]
+      :inward(tenths) => [star[corner].mix(middle, F64(tenths) / 10.0)]
+      :through_middle(_) => [middle]
+    })
+
+    points.push(star[next])
+    corner = next
+  }
+
+  eye = stroke([(-0.1, 0), (0.1, 0), (0, 0.1)])
+  expect Sketch([eye, Stroke { points: points + [middle] }])
+    == Sketch([eye, Stroke { points: star }])
+}
+
+test "an outline that's traced again, either way, is still the outline, point for point" {
+  lap = stroke([(0, 0), (1, 3), (2, 6), (7, 7), (5, 4), (9, 1)]).points
+  again = each(copy lap, lap[..1] + lap.reversed(), lap[..2] + lap[..2].reversed())
+  eye = stroke([(2, 2), (3, 2), (2, 3)])
+  expect Sketch([eye, Stroke { points: lap + again }]) == Sketch([eye, Stroke { points: lap }])
 }
