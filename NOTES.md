@@ -6,13 +6,10 @@
    `transform-origin`, a page that's stretched by `preserveAspectRatio="none"`, and hiding by a rule
    such as `.layer path` or by a DOCTYPE's entity. Every child of a `<switch>` is read, and not just
    one. Refusing such files would also turn away many that work today.
-2. What's the area of an outline that crosses itself? Its tiles are scaled to an area in which a loop
-   counts each time it's circled, and opposite loops cancel. So a kite that's traced twice is 12.7%
-   from its best tile, and 0.01% if it's traced once. The other way is to use only its outer edge.
-3. Does rule 5 cover a resized copy that's rounded when it's saved? Today that's another sketch, and
+2. Does rule 5 cover a resized copy that's rounded when it's saved? Today that's another sketch, and
    the search may find other tiles for it. Copies of a bat that were saved to three decimal places had
    a third tile at 1.92% or at 2.23%. Coarser snapping would make that rarer, but can't rule it out.
-4. Does rule 6 cover the shell? Only `-o` is checked. `> sketch` empties the sketch before the command
+3. Does rule 6 cover the shell? Only `-o` is checked. `> sketch` empties the sketch before the command
    starts, and `>> sketch` adds the picture to it. Only the second could be refused.
 
 ## Rules that must always hold
@@ -28,23 +25,28 @@
 9. With the same sketch and schemes, more effort never gives a first tile that's farther from my
    sketch.
 10. Adding a shape that paints nothing to a drawing that I can see never changes the picture.
+11. Lines that my outline draws inside its own outer edge, or along it again, change neither its area
+    nor the edge that distances are measured from.
 
 ## Other rules
 - A sketch is an SVG file or a list of points, in UTF-8. An SVG file that's cut short is refused.
 - If several strokes enclose the most, to within a millionth, the first is the outline.
-- What a stroke encloses counts once, whichever way and however often it's circled. For a stroke that
-  crosses itself, that's measured to about 1%.
+- What a stroke encloses is the area inside its outer edge.
 - To measure its distance, a tile is scaled to the sketch's area and laid on it, center on center.
   The distance is the root mean square of the gap from each outline to the other, as a share of the
   square root of that area. The gap is taken at about 4,000 evenly spaced places on each outline.
-- An outline that only touches itself counts as crossing, since it couldn't be cut out in one piece.
+- A tile's outline that only touches itself counts as crossing, since it couldn't be cut out in one piece.
 - A shape that already tiles, such as a brick, takes about as long as the fish at the same effort.
 - A tile that's within 2% of a better one that's shown is left out as a look-alike, whatever its scheme.
 - Each scheme puts forward at most 2, 10 or 42 tiles, by the effort, so fewer than `-n` may be shown.
 - The search steers away from tips and clefts sharper than 30 degrees. The ranking ignores them.
 - An outline that's left open is closed with a straight line. Separate strokes are never joined.
-- A sketch may cross itself, as when the pen overshoots. It's refused if it encloses no area, or if
-  its loops run opposite ways and cancel so nearly that no distance can be measured.
+- A sketch's outline is refused if it encloses no area. Its lines touch if they come within about two
+  billionths of its size.
+- A whisker, where the pen goes out and comes back along the same line, is cut off the outline. Such a
+  line stays if it joins two loops, and then counts in the distance once for each of its sides.
+- A curve is read as 24 straight lines, and an arc as 48. Retracing it in other pieces gives slightly
+  different lines, and the outer edge follows whichever is outside.
 - A sliver that's thinner than about a millionth of its length may be refused as having no area.
 - A sketch's colors and line widths are ignored, and so is anything that's hidden by `display` or
   `visibility`. A style sheet's rule counts if it picks elements by their own name, id or classes,

@@ -40,6 +40,11 @@ So is a shape that paints nothing: one whose fill and stroke are both `none`, or
 Anything else counts as painted, even `transparent` or a `fill-opacity` of 0. So a white or a visible
 frame that's drawn as a path is taken for the outline, unless you remove or hide it.
 
+An outline may cross or retrace itself. It's closed with a straight line, and then taken by its outer
+edge, as if you'd cut it out with scissors. Every loop counts once, along with any hole that it shuts
+in, and loops that meet only at a point are all kept. The lines inside are dropped. That edge is what
+the tiles are bent toward and measured from, and what the picture shows as your outline.
+
 A text file will also do. It has `x y` or `x,y` on each line, with y running down the page. A blank
 line ends a stroke, and `#` starts a comment.
 
@@ -95,6 +100,8 @@ checked numbers is only tested.
   sight. This is tested on random tiles of every scheme. It's also tested on the SVG as it's
   written, edge by edge, for the fish at quick effort, the bird at normal and the cat at thorough.
   Rounding there may leave paired edges up to a fiftieth of a pixel apart.
+- Finding an outline's outer edge. Its area is compared with a flood of the page on random scribbles,
+  and outlines with inner lines and retracings added are compared with the plain ones.
 - The distance itself, and judging what's a look-alike. Distances are measured again from the
   SVG, for those three pictures and for stars with up to 60 spikes, and agree with their captions to
   0.02 of a percentage point.

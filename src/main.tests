@@ -79,8 +79,8 @@ test "each kind of failure has its message and exit code" with scenarios {
     write_file("line", "0 0\n1 1\n2 2\n")
     expect run_command("line")
       == CommandResult { exit_code: 1, stderr: "interlock: the outline encloses no area\n" }
-    write_file("scribble", "0 0\n1 0\n1 1\n0 1\n".repeat(1440))
-    expect run_command("scribble {briefly}") == CommandResult {
+    write_file("dumbbell", "0 0\n1 1\n50 1\n51 0\n51 2\n50 1\n1 1\n0 2\n")
+    expect run_command("dumbbell {briefly}") == CommandResult {
       exit_code: 1,
       stderr: "interlock: every tile that was tried crosses itself\n",
     }
@@ -95,13 +95,14 @@ test "each kind of failure has its message and exit code" with scenarios {
   })
 }
 
-test "a figure eight that's traced over and over is refused with a reason" with scenarios {
+test "a figure eight that's traced over and over is drawn as if it were traced once"
+    with scenarios {
   with_tool(() => {
-    write_file("eight", "0 0\n1 1\n1 0\n0 1\n".repeat(1440) + "0 0\n1 1\n1 0\n0 1.00000001\n")
-    expect run_command("eight {briefly}") == CommandResult {
-      exit_code: 1,
-      stderr: "interlock: the outline's loops run opposite ways, and their areas cancel out\n",
-    }
+    lap = "0 0\n1 1\n1 0\n0 1\n"
+    write_file("once", lap)
+    write_file("eight", lap.repeat(1440) + "0 0\n1 1\n1 0\n0 1.00000001\n")
+    (once, eight) = (run_command("once {briefly}"), run_command("eight {briefly}"))
+    expect eight.exit_code == 0 and eight.stderr == once.stderr
   })
 }
 

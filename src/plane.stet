@@ -13,45 +13,6 @@ pub fn signed_area(ring: [Point]) -> F64 {
   twice / 2.0
 }
 
-// The area that a ring goes around, whichever way and however many times. It's exact for a ring
-// that doesn't cross itself, and is otherwise measured along rows, to about a hundredth.
-pub fn enclosed_area(ring: [Point]) -> F64 {
-  plain = signed_area(ring).abs()
-  if ring.size <= 3 or not plain.is_finite() { return plain }
-
-  Bounds { low, high } = Bounds.around(ring)
-  spacing = (high.y - low.y) / F64(area_rows)
-  var covered = 0.0, forward = 0.0, backward = 0.0
-  for row in 0..area_rows {
-    // A row that's off center won't lie along a level side, where the last bits would decide.
-    var turns = 0, from = 0.0
-    for (x, direction) in crossings(ring, low.y + spacing * (F64(row) + 0.4871)) {
-      if turns != 0 { covered += x - from }
-      if turns == 1 { forward += x - from }
-      if turns == -1 { backward += x - from }
-      (turns, from) = (turns + direction, x)
-    }
-  }
-
-  goes_around_once = max(forward, backward) >= (1.0 - 1e-9) * covered
-  if goes_around_once { plain } else { covered * spacing }
-}
-
-const area_rows = 128
-
-// Where a ring crosses a level line, from left to right, with 1 or -1 for the way that it's going.
-fn crossings(ring: [Point], y: F64) -> List<(F64, Int)> {
-  var found = List<(F64, Int)>()
-  for i, a in ring {
-    b = ring[if i + 1 == ring.size { 0 } else { i + 1 }]
-    if (a.y > y) != (b.y > y) {
-      found.push((a.mix(b, (y - a.y) / (b.y - a.y)).x, if b.y > y { 1 } else { -1 }))
-    }
-  }
-
-  found.sorted_by(crossing => crossing.0)
-}
-
 // Whether a point is inside a ring, by the even-odd rule.
 pub fn contains(ring: [Point], at: Point) -> Bool {
   var is_inside = false
@@ -109,6 +70,8 @@ pub fn Bounds.squared_gap(self, at: Point) -> F64 {
 }
 
 pub fn Bounds.longer_side(self) -> F64 { (@high - @low).max_abs_component() }
+
+pub fn Bounds.area(self) -> F64 { (@high.x - @low.x) * (@high.y - @low.y) }
 
 // The center of the area that a ring encloses, which mustn't be 0.
 pub fn centroid(ring: [Point]) -> Point {

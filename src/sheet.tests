@@ -128,19 +128,27 @@ test "any row of blocks is drawn" (columns: [(Blocks, Blocks); 2], scheme: Schem
   expect svg.contains("#tile1") and picture.faults(svg) == []
 }
 
-// Only the nudge keeps the two loops' areas from canceling. With one lap more than the track has
-// marks, the search sees what looks like a single lap, and still finds tiles.
-test "a figure eight is drawn or refused with a reason, however nearly it cancels" {
+// Only the nudge keeps the two loops' signed areas from canceling. With one lap more than the track
+// has marks, a search along the whole line would see what looks like a single lap.
+test "a figure eight is drawn, however nearly it cancels" {
   set_time_limit(120s)
   height = each(1.0, 0.01, 0.00001)
   eight = [point(0, 0), point(1, height), point(1, 0), point(0, height)]
   var points = List.filled(each(1, track.lap + 1), copy eight[..]).join([])
   points[3].y += 2.2 * 0.1.powi(each(1..=9))
-  drawing = Sketch([Stroke { points }]) catch _ { return }
+  drawing = Sketch([Stroke { points }])
   schemes = [Scheme.half_turn, :crossed_flips, :sixth_turn]
   best = candidate.rank(search.candidates(Track(drawing), schemes, :quick), 2)
   svg = draw(drawing, best)
-  expect not svg.contains("NaN") and picture.rows(svg).all(row => row.outline_fault() is none)
+  expect not best.is_empty() and not svg.contains("NaN")
+  expect picture.rows(svg).all(row => row.outline_fault() is none)
+}
+
+test "a fish in one line is shown by its outer edge, and its distances are from that" {
+  line = svg_path.read("M55 -10 25 10 10 10 0 0 10 -10 25 -10 55 10")
+  drawing = Sketch(line)
+  svg = draw(drawing, candidate.rank(search.candidates(Track(drawing), [:half_turn], :quick), 2))
+  expect picture.faults(svg) == [] and picture.rows(svg)[0].sketch.words().count() == 9
 }
 
 // A body with a row of legs on each side, which are longer than they're far apart.

@@ -1,4 +1,5 @@
 // The illustrator's drawing, brought to a standard size, place and direction.
+import ./outer_edge
 import ./plane { Bounds, Point, point }
 
 // One line of the drawing, in the drawing's own units.
@@ -7,25 +8,24 @@ pub data Stroke { points: List<Point>, is_closed: Bool = false }
 // Why a drawing can't be used, in words for the person who drew it.
 pub data BadSketch { message: Text }
 
-// The outline has a positive area, and its bounds are centered on 0 with a longer side of 1.
-// The details are the other strokes, such as an eye or the rays of a fin.
+// The outline is a stroke's outer edge. It has a positive area, and its bounds are centered on 0
+// with a longer side of 1. The details are the other strokes, such as an eye or the rays of a fin.
 pub type Sketch { pub readonly outline: List<Point>, pub readonly details: List<Stroke> }
 
 // Below this share of its bounding square, an outline's area can't be told from rounding error.
 const least_area = 1e-9
-
-// Loops that all but cancel put the center of area far off the page, and tiles are laid there. Past
-// this many times the area's square root, their distance in millionths wouldn't fit in an Int.
-const farthest_center = 9e12
 
 // The outline is the stroke that encloses the most.
 pub fn Sketch.new(strokes: [Stroke]) -> Sketch {
   if strokes.any(stroke => stroke.points.any(p => not p.is_finite())) { fail too_large() }
 
   var others = strokes.filter(stroke => stroke.points.size >= 2)
-  largest = others.remove(outline_index(others))
-  bounds = Bounds.around(largest.points)
-  as_drawn = standardized(largest.points, bounds)
+  Largest { index, edge } = largest(others)
+  if edge.is_empty() { fail no_area() }
+
+  others.remove(index)
+  bounds = Bounds.around(edge)
+  as_drawn = standardized(edge, bounds)
   var outline = snapped(as_drawn)
 
   // Snapping can give a straight line an area, and can take a sliver's away.
@@ -40,18 +40,32 @@ pub fn Sketch.new(strokes: [Stroke]) -> Sketch {
   Sketch { outline, details }
 }
 
+// A stroke's position in the drawing, and its outer edge.
+data Largest { index: Size, edge: List<Point> }
+
 // Of strokes that enclose as much as each other, such as two wings, it's the first. The last bits
 // of their areas depend on where they were drawn, and mustn't decide.
-fn outline_index(strokes: [Stroke]) -> Size {
-  areas = strokes.map(stroke => plane.enclosed_area(stroke.points))
-  if areas.any(area => not area.is_finite()) { fail too_large() }
+const as_much = 0.999_999
 
-  most = areas.max() else fail no_outline()
-  for index, stroke in strokes {
-    if stroke.points.size >= 3 and areas[index] >= 0.999_999 * most { return index }
+fn largest(strokes: [Stroke]) -> Largest {
+  rooms = strokes.map(stroke => Bounds.around(stroke.points).area())
+  var measured = List<(Largest, F64)>(), most = 0.0
+  for index in List.filled_by(strokes.size, i => i).sorted_by(i => -rooms[i]) {
+    // Shading can be slow to untangle, and needn't be if its bounds are too small for it to win.
+    if strokes[index].points.size < 3 or rooms[index] < as_much * most { continue }
+    if not rooms[index].is_finite() { fail too_large() }
+
+    edge = outer_edge.of(strokes[index].points)
+    area = plane.signed_area(edge).abs()
+    if not area.is_finite() { fail too_large() }
+
+    most = max(most, area)
+    measured.push((Largest { index, edge }, area))
   }
 
-  fail no_outline()
+  contenders =
+    measured.filter_map(((stroke, area)) => if area >= as_much * most { stroke } else { none })
+  contenders.min_by(stroke => stroke.index) else fail no_outline()
 }
 
 // A stroke that goes around and ends where it began is closed, whether or not the file says so.
@@ -80,14 +94,10 @@ fn snap(value: F64) -> F64 {
 
 fn check_area(outline: [Point]) {
   area = plane.signed_area(outline)
-  if area.is_nan() or area.abs() < least_area {
-    fail BadSketch { message: "the outline encloses no area" }
-  }
-
-  if plane.centroid(outline).length() > farthest_center * area.abs().sqrt() {
-    fail BadSketch { message: "the outline's loops run opposite ways, and their areas cancel out" }
-  }
+  if area.is_nan() or area.abs() < least_area { fail no_area() }
 }
+
+fn no_area() -> BadSketch { BadSketch { message: "the outline encloses no area" } }
 
 fn no_outline() -> BadSketch {
   BadSketch { message: "there's no outline, which needs at least three points" }

@@ -93,7 +93,7 @@ test "no scribble inside an outline is taken for it, however it winds" (
 ) {
   scribble = stroke(List.filled(laps, corners[..].map(((x, y)) => (F64(x), F64(y)))).join([]))
   body = stroke([(-130, -130), (130, -130), (130, 130), (-130, 130)])
-  expect outline_index([scribble, body]) == 1
+  expect largest([scribble, body]).index == 1
 }
 
 test "loops that run opposite ways enclose as much as they would apart" (
@@ -105,7 +105,7 @@ test "loops that run opposite ways enclose as much as they would apart" (
   side = (a * a + b * b).sqrt()
   for (scale, larger) in [(0.98, 0), (1.02, 1)] {
     square = stroke([(0, 0), (side * scale, 0), (side * scale, side * scale), (0, side * scale)])
-    expect outline_index([eight, square]) == larger
+    expect largest([eight, square]).index == larger
   }
 }
 

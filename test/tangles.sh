@@ -13,7 +13,7 @@ expect_first() {
 
 # A fish in one line, a kite that's traced twice, a brick with half a lap more, and two bow ties.
 expect_first '1\.94' 55 -10  25 10  10 10  0 0  10 -10  25 -10  55 10
-expect_first '0\.02' 0 0  10 5  0 25  -10 5  0 0  10 5  0 25  -10 5
+expect_first '0\.00' 0 0  10 5  0 25  -10 5  0 0  10 5  0 25  -10 5
 expect_first '0\.00' 0 0  30 0  30 20  0 20  0 0  30 0  30 20
 expect_first '0\.0[0-9]' 0 0  10 10  10 0  0 10
 expect_first '0\.[0-9][0-9]' 0 0  10 10  10 0  0 10.1
