@@ -50,8 +50,8 @@ fn touches_itself(ring: [Side]) -> Bool {
   index = SideIndex(ring)
   touching = parallel.find_where(ring, side => {
     near = index.near(side.from.in_steps(), side.to.in_steps())
-    near.count(other => ring[other].from == side.from) > 1
-      or near.any(other => side.passes(ring[other].from) or side.crosses(ring[other]))
+    near.count(other => other.from == side.from) > 1
+      or near.any(other => side.passes(other.from) or side.crosses(other))
   })
 
   touching is not none
@@ -66,7 +66,7 @@ fn pieces_of(drawn: [Side]) -> Map<Side, Size> {
   for number, side in distinct {
     var corners: List<Spot> = [side.from, side.to]
     for other in index.near(side.from.in_steps(), side.to.in_steps()) {
-      for at in [distinct[other].from, distinct[other].to] {
+      for at in [other.from, other.to] {
         if side.passes(at) { corners.push(at) }
       }
     }

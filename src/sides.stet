@@ -1,4 +1,5 @@
 // The sides of a drawn line on a grid of whole numbers, and a quick way to find those near a place.
+import sorted
 import ./grid { Spot }
 import ./plane { Bounds, Point, point }
 
@@ -11,6 +12,8 @@ pub const slack = 2
 pub data Side { from: Spot, to: Spot }
 
 pub fn Side.heading(self) -> Spot { @to.minus(@from) }
+
+fn Side.middle(self) -> Point { @from.plus(@to).in_steps() / 2.0 }
 
 pub fn Side.reversed(self) -> Side { Side { from: @to, to: @from } }
 
@@ -30,39 +33,41 @@ pub fn Side.crosses(self, other: Side) -> Bool {
     and other.leftness(@from).sign() * other.leftness(@to).sign() < 0
 }
 
-// A tree of boxes, each around a run of sides that follow one another in a list.
-pub type SideIndex { first: Size, count: Size, box: TiltedBox, halves: List<SideIndex> }
+// A tree of boxes, each around some sides that are close together. Only the leaves hold sides.
+pub type SideIndex { box: TiltedBox, halves: List<SideIndex> = [], sides: List<Side> = [] }
 
 const most_in_leaf = 8
 
-pub fn SideIndex.new(sides: [Side], first: Size = 0) -> SideIndex {
+pub fn SideIndex.new(take sides: List<Side>) -> SideIndex { tree_of(edit sides) }
+
+fn tree_of(edit sides: [Side]) -> SideIndex {
   require sides.size > 0
   decreases sides.size
 
-  middle = sides.size / 2
-  halves: List<SideIndex> = if sides.size <= most_in_leaf {
-    []
-  } else {
-    [SideIndex(sides[..middle], first), SideIndex(sides[middle..], first + middle)]
-  }
+  box = TiltedBox(sides)
+  if sides.size <= most_in_leaf { return SideIndex { box, sides: copy sides } }
 
-  SideIndex { first, count: sides.size, box: TiltedBox(sides), halves }
+  (middle, direction) = (sides.size / 2, box.parting_direction(sides))
+  sorted.select_nth(
+    edit sides,
+    middle,
+    (a, b) => direction.dot(a.middle()) < direction.dot(b.middle()),
+  )
+  SideIndex { box, halves: [tree_of(edit sides[..middle]), tree_of(edit sides[middle..])] }
 }
 
-// The position of each side that comes within the slack of a segment, and of some others, in order.
-pub fn SideIndex.near(self, from: Point, to: Point) -> List<Size> {
-  var found = List<Size>()
+// Each side that comes within the slack of a segment, and some others, always in the same order.
+pub fn SideIndex.near(self, from: Point, to: Point) -> List<Side> {
+  var found = List<Side>()
   @add_near(edit found, from.mix(to, 0.5), (to - from) / 2.0)
   found
 }
 
-fn SideIndex.add_near(self, edit found: List<Size>, middle: Point, half: Point) {
+fn SideIndex.add_near(self, edit found: List<Side>, middle: Point, half: Point) {
   if not @box.meets(middle, half) { return }
 
+  found.extend(@sides)
   for part in @halves { part.add_near(edit found, middle, half) }
-  if @halves.is_empty() {
-    for position in @first..@first + @count { found.push(position) }
-  }
 }
 
 // Upright boxes around an urchin's slanted spines would all overlap. `center` and `half_size` are
@@ -70,12 +75,10 @@ fn SideIndex.add_near(self, edit found: List<Size>, middle: Point, half: Point) 
 type TiltedBox { axis: Point, center: Point, half_size: Point }
 
 fn TiltedBox.new(sides: [Side]) -> TiltedBox {
-  start = sides[0].from.in_steps()
-  farthest = sides.max_by(side => (side.to.in_steps() - start).length_squared())
-    else panic("it has a first side")
-  axis = (farthest.to.in_steps() - start).normalize() else point(1, 0)
+  longest = sides.max_by(side => side.heading().dot(side.heading())) else panic("it has sides")
+  axis = longest.heading().in_steps().normalize() else point(1, 0)
 
-  var low = along(axis, start), high = low
+  var low = along(axis, longest.middle()), high = low
   for side in sides {
     (from, to) = (along(axis, side.from.in_steps()), along(axis, side.to.in_steps()))
     (low, high) = (low.min(from).min(to), high.max(from).max(to))
@@ -84,6 +87,18 @@ fn TiltedBox.new(sides: [Side]) -> TiltedBox {
   // One step more than the slack covers the rounding of these floats.
   margin = point(1, 1) * F64(slack + 1)
   TiltedBox { axis, center: Bounds { low, high }.center(), half_size: (high - low) / 2.0 + margin }
+}
+
+// Along the axis or across it, whichever the sides are more spread out in, beyond their own
+// lengths.
+fn TiltedBox.parting_direction(self, sides: [Side]) -> Point {
+  var spread = point(0, 0)
+  for side in sides {
+    spread += (along(@axis, side.middle()) - @center).abs()
+    spread -= along(@axis, side.heading().in_steps()).abs()
+  }
+
+  if spread.x > spread.y { @axis } else { @axis.perpendicular() }
 }
 
 // Whether the box meets the segment that reaches `half` each way from `middle`.

@@ -30,10 +30,9 @@ test "the index misses no side that a side crosses, or whose end it passes" (
   index = SideIndex(line)
   for side in line {
     near = index.near(side.from.in_steps(), side.to.in_steps())
-    expect near.is_sorted()
-    for position, other in line {
+    for other in line {
       if side.crosses(other) or side.passes(other.from) or side.from == other.to {
-        expect near.has(position)
+        expect near.has(other)
       }
     }
   }

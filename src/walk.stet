@@ -40,12 +40,12 @@ pub fn around(tangle: [Side]) -> List<Leg> {
   lowest = tangle.flat_map(side => [side.from, side.to]).min_by(at => (at.x, at.y))
     else panic("a side has ends")
   from_outside = Side { from: lowest.minus(spot(1, 0)), to: lowest }
-  first = Leg { side: from_outside, start: Share { part: 0, whole: 1 } }.next(tangle, index)
+  first = Leg { side: from_outside, start: Share { part: 0, whole: 1 } }.next(index)
 
   // Each side is joined at most once in each direction for each side that meets it.
   var legs: List<Leg> = [first]
   for _ in 0..4 * tangle.size * tangle.size {
-    next = legs[legs.size - 1].next(tangle, index)
+    next = legs[legs.size - 1].next(index)
     if next == first { return legs }
     legs.push(next)
   }
@@ -60,14 +60,14 @@ type Exit { at: Share, onto: Leg }
 // first. The last of these is longer than any side.
 const reaches = [sides.extent >> 12, sides.extent >> 6, sides.extent * 2]
 
-fn Leg.next(self, tangle: [Side], index: SideIndex) -> Leg {
+fn Leg.next(self, index: SideIndex) -> Leg {
   for reach in reaches {
     horizon = min(@start.float() + F64(reach) / @side.heading().in_steps().length(), 1.0)
     var best: Exit? = none
-    for position in index.near(@first_point(), @point_at(horizon)) {
-      for way in [tangle[position], tangle[position].reversed()] {
+    for other in index.near(@first_point(), @point_at(horizon)) {
+      for way in [other, other.reversed()] {
         exit = @exit_onto(way) else continue
-        if best is not some(other) or @prefers(exit, other) { best = exit }
+        if best is not some(rival) or @prefers(exit, rival) { best = exit }
       }
     }
 

@@ -15,6 +15,23 @@ test "$(wc -l < ranking)" -eq 4
 LC_ALL=C sort -c -s -n -k 3 ranking
 tail -n 1 traced.svg | grep -q '</svg>'
 
+# The same with half a lap more, which is closed by a line through the inside.
+{ cat traced; head -n 250000 traced; } > retraced
+timeout 120 "$PROGRAM" retraced -o retraced.svg 2> again
+diff ranking again
+cmp traced.svg retraced.svg
+
+# A spiral of 100,000 sides doesn't touch itself, and finding that out mustn't try each pair.
+awk 'function corner(i, r) { print r * ((i % 4 == 0) - (i % 4 == 2)), r * ((i % 4 == 1) - (i % 4 == 3)) }
+BEGIN {
+  for (i = 0; i < 50000; i++) corner(i, 2 * i + 2)
+  for (i = 49999; i >= 0; i--) corner(i, 2 * i + 1)
+}' > spiral
+code=0
+timeout 15 "$PROGRAM" spiral --effort quick --scheme half-turn 2> reason || code=$?
+test "$code" -eq 1
+grep -q 'every tile that was tried crosses itself' reason
+
 printf '0 0\n1 0.7\n1 0.70001\n0 0.00001\n' > sliver
 "$PROGRAM" sliver -n 1 2> ranking | tail -n 1 | grep -q '</svg>'
 
