@@ -122,7 +122,7 @@ fn is_needless(before: Stop, stop: Stop, after: Stop) -> Bool {
   is_in_line = coming.cross(going).abs() <= F64(sides.slack) * longest
 
   // A point partway along a straight stretch stays if it was there the first time that was drawn.
-  is_original = stop.visit == 0 or (stop.side - before.side).abs() == 1
+  is_original = stop.visit is some(visit) and (visit == 0 or (stop.side - before.side).abs() == 1)
   is_in_line and (coming.dot(going) <= 0.0 or not is_original)
 }
 

@@ -33,6 +33,12 @@ test "a whisker is cut off, wherever the walk comes to it" {
   expect has_edge([0, 0, 9, 0, 1, 1, 9, 9, 1, 1, 9, 0, 0, 9], [0, 0, 9, 0, 0, 9])
 }
 
+test "a whisker leaves no point where it crossed the edge" {
+  turn = Affine.rotation(F64(each(0..8)).to_radians())
+  line = ring_of([2, 0, 1, 0, 1, 1, 2, 0, 1, 0, 4, 0, 1, 1, 2, 0, 1, 2]).map(at => turn.apply(at))
+  expect of(line).all(at => line.has(at))
+}
+
 test "a straight stretch keeps the points of its first lap, and gets none from other lines" {
   lap: List<F64> = [1, 1, 2, 2, 7, 7, 0, 7, 0, 0]
   expect has_edge(lap + [3, 3, 4, 4, 5, 5, 1, 5, 2, 2, 1, 3], lap)
@@ -72,5 +78,22 @@ test "the edge goes around just what a flood leaves dry, at any angle" (
     (coming, going) = ((next - at).normalize_or_zero(), (after - next).normalize_or_zero())
     expect not plane.contains(ring, at.mix(next, 0.4871) - coming.perpendicular() * 1e-6)
     expect (coming + going).length() > 1e-4
+  }
+}
+
+type Hair = Int where -4 <= it <= 4
+
+// A hole may or may not be shut by lines that all but touch, but a loop is there either way.
+test "lines that miss each other by about the slack never lose a loop" (
+  corners: [(Place, Place, Hair, Hair); 10],
+) {
+  line = corners[..].map(((x, y, right, down)) => {
+    point(F64(x), F64(y)) + point(F64(right), F64(down)) * 4.0 / steps
+  })
+
+  edge = of(line)
+  for i in 0..144 {
+    at = point(F64(i % 12) + 0.4871, F64(i / 12) + 0.2713) / 2.0
+    if plane.contains(line, at) { expect plane.contains(edge, at) }
   }
 }
