@@ -1,24 +1,18 @@
 # Notes
 
 ## Open questions about the spec
-1. Should more of SVG be read, or refused? These are passed over with no warning, and can change which
-   line is the outline: `<use>` clones and `<rect>`, a transform that's set by CSS,
-   `transform-origin`, a page that's stretched by `preserveAspectRatio="none"`, and hiding by a rule
-   such as `.layer path` or by a DOCTYPE's entity. Every child of a `<switch>` is read, and not just
-   one. Refusing such files would also turn away many that work today.
-2. Does rule 5 cover a resized copy that's rounded when it's saved? Today that's another sketch, and
-   the search may find other tiles for it. Copies of a bat that were saved to three decimal places had
-   a third tile at 1.92% or at 2.23%. Coarser snapping would make that rarer, but can't rule it out.
-3. Does rule 6 cover the shell? Only `-o` is checked. `> sketch` empties the sketch before the command
-   starts, and `>> sketch` adds the picture to it. Only the second could be refused.
+1. Is a whisker part of the outer edge? Where the pen goes out and comes back along the same line, it
+   shuts nothing in, so it's cut off. An antenna that's drawn that way is lost, though a thin loop is
+   kept. The other way is to keep it, and then a pen that overshoots along a side would spoil a brick.
 
 ## Rules that must always hold
 1. Copies of my tile cover the page, with no gaps and no overlaps.
 2. Paired edges have the same number of points, and their move lays one exactly on the other.
 3. I'm never shown a tile whose outline crosses or touches itself, as it's written in the SVG.
 4. A tile that's nearer to my sketch is never ranked below one that's farther from it.
-5. How large I drew the sketch, and where on the page, makes no difference to a tile's distance.
-6. My sketch is never overwritten.
+5. How large I drew the sketch, and where on the page, makes no difference to a tile's distance. A
+   resized copy that was rounded when it was saved is another sketch.
+6. My sketch is never overwritten by `-o`. The shell's `>` and `>>` are my own lookout.
 7. Whatever I sketch, at any effort and with any schemes, the command ends by itself, with a picture
    or a reason.
 8. The same sketch and options give the same picture, however fast or busy my computer is.

@@ -32,13 +32,19 @@ file, and with 3 if the picture couldn't be written.
 ## The sketch
 Draw the outline as one line, in an SVG file. The line that encloses the most is taken as the
 outline, and the others are details. Paths, polygons, polylines, lines, circles and ellipses are
-read, with their `transform` attributes. Hidden layers, rectangles, text, images, `<use>` clones and
-CSS transforms are ignored.
+read, with their `transform` attributes. Hidden layers are ignored.
 
 So is a shape that paints nothing: one whose fill and stroke are both `none`, or that has an
 `opacity` of 0, itself or on a group around it. If no shape paints anything, they're all used.
 Anything else counts as painted, even `transparent` or a `fill-opacity` of 0. So a white or a visible
 frame that's drawn as a path is taken for the outline, unless you remove or hide it.
+
+These parts of SVG aren't read. There's no warning, and they can change which line is the outline:
+- `<use>` clones, `<rect>`, text and images.
+- A transform that's set by CSS, `transform-origin`, and a page that's stretched by
+  `preserveAspectRatio="none"`.
+- Hiding or painting by a rule such as `.layer path`, by one inside `@media`, or by a DOCTYPE's entity.
+- The choice that a `<switch>` makes. All of its children are read.
 
 An outline may cross or retrace itself. It's closed with a straight line, and then taken by its outer
 edge, as if you'd cut it out with scissors. Every loop counts once, along with any hole that it shuts
@@ -47,6 +53,9 @@ the tiles are bent toward and measured from, and what the picture shows as your 
 
 A text file will also do. It has `x y` or `x,y` on each line, with y running down the page. A blank
 line ends a stroke, and `#` starts a comment.
+
+A tangled outline takes longer to read: about 10 seconds for a scribble of 20,000 lines that each
+cross the page, and four times that for twice as many.
 
 Plump animals interlock best. Long, thin legs get averaged away.
 
@@ -84,7 +93,8 @@ leave no gaps and no overlaps. The theorem itself isn't proved here, so that ste
 - It saves a file only after the system has said that it isn't the file that the sketch was read
   from. That covers `-o`, and not the shell's `>` or `>>`.
 - Reading the sketch and searching for tiles come to an end, whatever the sketch and the options.
-  So does every other loop, though the one that fills a field might do so by running out of memory.
+  So does every other loop, though the one that fills a field might do so by running out of memory,
+  and the walk around a tangled outline by giving up with a crash.
 - Making the picture never uses the clock or a random number.
 
 ## What's checked on every run
@@ -107,8 +117,8 @@ checked numbers is only tested.
   0.02 of a percentage point.
 - That the sketch's size and place don't change the picture. A sketch's points are snapped to about
   a millionth of its size, which hides the rounding in a scaled or moved copy. A point that's all
-  but on the line between two steps could still snap either way, and so change the ranking. So can
-  saving a resized copy with only a few decimal places.
+  but on the line between two steps could still snap either way, and so change the ranking. A
+  resized copy that was rounded when it was saved is another sketch.
 - That the picture and the printed ranking show the chosen tiles, in the proved order.
 - How soon the command ends, that a field needs only so many copies, and that it ends with a picture
   or a reason and not a crash.
