@@ -1,9 +1,9 @@
 # Notes
 
 ## Open questions about the spec
-1. Is a whisker part of the outer edge? Where the pen goes out and comes back along the same line, it
-   shuts nothing in, so it's cut off. An antenna that's drawn that way is lost, though a thin loop is
-   kept. The other way is to keep it, and then a pen that overshoots along a side would spoil a brick.
+1. Should a very large `--draw tile` get a thinner line? Its line is a field's, in proportion, and the
+   5 mm margin is measured from the middle of that line, where the cut goes. So on a tile of more than
+   about a meter, the drawing's edge trims the line's outer side. The cut itself is whole.
 
 ## Rules that must always hold
 1. Copies of my tile cover the page, with no gaps and no overlaps.
@@ -21,6 +21,13 @@
 10. Adding a shape that paints nothing to a drawing that I can see never changes the picture.
 11. Lines that my outline draws inside its own outer edge, or along it again, change neither its area
     nor the edge that distances are measured from.
+12. Repeats laid edge to edge show no seam. Outlines, details and colors all carry on across every side.
+13. What I take away is the tile that the sheet shows at that rank, at the size that I asked for, apart
+    from a repeat's slant.
+14. Copies that share an edge never share a color, whichever colors are used.
+15. In a page, a repeat or a tile, edges that should meet are within 0.01 mm, in the numbers as written.
+16. A wrong option, a `--pick` past the end of the ranking or too many copies leaves the output file
+    as it was.
 
 ## Other rules
 - A sketch is an SVG file or a list of points, in UTF-8. An SVG file that's cut short is refused.
@@ -52,5 +59,14 @@
 - Details are cut off at the tile's edge. A small closed one, such as an eye, is filled and keeps its
   shape, and is left out if it doesn't fit. A stroke that ends where it began counts as closed.
 - The sketch and the tiles in the small panels all have one scale. Each field holds about 36 tiles.
-- A tile's outline is written to a hundredth of a pixel, or finer if it would touch itself.
-- Copies that share an edge never share a color.
+- A tile's outline is written to a hundredth of a pixel on the sheet, and to a millionth of a
+  millimeter in the other drawings, or finer if it would touch itself.
+- A length is digits, with or without a point and more digits. `1e2`, `+40` and `40mm` are refused.
+- `--color` has to be given three different colors even for a tile, which doesn't use them.
+- The copy in the middle of a page or a repeat has the first color.
+- The copies that a drawing needs are those that reach it, in whole or in part, and the middle one.
+- A repeat has the fewest tiles that it can, even if a larger one would need less slant. Of those it's
+  the least slanted, and then the squarest. A slant keeps the tile's area.
+- Three colors can take a larger repeat than four or six do.
+- A tile's details are drawn as in a field, so an eye is filled. Its `details` group is there even if
+  it's empty.
