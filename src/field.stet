@@ -1,18 +1,20 @@
 // Repeats a tile across a window, by following its moves from neighbor to neighbor.
-import ./grid { Grid, Move, Placement, Spot }
+import ./grid { Grid, Move, Placement }
 import ./plane { Affine, Bounds, Point }
 import ./scheme { Frame }
+import ./shade { Shade }
 import ./tile { Tile }
 import ./tiling
 
-pub const color_count = 6
+// `placement` takes the tile to this copy.
+pub data Repeat { placement: Placement = Placement {}, shade: Shade = Shade {} }
 
-// `placement` takes the tile to this copy. Copies that share an edge differ in color.
-pub data Repeat { placement: Placement, color: Size }
+// The neighbor that an edge's move leads to.
+pub fn Repeat.neighbor(self, frame: Frame, edge: Size) -> Repeat {
+  require edge < frame.moves.size
 
-// Hexagons take three colors. Around each, its neighbors' alternate between the next color and the
-// one before, and `sense`, which is 1 or -1, says which of those is across edge 0.
-data Visit { placement: Placement, color: Size, sense: Int }
+  Repeat { placement: @placement.after(frame.moves[edge]), shade: @shade.after(frame.scheme, edge) }
+}
 
 // A tile's outline, and the window on the page that its copies are seen through.
 type View { grid: Grid, outline: List<Point>, onto_page: Affine, window: Bounds }
@@ -42,9 +44,8 @@ fn spread(frame: Frame, view: View) -> List<Repeat> {
     every move in frame.moves { is_settled(result, view, repeat.placement.after(move)) }
   }
 
-  scheme = frame.scheme
-  var waiting: List<Visit> = [Visit { placement: Placement {}, color: 0, sense: 1 }]
-  var seen = Set.of([Placement {}]), headings = List<Spot>(), repeats = List<Repeat>()
+  var waiting: List<Repeat> = [Repeat {}]
+  var seen = Set.of([Placement {}]), repeats = List<Repeat>()
   while waiting.pop() is some(visit) {
     // No copy waits twice. That only so many of them reach the window is geometry, which is tested.
     decreases (Int.max_value() - seen.size, waiting.size)
@@ -55,15 +56,8 @@ fn spread(frame: Frame, view: View) -> List<Repeat> {
 
     if not view.shows(visit.placement) { continue }
 
-    // A pentagon's neighbors are all turned from it, so the way that it faces can choose its color.
-    color = if scheme.edge_count() == 6 {
-      visit.color
-    } else {
-      index_in(edit headings, visit.placement.x_axis)
-    }
-
-    repeats.push(Repeat { placement: visit.placement, color })
-    for edge, move in frame.moves {
+    repeats.push(visit)
+    for edge in 0..frame.moves.size {
       invariant is_sorted_out(repeats, waiting, seen, frame.moves, view)
       invariant every i in 0..repeats.size - 1 {
         every earlier in frame.moves { seen.has(repeats[i].placement.after(earlier)) }
@@ -71,17 +65,10 @@ fn spread(frame: Frame, view: View) -> List<Repeat> {
 
       invariant every k in 0..edge { seen.has(visit.placement.after(frame.moves[k])) }
 
-      placement = visit.placement.after(move)
-      if seen.has(placement) { continue }
-      seen.add(placement)
-
-      // This move lays `edge` on its partner, so the neighbor is across the partner.
-      change = visit.sense * alternating(scheme.pairing(edge).partner)
-      waiting.push(Visit {
-        placement,
-        color: (visit.color + change).floor_mod(3),
-        sense: -change * alternating(edge),
-      })
+      next = visit.neighbor(frame, edge)
+      if seen.has(next.placement) { continue }
+      seen.add(next.placement)
+      waiting.push(next)
     }
   }
 
@@ -104,7 +91,7 @@ spec fn is_settled(repeats: [Repeat], view: View, placement: Placement) -> Bool 
 // Each placement that's been seen is in just one of the two lists, unless it's out of sight.
 spec fn is_sorted_out(
   repeats: [Repeat],
-  waiting: [Visit],
+  waiting: [Repeat],
   seen: Set<Placement>,
   moves: [Move],
   view: View,
@@ -124,15 +111,6 @@ spec fn is_sorted_out(
         and (every j in 0..i { waiting[j].placement != next.placement })
         and every repeat in repeats { repeat.placement != next.placement }
     }
-}
-
-fn alternating(edge: Size) -> Int {
-  if edge % 2 == 0 { 1 } else { -1 }
-}
-
-fn index_in(edit headings: List<Spot>, heading: Spot) -> Size {
-  _ = headings.push_unique(heading)
-  headings.find(heading) else panic("it was just added")
 }
 
 // Goes side by side, since the bounds of a long, thin tile would take in a great many copies.

@@ -1,6 +1,7 @@
 import math { tau }
 import random
-import ./grid { spot }
+import ./grid { Spot, spot }
+import ./palette { Color, Palette, Trio }
 import ./plane { point }
 import ./scheme { Scheme }
 import ./search
@@ -121,21 +122,41 @@ test "copies that share an edge differ in color" {
   scheme = each(Scheme.all)
   shape = star_tiles(scheme, 0)[0]
   repeats = cover(shape, Affine {}, window_on(shape))
+  given: Trio? = if each(false, true) {
+    [Color { rgb: 1 }, Color { rgb: 2 }, Color { rgb: 3 }]
+  } else {
+    none
+  }
+
+  palette = Palette(scheme, repeats, given)
 
   // A point inside an edge belongs to just the two copies that share that edge.
-  var colors_at = Map<Spot, List<Size>>()
+  var colors_at = Map<Spot, List<Color>>()
   for repeat in repeats {
-    expect repeat.color < color_count
+    if given is some(three) { expect three.has(palette.fill(repeat)) }
     for edge in shape.edges {
       for at in edge[1..edge.size - 1] {
         placed = scheme.grid.nearest(
           repeat.placement.in_plane(shape.scheme().grid).apply(scheme.grid.to_plane(at))
         )
-        colors_at.get_or_insert(placed, []).push(repeat.color)
+        colors_at.get_or_insert(placed, []).push(palette.fill(repeat))
       }
     }
   }
 
   expect colors_at.count((_, colors) => colors.size == 2) > colors_at.size / 2
   expect colors_at.all((_, colors) => Set.of(colors).size == colors.size)
+}
+
+test "a copy's shade is the same by whichever neighbor it's reached" {
+  var rng = random.new(1)
+  shape = wild_tile(each(Scheme.all), edit rng)
+  repeats = cover(shape, Affine {}, window_on(shape))
+  shades = Map.of(repeats, repeat => (repeat.placement, repeat.shade))
+  for repeat in repeats {
+    for edge in 0..shape.edges.size {
+      next = repeat.neighbor(shape.frame, edge)
+      if shades.get(next.placement) is some(shade) { expect shade == next.shade }
+    }
+  }
 }

@@ -6,6 +6,7 @@ import ./contour { Contour }
 import ./details
 import ./field
 import ./grid { Turn }
+import ./palette { Palette }
 import ./plane { Affine, Bounds, Point, point }
 import ./sketch { Sketch, Stroke }
 
@@ -25,10 +26,6 @@ const row_height = title_height + field_height + margin
 const tiles_per_field = 36.0
 
 const ink = "#22303c"
-
-const tile_colors: [Str; field.color_count] = [
-  "#f4e6c8", "#e2795a", "#4f9aa6", "#edb95a", "#9dbb88", "#9a87b5",
-]
 
 const edge_colors = ["#d1453b", "#1f77b4", "#2e9448", "#c98400", "#8a4fb5"]
 
@@ -150,14 +147,16 @@ fn repeating_field(
   onto_field: Affine,
 ) -> Html {
   onto_page = onto_field.after(found.onto_sketch)
+  repeats = field.cover(found.tile, onto_page, Bounds { low: point(0, 0), high: field_size })
+  colors = Palette(found.tile.scheme(), repeats, none)
 
   var copies = List<Html>()
-  for repeat in field.cover(found.tile, onto_page, Bounds { low: point(0, 0), high: field_size }) {
+  for repeat in repeats {
     move = onto_page
       .after(repeat.placement.in_plane(found.tile.scheme().grid))
       .after(onto_page.inverse())
     copies.push(
-      "<use href='#tile{rank}' transform='{matrix(move)}' fill='{tile_colors[repeat.color]}'/>\n"
+      "<use href='#tile{rank}' transform='{matrix(move)}' fill='{colors.fill(repeat)}'/>\n"
     )
   }
 
