@@ -1,7 +1,7 @@
 import math { tau }
 import random
 import ./grid { Spot, spot }
-import ./palette { Color, Palette, Trio }
+import ./palette { Color, Fills, Palette }
 import ./plane { point }
 import ./scheme { Scheme }
 import ./search
@@ -122,18 +122,13 @@ test "copies that share an edge differ in color" {
   scheme = each(Scheme.all)
   shape = star_tiles(scheme, 0)[0]
   repeats = cover(shape, Affine {}, window_on(shape))
-  given: Trio? = if each(false, true) {
-    [Color { rgb: 1 }, Color { rgb: 2 }, Color { rgb: 3 }]
-  } else {
-    none
-  }
-
+  given: Fills = List.filled_by(each(0, 3), i => Color { rgb: i })
   palette = Palette(scheme, repeats, given)
 
   // A point inside an edge belongs to just the two copies that share that edge.
   var colors_at = Map<Spot, List<Color>>()
   for repeat in repeats {
-    if given is some(three) { expect three.has(palette.fill(repeat)) }
+    expect given.is_empty() or given.has(palette.fill(repeat))
     for edge in shape.edges {
       for at in edge[1..edge.size - 1] {
         placed = scheme.grid.nearest(

@@ -8,6 +8,7 @@ import cli
 import io
 import system
 import ./candidate
+import ./palette { Color, Fills, Inks }
 import ./point_list
 import ./scheme { Scheme }
 import ./search { Effort }
@@ -27,11 +28,13 @@ claim before io.save_or_print(out, _) {
 
 // Bends a sketched animal into a tile that covers the page.
 data Options {
-  sketch: cli.File,          // an SVG file or a list of points
-  out: cli.File?,            // where to save the SVG, which is otherwise printed
-  top: Count = 4,            // how many tiles to show
-  schemes: List<Scheme>,     // try only this scheme, and any others that are named
-  effort: Effort = :normal,  // how hard to look
+  sketch: cli.File,                // an SVG file or a list of points
+  out: cli.File?,                  // where to save the SVG, which is otherwise printed
+  top: Count = 4,                  // how many tiles to show
+  schemes: List<Scheme>,           // try only this scheme, and any others that are named
+  effort: Effort = :normal,        // how hard to look
+  colors: Fills,                   // fill the copies with this color, and two others that are named
+  ink: Color = palette.usual_ink,  // the color of outlines and details
 }
 
 type Count = Int where it >= 1
@@ -41,7 +44,9 @@ Options is cli.Cli {
   out as "-o --out",
   top as "-n --top",
   schemes as "--scheme",
-  effort as "--effort"
+  effort as "--effort",
+  colors as "--color COLOR",
+  ink as "--ink COLOR"
 }
 
 fn read_sketch(file: cli.File) -> Sketch {
@@ -69,7 +74,7 @@ fn run(options: Options) {
       and any search.candidates(_, _, _) returned found { identical(found, tried) }
   }
 
-  claim before sheet.draw(_, shown) {
+  claim before sheet.draw(_, shown, _) {
     any candidate.rank(_, _) returned ranked { identical(ranked, shown) }
   }
 
@@ -86,7 +91,7 @@ fn run(options: Options) {
     fail BadSketch { message: "every tile that was tried crosses itself" }
   }
 
-  picture = sheet.draw(drawing, best)
+  picture = sheet.draw(drawing, best, Inks { lines: options.ink, fills: options.colors })
   io.save_or_print(options.out?.path(), add => add(picture)) catch e {
     fail Failure.write_failed("{e}")
   }

@@ -143,3 +143,45 @@ test "a drawing that paints nothing at all is still tiled" with scenarios {
     expect run_command("unpainted {briefly}") == run_command("kite {briefly}")
   })
 }
+
+const three_colors = "--color '#102A43' --color '#f0b429' --color '#ffffff'"
+
+test "given colors change the sheet's fields, and nothing else" with scenarios {
+  with_tool(() => {
+    write_file("eyed", kite + "\n3 0\n3.5 0\n3.5 0.5\n3 0.5\n3 0\n")
+    command = "eyed --effort quick --scheme {each("slide", "quarter-turn", "sixth-turn")} -n 1"
+    usual = run_command(command).stdout
+    inked = run_command("{command} {three_colors} --ink '#C00000'").stdout
+    (before, some(field)) = inked.cut_text(`<g id="tile1"`) else panic("it has a field")
+    expect usual.starts_with(before)
+
+    fills = field.lines().filter(line => line.starts_with("<use")).map(line => line.cut_last('#').1)
+    expect Set.of(fills.filter_map(fill => fill?.first_bytes(6)))
+      == Set.of(["102a43", "f0b429", "ffffff"])
+    expect not field.contains("#22303c") and field.contains("Z' fill='#c00000'")
+  })
+}
+
+test "colors have to be well formed, and three different ones" with scenarios {
+  with_tool(() => {
+    for colors in [
+      "aa0000",
+      "aa0000 00aa00",
+      "aa0000 00aa00 AA0000",
+      "aa0000 00aa00 0000aa ffffff",
+      "aa0000 00aa00 0000aa aa0000",
+    ] {
+      refused = run_command("kite {colors.words().map(rgb => "--color '#{rgb}'").join(" ")}")
+      expect refused.exit_code == 2 and refused.stderr.contains("three different")
+    }
+
+    for option in [
+      "--ink red",
+      "--ink '#123'",
+      "--color '#aa0000' --color '#00aa00' --color blue",
+    ] {
+      refused = run_command("kite {option}")
+      expect refused.exit_code == 2 and refused.stderr.contains("#rrggbb")
+    }
+  })
+}

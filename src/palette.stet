@@ -1,4 +1,4 @@
-// Which color each copy of a tile is filled with.
+// The colors that a drawing is printed in, and which of them fills each copy of a tile.
 import ./field { Repeat }
 import ./grid { Spot }
 import ./scheme { Scheme }
@@ -7,12 +7,32 @@ pub data Color { rgb: Rgb }
 
 type Rgb = Int where 0 <= it <= 0xffffff
 
-Color is Shown {
+pub Color is Shown {
   fn text(self) -> Text { "#{@rgb.hex(6)}" }
 }
 
+pub Color is FromText {
+  misfit = "has to be a color, written as #rrggbb"
+
+  fn read(text: Str) -> Color? {
+    digits = try text.strip_prefix("#")
+    if digits.size != 6 { return none }
+    Color { rgb: try Rgb.of(try digits.parse_digits(16)) }
+  }
+}
+
 // Three colors serve any scheme.
-pub type Trio = [Color; 3] where it[0] != it[1] and it[1] != it[2] and it[0] != it[2]
+pub type Fills = List<Color> where is_none_or_three(it), "has to be given three different colors"
+
+fn is_none_or_three(colors: [Color]) -> Bool {
+  [a, b, c] = colors else return colors.is_empty()
+  a != b and b != c and a != c
+}
+
+// `lines` is for outlines and details. With no `fills`, the copies have their usual colors.
+pub data Inks { lines: Color = usual_ink, fills: Fills = [] }
+
+pub const usual_ink = Color { rgb: 0x22303c }
 
 const usual_colors: List<Color> =
   [0xf4e6c8, 0xe2795a, 0x4f9aa6, 0xedb95a, 0x9dbb88, 0x9a87b5][..].map(rgb => Color { rgb })
@@ -23,8 +43,8 @@ pub type Palette { colors: List<Color>, headings: List<Spot>? = none }
 
 // A pentagon's neighbors are all turned from it, so unless colors are given, each way that it faces
 // gets its own, in the order that they come in the field.
-pub fn Palette.new(scheme: Scheme, in_field: [Repeat], given: Trio?) -> Palette {
-  if given is some(three) { return Palette { colors: copy three[..] } }
+pub fn Palette.new(scheme: Scheme, in_field: [Repeat], given: Fills) -> Palette {
+  if not given.is_empty() { return Palette { colors: given } }
   if scheme.edge_count() == 6 { return Palette { colors: usual_colors } }
 
   headings = Set.of(in_field.map(repeat => repeat.placement.x_axis)).keys()

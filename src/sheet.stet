@@ -6,7 +6,7 @@ import ./contour { Contour }
 import ./details
 import ./field
 import ./grid { Turn }
-import ./palette { Palette }
+import ./palette { Color, Inks, Palette, usual_ink }
 import ./plane { Affine, Bounds, Point, point }
 import ./sketch { Sketch, Stroke }
 
@@ -25,18 +25,16 @@ const row_height = title_height + field_height + margin
 // A field has the area of this many tiles.
 const tiles_per_field = 36.0
 
-const ink = "#22303c"
-
 const edge_colors = ["#d1453b", "#1f77b4", "#2e9448", "#c98400", "#8a4fb5"]
 
-pub fn draw(drawing: Sketch, best: [Candidate]) -> Text {
+pub fn draw(drawing: Sketch, best: [Candidate], inks: Inks = Inks {}) -> Text {
   // One scale serves every panel, so that any two shapes on the sheet can be compared.
   bounds = Bounds.around(drawing.outline + best.flat_map(found => copy found.outline))
   size = bounds.high - bounds.low
   scale = min(F64(panel_width - 36) / size.x, F64(panel_height - 56) / size.y)
   onto_panel = zoom(scale, bounds.center(), point(F64(panel_width / 2), F64(panel_height / 2)))
 
-  rows = List.filled_by(best.size, index => row(index + 1, drawing, best[index], onto_panel))
+  rows = List.filled_by(best.size, index => row(index + 1, drawing, best[index], onto_panel, inks))
   height = margin + best.size * row_height
   page: Html = """
     <svg xmlns="http://www.w3.org/2000/svg" width="{page_width}" height="{height}" viewBox="0 0 {page_width} {height}" font-family="Helvetica, Arial, sans-serif" stroke-linejoin="round" stroke-linecap="round">
@@ -46,7 +44,7 @@ pub fn draw(drawing: Sketch, best: [Candidate]) -> Text {
     <defs>
     <path id="outline" d="{path_data(drawing.outline, onto_panel, is_closed: true)}" fill="#ebe8e1"/>
     <g id="sketch" clip-path="url(#panel)">
-    <use href="#outline" stroke="{ink}" stroke-width="1.6"/>
+    <use href="#outline" stroke="{usual_ink}" stroke-width="1.6"/>
     {line_work(drawing.details, onto_panel)}</g>
     </defs>
     <rect width="{page_width}" height="{height}" fill="#f6f3ec"/>
@@ -61,13 +59,13 @@ fn zoom(scale: F64, from: Point, to: Point) -> Affine {
   Affine { ..Affine.scaling(point(scale, scale)), origin: to - from * scale }
 }
 
-fn row(rank: Int, drawing: Sketch, found: Candidate, onto_panel: Affine) -> Html {
+fn row(rank: Int, drawing: Sketch, found: Candidate, onto_panel: Affine, inks: Inks) -> Html {
   scheme = found.tile.scheme()
   carried = details.carry(drawing.details, found.sources, found.outline)
   onto_field = field_zoom(found)
   outline = Contour(found.tile, onto_field.after(found.onto_sketch))
   """
-    <g transform="translate({margin} {margin + (rank - 1) * row_height + title_height})" fill="{ink}">
+    <g transform="translate({margin} {margin + (rank - 1) * row_height + title_height})" fill="{usual_ink}">
     <text y="-14" font-size="20" font-weight="bold">{rank}. {scheme.title}</text>
     <text x="{field_left + field_width}" y="-14" font-size="14" text-anchor="end">{scheme.option()} · {scheme.code} · {found.percent()} from the sketch</text>
     {panel("Sketch")}
@@ -77,7 +75,7 @@ fn row(rank: Int, drawing: Sketch, found: Candidate, onto_panel: Affine) -> Html
     <use href="#outline"/>
     <g opacity="0.45">{line_work(carried, onto_panel)}</g>
     {paired_edges(found, outline, onto_panel, onto_field)}</g>
-    <g transform="translate({field_left} 0)">{repeating_field(rank, found, outline, carried, onto_field)}</g>
+    <g transform="translate({field_left} 0)">{repeating_field(rank, found, outline, carried, onto_field, inks)}</g>
     </g>
 
     """
@@ -145,10 +143,11 @@ fn repeating_field(
   outline: Contour,
   carried: [Stroke],
   onto_field: Affine,
+  inks: Inks,
 ) -> Html {
   onto_page = onto_field.after(found.onto_sketch)
   repeats = field.cover(found.tile, onto_page, Bounds { low: point(0, 0), high: field_size })
-  colors = Palette(found.tile.scheme(), repeats, none)
+  colors = Palette(found.tile.scheme(), repeats, inks.fills)
 
   var copies = List<Html>()
   for repeat in repeats {
@@ -161,19 +160,19 @@ fn repeating_field(
   }
 
   """
-    <defs><g id="tile{rank}" stroke="{ink}">
+    <defs><g id="tile{rank}" stroke="{inks.lines}">
     <path d="{outline.path_data()}" stroke-width="1.3"/>
-    {line_work(carried, onto_field)}
+    {line_work(carried, onto_field, inks.lines)}
     </g></defs>
     <g clip-path="url(#window)">
     {copies}</g>
     """
 }
 
-fn line_work(strokes: [Stroke], onto_page: Affine) -> Html {
+fn line_work(strokes: [Stroke], onto_page: Affine, ink: Color = usual_ink) -> Html {
   var paths = List<Html>()
   for stroke in strokes {
-    fill = if details.is_dot(stroke) { ink } else { "none" }
+    fill = if details.is_dot(stroke) { "{ink}" } else { "none" }
     paths.push(
       "<path d='{path_data(stroke.points, onto_page, stroke.is_closed)}' fill='{fill}'/>\n"
     )
