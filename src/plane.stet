@@ -102,6 +102,11 @@ pub fn Affine.scaling(by: Point) -> Affine {
   Affine { x_axis: point(by.x, 0), y_axis: point(0, by.y) }
 }
 
+// Scales by `scale`, and takes `from` to `to`.
+pub fn Affine.zoom(scale: F64, from: Point, to: Point) -> Affine {
+  Affine { ..Affine.scaling(point(scale, scale)), origin: to - from * scale }
+}
+
 pub fn Affine.apply(self, at: Point) -> Point { @linear(at) + @origin }
 
 fn Affine.linear(self, at: Point) -> Point { @x_axis * at.x + @y_axis * at.y }

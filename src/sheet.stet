@@ -6,9 +6,10 @@ import ./contour { Contour }
 import ./details
 import ./field
 import ./grid { Turn }
-import ./palette { Color, Inks, Palette, usual_ink }
+import ./palette { Inks, Palette, usual_ink }
 import ./plane { Affine, Bounds, Point, point }
 import ./sketch { Sketch, Stroke }
+import ./svg_text { line_work, matrix, number, pair, path_data }
 
 const page_width = 1240
 const margin = 32
@@ -32,7 +33,8 @@ pub fn draw(drawing: Sketch, best: [Candidate], inks: Inks = Inks {}) -> Text {
   bounds = Bounds.around(drawing.outline + best.flat_map(found => copy found.outline))
   size = bounds.high - bounds.low
   scale = min(F64(panel_width - 36) / size.x, F64(panel_height - 56) / size.y)
-  onto_panel = zoom(scale, bounds.center(), point(F64(panel_width / 2), F64(panel_height / 2)))
+  onto_panel =
+    Affine.zoom(scale, bounds.center(), point(F64(panel_width / 2), F64(panel_height / 2)))
 
   rows = List.filled_by(best.size, index => row(index + 1, drawing, best[index], onto_panel, inks))
   height = margin + best.size * row_height
@@ -42,21 +44,16 @@ pub fn draw(drawing: Sketch, best: [Candidate], inks: Inks = Inks {}) -> Text {
     <clipPath id="panel"><rect width="{panel_width}" height="{panel_height}" rx="8"/></clipPath>
     <clipPath id="window"><rect width="{field_width}" height="{field_height}" rx="8"/></clipPath>
     <defs>
-    <path id="outline" d="{path_data(drawing.outline, onto_panel, is_closed: true)}" fill="#ebe8e1"/>
+    <path id="outline" d="{path_data(drawing.outline, onto_panel, is_closed: true, places: 2)}" fill="#ebe8e1"/>
     <g id="sketch" clip-path="url(#panel)">
     <use href="#outline" stroke="{usual_ink}" stroke-width="1.6"/>
-    {line_work(drawing.details, onto_panel)}</g>
+    {line_work(drawing.details, onto_panel, usual_ink, 2)}</g>
     </defs>
     <rect width="{page_width}" height="{height}" fill="#f6f3ec"/>
     {rows}</svg>
 
     """
   page.xml()
-}
-
-// Scales by `scale`, and takes `from` to `to`.
-fn zoom(scale: F64, from: Point, to: Point) -> Affine {
-  Affine { ..Affine.scaling(point(scale, scale)), origin: to - from * scale }
 }
 
 fn row(rank: Int, drawing: Sketch, found: Candidate, onto_panel: Affine, inks: Inks) -> Html {
@@ -73,7 +70,7 @@ fn row(rank: Int, drawing: Sketch, found: Candidate, onto_panel: Affine, inks: I
     <g transform="translate(0 {panel_height + gap})">
     {panel("Tile, over the sketch")}
     <use href="#outline"/>
-    <g opacity="0.45">{line_work(carried, onto_panel)}</g>
+    <g opacity="0.45">{line_work(carried, onto_panel, usual_ink, 2)}</g>
     {paired_edges(found, outline, onto_panel, onto_field)}</g>
     <g transform="translate({field_left} 0)">{repeating_field(rank, found, outline, carried, onto_field, inks)}</g>
     </g>
@@ -85,7 +82,7 @@ fn row(rank: Int, drawing: Sketch, found: Candidate, onto_panel: Affine, inks: I
 fn field_zoom(found: Candidate) -> Affine {
   area = plane.signed_area(found.tile.outline()) * found.onto_sketch.determinant()
   scale = (F64(field_width * field_height) / tiles_per_field / area).sqrt()
-  zoom(scale, found.outline[0], field_size / 2.0)
+  Affine.zoom(scale, found.outline[0], field_size / 2.0)
 }
 
 fn panel(caption: Str) -> Html {
@@ -155,41 +152,16 @@ fn repeating_field(
       .after(repeat.placement.in_plane(found.tile.scheme().grid))
       .after(onto_page.inverse())
     copies.push(
-      "<use href='#tile{rank}' transform='{matrix(move)}' fill='{colors.fill(repeat)}'/>\n"
+      "<use href='#tile{rank}' transform='{matrix(move, 3)}' fill='{colors.fill(repeat)}'/>\n"
     )
   }
 
   """
     <defs><g id="tile{rank}" stroke="{inks.lines}">
     <path d="{outline.path_data()}" stroke-width="1.3"/>
-    {line_work(carried, onto_field, inks.lines)}
+    {line_work(carried, onto_field, inks.lines, 2)}
     </g></defs>
     <g clip-path="url(#window)">
     {copies}</g>
     """
 }
-
-fn line_work(strokes: [Stroke], onto_page: Affine, ink: Color = usual_ink) -> Html {
-  var paths = List<Html>()
-  for stroke in strokes {
-    fill = if details.is_dot(stroke) { "{ink}" } else { "none" }
-    paths.push(
-      "<path d='{path_data(stroke.points, onto_page, stroke.is_closed)}' fill='{fill}'/>\n"
-    )
-  }
-
-  "<g stroke='{ink}'>{paths}</g>"
-}
-
-fn path_data(points: [Point], onto_page: Affine, is_closed: Bool) -> Text {
-  pairs = points.map(at => pair(onto_page.apply(at), 2))
-  "M{pairs.join(" ")}{if is_closed { "Z" } else { "" }}"
-}
-
-fn matrix(move: Affine) -> Text {
-  "matrix({pair(move.x_axis, 6)} {pair(move.y_axis, 6)} {pair(move.origin, 3)})"
-}
-
-fn pair(at: Point, places: Int) -> Text { "{number(at.x, places)},{number(at.y, places)}" }
-
-fn number(value: F64, places: Int) -> Text { value.round_to(places).to_fixed(places) }

@@ -1,0 +1,33 @@
+// Writes lines and numbers for an SVG file. `places` is how many decimal places a coordinate gets.
+import markup
+import ./details
+import ./palette { Color }
+import ./plane { Affine, Point }
+import ./sketch { Stroke }
+
+pub fn line_work(strokes: [Stroke], onto_page: Affine, ink: Color, places: Int) -> Html {
+  var paths = List<Html>()
+  for stroke in strokes {
+    fill = if details.is_dot(stroke) { "{ink}" } else { "none" }
+    paths.push(
+      "<path d='{path_data(stroke.points, onto_page, stroke.is_closed, places)}' fill='{fill}'/>\n"
+    )
+  }
+
+  "<g stroke='{ink}'>{paths}</g>"
+}
+
+pub fn path_data(points: [Point], onto_page: Affine, is_closed: Bool, places: Int) -> Text {
+  pairs = points.map(at => pair(onto_page.apply(at), places))
+  "M{pairs.join(" ")}{if is_closed { "Z" } else { "" }}"
+}
+
+// The axes get more places, since coordinates multiply their rounding.
+pub fn matrix(move: Affine, places: Int) -> Text {
+  (x_axis, y_axis) = (pair(move.x_axis, places + 3), pair(move.y_axis, places + 3))
+  "matrix({x_axis} {y_axis} {pair(move.origin, places)})"
+}
+
+pub fn pair(at: Point, places: Int) -> Text { "{number(at.x, places)},{number(at.y, places)}" }
+
+pub fn number(value: F64, places: Int) -> Text { value.round_to(places).to_fixed(places) }
