@@ -1,13 +1,15 @@
 // interlock [options] SKETCH
 //
-// Exits with 1 if no tile can be made of the sketch, with 2 for a wrong option or an unreadable
-// file, and with 3 if the picture couldn't be written.
+// Exits with 1 if the drawing can't be made of the sketch, with 2 for a wrong option or an
+// unreadable file, and with 3 if the picture couldn't be written.
 must terminate
 
 import cli
 import io
 import system
-import ./candidate
+import ./artwork { Artwork }
+import ./candidate { Candidate }
+import ./lengths { Length }
 import ./palette { Color, Fills, Inks }
 import ./point_list
 import ./scheme { Scheme }
@@ -28,13 +30,27 @@ claim before io.save_or_print(out, _) {
 
 // Bends a sketched animal into a tile that covers the page.
 data Options {
-  sketch: cli.File,                // an SVG file or a list of points
-  out: cli.File?,                  // where to save the SVG, which is otherwise printed
-  top: Count = 4,                  // how many tiles to show
-  schemes: List<Scheme>,           // try only this scheme, and any others that are named
-  effort: Effort = :normal,        // how hard to look
-  colors: Fills,                   // fill the copies with this color, and two others that are named
+  sketch: cli.File,  // an SVG file or a list of points
+  out: cli.File?,  // where to save the SVG, which is otherwise printed
+  top: Count = 4,  // how many tiles to show
+  schemes: List<Scheme>,  // try only this scheme, and any others that are named
+  effort: Effort = :normal,  // how hard to look
+  colors: Fills,  // fill the copies with this color, and two others that are named
   ink: Color = palette.usual_ink,  // the color of outlines and details
+  draw: Drawing = :sheet,  // a sheet of the best tiles, or artwork of one of them
+  pick: Count?,  // which tile of the ranking the artwork has (1 by default)
+  size: Length?,  // the tile's width or height, whichever is greater (40 by default)
+}
+  where draw is not :sheet or (pick is none and size is none),
+    "--pick and --size are for artwork, and not for the sheet"
+
+type Drawing = sheet | tile
+
+const default_size = Length { mm: 40 }
+
+// How far down the ranking the drawing goes.
+fn Options.ranks(self) -> Count {
+  if @draw is :sheet { @top } else { @pick else 1 }
 }
 
 type Count = Int where it >= 1
@@ -46,7 +62,9 @@ Options is cli.Cli {
   schemes as "--scheme",
   effort as "--effort",
   colors as "--color COLOR",
-  ink as "--ink COLOR"
+  ink as "--ink COLOR",
+  draw as "--draw",
+  size as "--size MM"
 }
 
 fn read_sketch(file: cli.File) -> Sketch {
@@ -70,7 +88,7 @@ fn run(options: Options) {
   // What's drawn is the ranking of all that the search put forward, at the effort that was named.
   claim before search.candidates(_, _, effort) { effort == options.effort }
   claim before candidate.rank(tried, count) {
-    count == options.top
+    count == options.ranks()
       and any search.candidates(_, _, _) returned found { identical(found, tried) }
   }
 
@@ -86,19 +104,39 @@ fn run(options: Options) {
 
   drawing = read_sketch(options.sketch)
   schemes = Scheme.all.filter(scheme => options.schemes.is_empty() or options.schemes.has(scheme))
-  best = candidate.rank(search.candidates(Track(drawing), schemes, options.effort), options.top)
-  if best.is_empty() {
-    fail BadSketch { message: "every tile that was tried crosses itself" }
+  best = candidate.rank(search.candidates(Track(drawing), schemes, options.effort), options.ranks())
+  inks = Inks { lines: options.ink, fills: options.colors }
+  size = options.size else default_size
+  picture = match options.draw {
+    :sheet => {
+      if best.is_empty() { fail BadSketch { message: all_crossed } }
+      sheet.draw(drawing, best, inks)
+    }
+    :tile => Artwork(drawing, pick(best, options.ranks()), size, inks).tile()
   }
 
-  picture = sheet.draw(drawing, best, Inks { lines: options.ink, fills: options.colors })
   io.save_or_print(options.out?.path(), add => add(picture)) catch e {
     fail Failure.write_failed("{e}")
   }
 
   for index, found in best {
-    io.print_error("{index + 1}. {found.tile.scheme().option().pad_end(16)} {found.percent()}")
+    if options.draw is :sheet or index + 1 == options.ranks() {
+      io.print_error("{index + 1}. {found.tile.scheme().option().pad_end(16)} {found.percent()}")
+    }
   }
+}
+
+const all_crossed = "every tile that was tried crosses itself"
+
+fn pick(ranking: [Candidate], rank: Count) -> Candidate {
+  if ranking.size < rank {
+    reason = if ranking.is_empty() { ", since {all_crossed}" } else { "" }
+    fail BadSketch {
+      message: "the ranking has only {ranking.size.with_noun("tile", "tiles")}{reason}",
+    }
+  }
+
+  ranking[rank - 1]
 }
 
 fn report_error(exit_code: u8, message: Str) -> u8 {

@@ -1,5 +1,7 @@
 // These tests run the real main on a simulated machine.
 import server/scenarios { CommandResult, read_file, run_command, write_file }
+import /test/picture
+import /test/prints
 
 const kite = "0 0\n4 -2\n10 0\n4 3\n"
 const briefly = "--effort quick --scheme half-turn -n 1"
@@ -183,5 +185,61 @@ test "colors have to be well formed, and three different ones" with scenarios {
       refused = run_command("kite {option}")
       expect refused.exit_code == 2 and refused.stderr.contains("#rrggbb")
     }
+  })
+}
+
+const two_schemes = "--effort quick --scheme slide --scheme third-turn"
+
+test "the tile that's picked is the sheet's at that rank, whatever -n is" with scenarios {
+  with_tool(() => {
+    write_file("bat", bat(1, 0))
+    shown = run_command("bat {two_schemes} -n 3")
+    for index, row in picture.rows(shown.stdout) {
+      taken = run_command("bat {two_schemes} --draw tile --pick {index + 1} -n 2 --size 62.5")
+      expect taken.exit_code == 0 and taken.stderr == "{shown.stderr.lines()[index]}\n"
+      expect prints.read(taken.stdout).gap_from(row, 62.5) < 0.03
+    }
+  })
+}
+
+test "artwork is of the first tile, at 40 mm, and is printed or saved" with scenarios {
+  with_tool(() => {
+    printed = run_command("kite {briefly} --draw tile")
+    expect run_command("kite {briefly} --draw tile --pick 1 --size 40 {three_colors} -o out.svg")
+      == CommandResult { stderr: printed.stderr }
+    expect read_file("out.svg") == printed.stdout
+    expect run_command("kite {briefly} --draw sheet") == run_command("kite {briefly}")
+  })
+}
+
+// Runs a command that has to fail with these words, and leave its output file alone.
+fn expect_refusal(command: Str, exit_code: u8, words: Str) {
+  write_file("out.svg", "as it was")
+  refused = run_command("{command} -o out.svg")
+  expect refused.exit_code == exit_code and refused.stderr.contains(words)
+  expect refused.stdout == "" and read_file("out.svg") == "as it was"
+}
+
+test "a pick past the end of the ranking says how many tiles there are" with scenarios {
+  with_tool(() => {
+    write_file("fish", fish)
+    expect_refusal(
+      "fish --scheme sixth-turn --effort quick --draw tile --pick 3",
+      1,
+      "only 2 tiles",
+    )
+    write_file("dumbbell", "0 0\n1 1\n50 1\n51 0\n51 2\n50 1\n1 1\n0 2\n")
+    expect_refusal("dumbbell {briefly} --draw tile", 1, "only 0 tiles, since every tile")
+  })
+}
+
+test "wrong options for artwork are refused" with scenarios {
+  with_tool(() => {
+    expect_refusal("kite --pick 1", 2, "not for the sheet")
+    expect_refusal("kite --draw sheet --size 40", 2, "not for the sheet")
+    expect_refusal("kite --draw tile --pick 0", 2, "--pick")
+    expect_refusal("kite --draw tile --size 0.5", 2, "from 1 to 10000")
+    expect_refusal("kite --draw tile --color '#aa0000'", 2, "three different")
+    expect_refusal("kite --draw poster", 2, "--draw")
   })
 }

@@ -26,6 +26,10 @@ const row_height = title_height + field_height + margin
 // A field has the area of this many tiles.
 const tiles_per_field = 36.0
 
+// The widths of a field's lines, in pixels. The details' is SVG's default.
+pub const outline_width = 1.3
+pub const detail_width = 1.0
+
 const edge_colors = ["#d1453b", "#1f77b4", "#2e9448", "#c98400", "#8a4fb5"]
 
 pub fn draw(drawing: Sketch, best: [Candidate], inks: Inks = Inks {}) -> Text {
@@ -80,9 +84,13 @@ fn row(rank: Int, drawing: Sketch, found: Candidate, onto_panel: Affine, inks: I
 
 // Takes the sketch to the field, with the tile's first corner in the middle.
 fn field_zoom(found: Candidate) -> Affine {
+  Affine.zoom(field_scale(found), found.outline[0], field_size / 2.0)
+}
+
+// How many of the field's pixels a unit of the sketch comes to.
+pub fn field_scale(found: Candidate) -> F64 {
   area = plane.signed_area(found.tile.outline()) * found.onto_sketch.determinant()
-  scale = (F64(field_width * field_height) / tiles_per_field / area).sqrt()
-  Affine.zoom(scale, found.outline[0], field_size / 2.0)
+  (F64(field_width * field_height) / tiles_per_field / area).sqrt()
 }
 
 fn panel(caption: Str) -> Html {
@@ -158,7 +166,7 @@ fn repeating_field(
 
   """
     <defs><g id="tile{rank}" stroke="{inks.lines}">
-    <path d="{outline.path_data()}" stroke-width="1.3"/>
+    <path d="{outline.path_data()}" stroke-width="{outline_width}"/>
     {line_work(carried, onto_field, inks.lines, 2)}
     </g></defs>
     <g clip-path="url(#window)">

@@ -57,16 +57,16 @@ pub fn rows(svg: Str) -> List<Row> {
   found
 }
 
-fn attribute(tag: Tag, name: Str) -> Str { tag.get(name) else "" }
+pub fn attribute(tag: Tag, name: Str) -> Str { tag.get(name) else "" }
 
 // An attribute's numbers, without the transforms' names.
-fn numbers(tag: Tag, name: Str) -> List<F64> {
+pub fn numbers(tag: Tag, name: Str) -> List<F64> {
   var text: Text = attribute(tag, name)
   for word in ["matrix(", "translate(", "scale(", ")"] { text = text.replace(word, " ") }
   svg_numbers.read_all(text) catch _ { panic("they're numbers") }
 }
 
-fn points_of(path: Str) -> List<Point> {
+pub fn points_of(path: Str) -> List<Point> {
   strokes = svg_path.read(path) catch _ { panic("it's a path") }
   copy strokes[0].points
 }
@@ -212,8 +212,8 @@ fn squared_gap(at: Point, ring: [Point]) -> F64 {
   least
 }
 
-// A path's points in units of 1e-12, read without a float.
-fn exact_points(path: Str) -> List<Spot> {
+// A path's points in units of 1e-14, read without a float.
+pub fn exact_points(path: Str) -> List<Spot> {
   path.trim_prefix("M").trim_suffix("Z").words().map(pair => {
     (x, some(y)) = pair.cut(',') else panic("a point has two numbers")
     spot(exact_number(x), exact_number(y))
@@ -222,5 +222,5 @@ fn exact_points(path: Str) -> List<Spot> {
 
 fn exact_number(text: Str) -> Int {
   (whole, fraction) = text.cut('.')
-  "{whole}{(fraction else "").pad_end(12, '0')}".to_int() else panic("it's a number")
+  "{whole}{(fraction else "").pad_end(14, '0')}".to_int() else panic("it's a number")
 }
