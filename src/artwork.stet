@@ -3,8 +3,9 @@ import markup
 import ./candidate { Candidate }
 import ./contour { Contour }
 import ./details
-import ./lengths { Length }
-import ./palette { Inks }
+import ./field
+import ./lengths { Length, PageSize }
+import ./palette { Inks, Palette }
 import ./plane { Affine, Bounds, Point, point }
 import ./sheet
 import ./sketch { Sketch, Stroke }
@@ -14,6 +15,7 @@ import ./svg_text
 const places = 6
 
 const tile_margin = point(5, 5)
+const most_copies = 50_000
 
 // `scale` is how many millimeters a unit of the sketch comes to.
 pub type Artwork { found: Candidate, carried: List<Stroke>, scale: F64, inks: Inks }
@@ -35,6 +37,39 @@ pub fn Artwork.tile(self) -> Text {
   document((bounds.high - bounds.low) * @scale + tile_margin * 2.0, """
     <path id="cut" d="{@outline(onto_page)}" fill="none" stroke="{@inks.lines}" stroke-width="{@weight(sheet.outline_width)}"/>
     {@details(onto_page)}
+    """)
+}
+
+pub fn Artwork.page(self, size: PageSize) -> Text {
+  @covered(point(size.width.mm, size.height.mm), Affine {})
+}
+
+// A rectangle that's covered with copies. The middle one lies as `pose` leaves the sketch.
+fn Artwork.covered(self, size: Point, pose: Affine) -> Text {
+  // The tile is defined around the origin, so that its numbers are small on any page.
+  onto_origin = pose.after(Affine.zoom(@scale, plane.centroid(@found.outline), point(0, 0)))
+  as_defined = onto_origin.after(@found.onto_sketch)
+  onto_page = Affine { origin: size / 2.0 }.after(as_defined)
+
+  scheme = @found.tile.scheme()
+  colors = Palette(scheme, sheet.field_copies(@found), @inks.fills)
+  page = Bounds { low: point(0, 0), high: size }
+  var copies = List<Html>()
+  for repeat in field.cover_page(@found.tile, onto_page, page, most_copies) {
+    move = onto_page.after(repeat.placement.in_plane(scheme.grid)).after(as_defined.inverse())
+    copies.push(
+      "<use href='#tile' transform='{svg_text.matrix(move, places)}' fill='{colors.fill(repeat)}'/>\n"
+    )
+  }
+
+  document(size, """
+    <clipPath id="page"><rect width="{length(size.x)}" height="{length(size.y)}"/></clipPath>
+    <defs><g id="tile">
+    <path d="{@outline(onto_origin)}" stroke="{@inks.lines}" stroke-width="{@weight(sheet.outline_width)}"/>
+    {@details(onto_origin)}
+    </g></defs>
+    <g clip-path="url(#page)">
+    {copies}</g>
     """)
 }
 

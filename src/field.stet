@@ -1,6 +1,6 @@
 // Repeats a tile across a window, by following its moves from neighbor to neighbor.
 import ./grid { Grid, Move, Placement }
-import ./plane { Affine, Bounds, Point }
+import ./plane { Affine, Bounds, Point, point }
 import ./scheme { Frame }
 import ./shade { Shade }
 import ./tile { Tile }
@@ -21,27 +21,53 @@ type View { grid: Grid, outline: List<Point>, onto_page: Affine, window: Bounds 
 
 // The copies that cover a window on the page. The tile's outline has to pass through the window.
 pub fn cover(shape: Tile, onto_page: Affine, window: Bounds) -> List<Repeat> {
-  spread(shape.frame, View {
-    grid: shape.scheme().grid,
-    outline: shape.outline(),
-    onto_page,
-    window,
-  })
+  view = View { grid: shape.scheme().grid, outline: shape.outline(), onto_page, window }
+  spread(shape.frame, view, _ => {})
 }
 
-fn spread(frame: Frame, view: View) -> List<Repeat> {
+pub data TooManyCopies { most: Int }
+
+// The tile itself, and just the copies that reach a page, which may lie anywhere and be any size.
+// Fails as soon as there are more than `most`.
+pub fn cover_page(shape: Tile, onto_page: Affine, page: Bounds, most: Int) -> List<Repeat> {
+  var view = View { grid: shape.scheme().grid, outline: shape.outline(), onto_page, window: page }
+
+  // Copies are found from neighbor to neighbor, so the window has to reach from the page to the
+  // tile. If it only touched the tile, rounding could hide the neighbor that meets it there.
+  ring = view.ring(Placement {})
+  nearest = ring.min_by(at => page.squared_gap(at)) else panic("it has corners")
+  slack = point(1e-6, 1e-6) * Bounds.around(ring).longer_side()
+  view.window = Bounds.around([page.low, page.high, nearest - slack, nearest + slack])
+
+  var count = 0
+  repeats = spread(shape.frame, view, placement => {
+    if view.is_needed(placement, page) { count += 1 }
+    if count > most { fail TooManyCopies { most } }
+  })
+
+  repeats.filter(repeat => view.is_needed(repeat.placement, page))
+}
+
+// `on_found` is told of each copy, and can stop the search by failing.
+fn spread<E>(frame: Frame, view: View, on_found: fn(Placement) fails E) -> List<Repeat> {
   // No copy is there twice.
-  claim every i in 0..result.size {
-    every j in i + 1..result.size { result[i].placement != result[j].placement }
+  claim if succeeds {
+    every i in 0..result.size {
+      every j in i + 1..result.size { result[i].placement != result[j].placement }
+    }
   }
 
   // Each is the tile itself, or an earlier copy's neighbor.
-  claim every i in 0..result.size { follows(result, i, frame.moves, result[i].placement) }
+  claim if succeeds {
+    every i in 0..result.size { follows(result, i, frame.moves, result[i].placement) }
+  }
 
   // None is missing: the tile and every copy's neighbors are there, unless they're out of sight.
-  claim is_settled(result, view, Placement {})
-  claim every repeat in result {
-    every move in frame.moves { is_settled(result, view, repeat.placement.after(move)) }
+  claim if succeeds { is_settled(result, view, Placement {}) }
+  claim if succeeds {
+    every repeat in result {
+      every move in frame.moves { is_settled(result, view, repeat.placement.after(move)) }
+    }
   }
 
   var waiting: List<Repeat> = [Repeat {}]
@@ -56,6 +82,7 @@ fn spread(frame: Frame, view: View) -> List<Repeat> {
 
     if not view.shows(visit.placement) { continue }
 
+    on_found(visit.placement)
     repeats.push(visit)
     for edge in 0..frame.moves.size {
       invariant is_sorted_out(repeats, waiting, seen, frame.moves, view)
@@ -115,11 +142,20 @@ spec fn is_sorted_out(
 
 // Goes side by side, since the bounds of a long, thin tile would take in a great many copies.
 fn View.shows(self, placement: Placement) -> Bool {
-  onto_page = @onto_page.after(placement.in_plane(@grid))
-  ring = @outline.map(at => onto_page.apply(at))
+  ring = @ring(placement)
   for i, at in ring {
     if Bounds.around([at, ring[(i + 1) % ring.size]]).overlaps(@window) { return true }
   }
 
   false
+}
+
+fn View.is_needed(self, placement: Placement, page: Bounds) -> Bool {
+  placement == Placement {} or page.meets(@ring(placement))
+}
+
+// A copy's outline on the page.
+fn View.ring(self, placement: Placement) -> List<Point> {
+  onto_page = @onto_page.after(placement.in_plane(@grid))
+  @outline.map(at => onto_page.apply(at))
 }

@@ -2,7 +2,6 @@ import math { tau }
 import random
 import ./grid { Spot, spot }
 import ./palette { Color, Fills, Palette }
-import ./plane { point }
 import ./scheme { Scheme }
 import ./search
 import ./sketch { Sketch, Stroke }
@@ -153,5 +152,41 @@ test "a copy's shade is the same by whichever neighbor it's reached" {
       next = repeat.neighbor(shape.frame, edge)
       if shades.get(next.placement) is some(shade) { expect shade == next.shade }
     }
+  }
+}
+
+test "a page of any size, wherever it lies, gets the tile and just the copies that reach it" (
+  seed: u32,
+) {
+  set_time_limit(120s)
+  check_random_pages(seed)
+}
+
+test "a page inside a neighbor is covered, though rounding parts that neighbor from the tile" {
+  check_random_pages(18)
+}
+
+fn check_random_pages(seed: u32) {
+  var rng = random.new(seed)
+  for scheme in Scheme.all {
+    shape = wild_tile(scheme, edit rng)
+    side = plane.signed_area(shape.outline()).abs().sqrt()
+    low = shape.outline()[0] + point(rng.float() - 0.5, rng.float() - 0.5) * 4.0 * side
+    page = Bounds {
+      low,
+      high: low + point(rng.float(), rng.float()) * side * 0.1.powi(rng.below(4)),
+    }
+
+    repeats = cover_page(shape, Affine {}, page, 50_000)
+    rings = rings_of(shape, repeats)
+    expect repeats[0] == Repeat {} and rings[1..].all(ring => page.meets(ring))
+    for _ in 0..20 {
+      at = low + (page.high - low) * point(rng.float(), rng.float())
+      expect rings.count(ring => plane.contains(ring, at)) == 1
+    }
+
+    // The limit counts those copies, and no others.
+    expect cover_page(shape, Affine {}, page, repeats.size) == repeats
+    expect cover_page(shape, Affine {}, page, repeats.size - 1) fails TooManyCopies { .. }
   }
 }

@@ -23,3 +23,18 @@ pub Length is FromText {
     Length { mm: try text.to_float() }
   }
 }
+
+pub data PageSize { width: Length, height: Length }
+
+pub PageSize is Shown {
+  fn text(self) -> Text { "{@width}x{@height}" }
+}
+
+pub PageSize is FromText {
+  misfit = "has to be WIDTHxHEIGHT, each a length from 1 to 10000, in millimeters"
+
+  fn read(text: Str) -> PageSize? {
+    (width, height) = text.cut('x')
+    PageSize { width: try Length.read(width), height: try Length.read(try height) }
+  }
+}

@@ -12,3 +12,8 @@ test "a length is nothing but digits and a point" {
   text = each("", "nan", "inf", "1e2", "1.5e2", "+40", "40mm", "40.", ".5", "4,5", "1.2.3", " 40")
   expect Length.read(text) is none
 }
+
+expect PageSize.read("297x420.5")
+  == PageSize { width: Length { mm: 297 }, height: Length { mm: 420.5 } }
+
+expect PageSize.read(each("210", "210x", "x297", "210x297x5", "210x0.5", "10001x297", "A4")) is none

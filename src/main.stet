@@ -9,7 +9,8 @@ import io
 import system
 import ./artwork { Artwork }
 import ./candidate { Candidate }
-import ./lengths { Length }
+import ./field { TooManyCopies }
+import ./lengths { Length, PageSize }
 import ./palette { Color, Fills, Inks }
 import ./point_list
 import ./scheme { Scheme }
@@ -40,13 +41,15 @@ data Options {
   draw: Drawing = :sheet,  // a sheet of the best tiles, or artwork of one of them
   pick: Count?,  // which tile of the ranking the artwork has (1 by default)
   size: Length?,  // the tile's width or height, whichever is greater (40 by default)
+  page: PageSize?,  // the size of a page, in millimeters (210x297 by default)
 }
-  where draw is not :sheet or (pick is none and size is none),
-    "--pick and --size are for artwork, and not for the sheet"
+  where draw is not :sheet or (pick is none and size is none and page is none),
+    "--pick, --size and --page are for artwork, and not for the sheet"
 
-type Drawing = sheet | tile
+type Drawing = sheet | page | tile
 
 const default_size = Length { mm: 40 }
+const default_page = PageSize { width: Length { mm: 210 }, height: Length { mm: 297 } }
 
 // How far down the ranking the drawing goes.
 fn Options.ranks(self) -> Count {
@@ -64,7 +67,8 @@ Options is cli.Cli {
   colors as "--color COLOR",
   ink as "--ink COLOR",
   draw as "--draw",
-  size as "--size MM"
+  size as "--size MM",
+  page as "--page WIDTHxHEIGHT"
 }
 
 fn read_sketch(file: cli.File) -> Sketch {
@@ -112,6 +116,8 @@ fn run(options: Options) {
       if best.is_empty() { fail BadSketch { message: all_crossed } }
       sheet.draw(drawing, best, inks)
     }
+    :page =>
+      Artwork(drawing, pick(best, options.ranks()), size, inks).page(options.page else default_page)
     :tile => Artwork(drawing, pick(best, options.ranks()), size, inks).tile()
   }
 
@@ -148,6 +154,8 @@ fn main() -> u8 {
   run(options) catch e {
     return match e {
       BadSketch(problem) => report_error(1, problem.message)
+      TooManyCopies(limit) =>
+        report_error(1, "that takes too many copies: more than {limit.most.with_commas()}")
       io.Error(problem) => report_error(2, "{problem}")
       Failure(:would_overwrite) => report_error(2, "--out would overwrite the sketch")
       Failure(:write_failed(message)) => report_error(3, message)

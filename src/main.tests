@@ -205,8 +205,9 @@ test "the tile that's picked is the sheet's at that rank, whatever -n is" with s
 test "artwork is of the first tile, at 40 mm, and is printed or saved" with scenarios {
   with_tool(() => {
     printed = run_command("kite {briefly} --draw tile")
-    expect run_command("kite {briefly} --draw tile --pick 1 --size 40 {three_colors} -o out.svg")
-      == CommandResult { stderr: printed.stderr }
+    expect run_command(
+      "kite {briefly} --draw tile --pick 1 --size 40 --page 5x5 {three_colors} -o out.svg"
+    ) == CommandResult { stderr: printed.stderr }
     expect read_file("out.svg") == printed.stdout
     expect run_command("kite {briefly} --draw sheet") == run_command("kite {briefly}")
   })
@@ -237,9 +238,31 @@ test "wrong options for artwork are refused" with scenarios {
   with_tool(() => {
     expect_refusal("kite --pick 1", 2, "not for the sheet")
     expect_refusal("kite --draw sheet --size 40", 2, "not for the sheet")
+    expect_refusal("kite --page 210x297", 2, "not for the sheet")
+    expect_refusal("kite --draw tile --page 210x10001", 2, "from 1 to 10000")
     expect_refusal("kite --draw tile --pick 0", 2, "--pick")
     expect_refusal("kite --draw tile --size 0.5", 2, "from 1 to 10000")
     expect_refusal("kite --draw tile --color '#aa0000'", 2, "three different")
     expect_refusal("kite --draw poster", 2, "--draw")
   })
+}
+
+test "a page is A4 unless it's given a size, and has the inks that were named" with scenarios {
+  with_tool(() => {
+    printed = run_command("kite {briefly} --draw page {three_colors} --ink '#000000'")
+    expect printed.stderr == run_command("kite {briefly}").stderr
+    expect printed.stdout.contains(` width="210mm" height="297mm" viewBox="0 0 210 297"`)
+    expect prints.read(printed.stdout).fills() == Set.of(["#102a43", "#f0b429", "#ffffff"])
+    expect printed.stdout.contains(`stroke="#000000"`) and not printed.stdout.contains("#22303c")
+
+    small = prints.read(run_command("kite {briefly} --draw page --page 10x12.5 --size 500").stdout)
+    expect small.size.x == 10.0 and small.size.y == 12.5 and small.copies.size == 1
+  })
+}
+
+test "a page of too many copies is refused" with scenarios {
+  set_time_limit(120s)
+  with_tool(
+    () => expect_refusal("kite {briefly} --draw page --page 10000x10000 --size 1", 1, "too many")
+  )
 }

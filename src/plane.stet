@@ -64,6 +64,20 @@ pub fn Bounds.overlaps(self, other: Bounds) -> Bool {
     and other.low.y <= @high.y
 }
 
+// Whether any of the area that a ring encloses is within the bounds.
+pub fn Bounds.meets(self, ring: [Point]) -> Bool {
+  for i, from in ring {
+    to = ring[(i + 1) % ring.size]
+
+    // A slanting side can pass by a corner, though its own bounds overlap these.
+    across = (to - from).perpendicular()
+    is_in_line = across.dot(@center() - from).abs() <= across.abs().dot(@high - @low) / 2.0
+    if is_in_line and Bounds.around([from, to]).overlaps(self) { return true }
+  }
+
+  contains(ring, @center())
+}
+
 // It's 0 for a point that's inside.
 pub fn Bounds.squared_gap(self, at: Point) -> F64 {
   (at - at.max(@low).min(@high)).length_squared()

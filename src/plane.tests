@@ -28,3 +28,12 @@ test "a ring contains only what's inside it" {
   expect contains(corner, point(2, 2))
   expect not contains(corner, point(4, 3)) and not contains(corner, point(0, 2))
 }
+
+test "bounds meet a ring that crosses them, holds them or lies in them, and no other" {
+  triangle = [point(0, 0), point(10, 0), point(0, 10)]
+  expect Bounds { low: point(4, 4), high: point(7, 7) }.meets(triangle)
+  expect Bounds { low: point(1, 1), high: point(2, 2) }.meets(triangle)
+  expect Bounds { low: point(-1, -1), high: point(30, 30) }.meets(triangle)
+  expect not Bounds { low: point(6, 6), high: point(7, 7) }.meets(triangle)
+  expect not Bounds { low: point(11, -1), high: point(12, 1) }.meets(triangle)
+}

@@ -4,7 +4,7 @@ import markup
 import ./candidate { Candidate }
 import ./contour { Contour }
 import ./details
-import ./field
+import ./field { Repeat }
 import ./grid { Turn }
 import ./palette { Inks, Palette, usual_ink }
 import ./plane { Affine, Bounds, Point, point }
@@ -93,6 +93,12 @@ pub fn field_scale(found: Candidate) -> F64 {
   (F64(field_width * field_height) / tiles_per_field / area).sqrt()
 }
 
+// The copies in a tile's field.
+pub fn field_copies(found: Candidate) -> List<Repeat> {
+  onto_page = field_zoom(found).after(found.onto_sketch)
+  field.cover(found.tile, onto_page, Bounds { low: point(0, 0), high: field_size })
+}
+
 fn panel(caption: Str) -> Html {
   """
     <rect width="{panel_width}" height="{panel_height}" rx="8" fill="#fff"/>
@@ -151,7 +157,7 @@ fn repeating_field(
   inks: Inks,
 ) -> Html {
   onto_page = onto_field.after(found.onto_sketch)
-  repeats = field.cover(found.tile, onto_page, Bounds { low: point(0, 0), high: field_size })
+  repeats = field_copies(found)
   colors = Palette(found.tile.scheme(), repeats, inks.fills)
 
   var copies = List<Html>()

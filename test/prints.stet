@@ -1,6 +1,7 @@
 // Reads a page, a repeat or a tile back from its SVG, and looks for a broken rule in what's there.
 import html { Tag }
 import /src/crossing
+import /src/grid { Spot, spot, whole }
 import /src/plane { Affine, Bounds, Point, point }
 import ./picture { attribute, numbers, points_of }
 
@@ -11,7 +12,10 @@ pub data Print {
   ring: List<Point>,
   details: List<List<Point>>,
   weights: Point,
+  copies: List<Placed>,
 }
+
+pub data Placed { move: Affine, fill: Text }
 
 pub fn read(svg: Str) -> Print {
   tags = html.tokens(svg).filter_map(token => if token is :start(tag) { tag } else { none })
@@ -28,7 +32,20 @@ pub fn read(svg: Str) -> Print {
     ring: points_of(attribute(paths[0], "d")),
     details: paths[1..].map(tag => points_of(attribute(tag, "d"))),
     weights: point(numbers(paths[0], "stroke-width")[0], numbers(group, "stroke-width")[0]),
+    copies: copies_of(svg, "#tile"),
   }
+}
+
+// The copies that use this id. It works on a sheet too.
+pub fn copies_of(svg: Str, id: Str) -> List<Placed> {
+  html.tokens(svg).filter_map(token => {
+    :start(tag) = token else return none
+    if attribute(tag, "href") != id { return none }
+
+    [a, b, c, d, e, f] = numbers(tag, "transform") else panic("a matrix has six numbers")
+    move = Affine { x_axis: point(a, b), y_axis: point(c, d), origin: point(e, f) }
+    Placed { move, fill: attribute(tag, "fill") }
+  })
 }
 
 fn millimeters(tag: Tag, name: Str) -> F64 {
@@ -48,3 +65,80 @@ pub fn Print.gap_from(self, row: picture.Row, size: F64) -> F64 {
   for i, at in @ring { most = max(most, (onto_sheet.apply(at) - shown[i]).length()) }
   most
 }
+
+pub fn Print.fills(self) -> Set<Text> { Set.of(@copies.map(placed => copy placed.fill)) }
+
+pub fn Print.ring_of(self, placed: Placed) -> List<Point> { @ring.map(at => placed.move.apply(at)) }
+
+// Points that should meet have to be this near. It's a hundredth of what's asked, so that the sides
+// of a 1 mm tile can be told apart.
+const rounding = 1e-4
+
+// One side of a copy, with the copy on its left.
+data Side { from: Point, to: Point, fill: Str }
+
+// If every side on the page has just one copy on each hand, the whole page is covered as many times
+// as any one point is.
+pub fn Print.page_fault(self) -> Text? {
+  if not @is_simple() { return "the outline crosses itself" }
+
+  var sides = Map<Spot, List<Side>>()
+  for placed in @copies {
+    (x, y) = (placed.move.x_axis, placed.move.y_axis)
+    if (x.length() - 1.0).abs() + (y.length() - 1.0).abs() + x.dot(y).abs() > 1e-8 {
+      return "a copy is stretched"
+    }
+
+    ring = if x.cross(y) < 0.0 { @ring_of(placed).reversed() } else { @ring_of(placed) }
+    for i, from in ring {
+      side = Side { from, to: ring[(i + 1) % ring.size], fill: placed.fill }
+      sides.get_or_insert(cell_of(from), []).push(side)
+    }
+  }
+
+  for _, in_cell in sides {
+    for side in in_cell {
+      if (side.to - side.from).length() < 4.0 * rounding or not @shows(side) { continue }
+      if fills_along(sides, side.from, side.to).size != 1 { return "two copies overlap" }
+
+      [beyond] = fills_along(sides, side.to, side.from) else return "an edge has no partner"
+      if beyond == side.fill { return "neighbors share a color" }
+    }
+  }
+
+  count = @copies.count(placed => plane.contains(@ring_of(placed), @size * 0.123_456_789))
+  if count != 1 { "the page is covered {count} times" } else { none }
+}
+
+// Clips a side to the page, one axis at a time, and says whether any of it is left.
+fn Print.shows(self, side: Side) -> Bool {
+  var first = 0.0, last = 1.0
+  for axis in 0..2 {
+    (from, along) = (side.from.component(axis), (side.to - side.from).component(axis))
+    (a, b) = ((rounding - from) / along, (@size.component(axis) - rounding - from) / along)
+    (first, last) = (max(first, min(a, b)), min(last, max(a, b)))
+  }
+
+  first <= last
+}
+
+fn cell_of(at: Point) -> Spot { spot(whole(at.x * 100.0), whole(at.y * 100.0)) }
+
+// The color of each copy that has this side.
+fn fills_along(sides: Map<Spot, List<Side>>, from: Point, to: Point) -> List<Text> {
+  (low, high) =
+    (cell_of(from - point(rounding, rounding)), cell_of(from + point(rounding, rounding)))
+  var fills = List<Text>()
+  for x in low.x..=high.x {
+    for y in low.y..=high.y {
+      in_cell = sides.get(spot(x, y)) else continue
+      for side in in_cell {
+        if is_near(side.from, from) and is_near(side.to, to) { fills.push(side.fill) }
+      }
+    }
+  }
+
+  fills
+}
+
+fn is_near(a: Point, b: Point) -> Bool { (a - b).length() <= rounding }
