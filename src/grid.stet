@@ -10,6 +10,8 @@ pub fn Spot.plus(self, other: Spot) -> Spot { spot(@x + other.x, @y + other.y) }
 
 pub fn Spot.minus(self, other: Spot) -> Spot { spot(@x - other.x, @y - other.y) }
 
+pub fn Spot.times(self, count: Int) -> Spot { spot(@x * count, @y * count) }
+
 pub fn Spot.dot(self, other: Spot) -> Int { @x * other.x + @y * other.y }
 
 pub fn Spot.cross(self, other: Spot) -> Int { @x * other.y - @y * other.x }
@@ -21,6 +23,11 @@ pub fn Spot.in_steps(self) -> Point { point(F64(@x), F64(@y)) }
 pub table Grid | y_axis_x: F64 | y_axis_y: F64 {
   square       | 0.0           | 1.0
   triangular   | 0.5           | 0.8660254037844386
+}
+
+// Twice the dot product that two spots have in the plane, which is a whole number of square steps.
+pub fn Grid.twice_dot(self, a: Spot, b: Spot) -> Int {
+  2 * a.dot(b) + if self is :triangular { a.x * b.y + a.y * b.x } else { 0 }
 }
 
 // A spot in arithmetic that can't overflow.

@@ -57,3 +57,10 @@ pub fn Palette.fill(self, repeat: Repeat) -> Color {
     headings.find(repeat.placement.x_axis) else panic("a field has copies that face each way")
   ]
 }
+
+// Whether sliding one copy onto the other would lay every copy on one of its own color.
+pub fn Palette.is_same_kind(self, a: Repeat, b: Repeat) -> Bool {
+  a.placement.x_axis == b.placement.x_axis
+    and a.placement.y_axis == b.placement.y_axis
+    and (@headings is not none or a.shade == b.shade)
+}
