@@ -1,11 +1,13 @@
 // Draws one chosen tile for a printer or a cutter. A unit of these SVG files is a millimeter.
 import markup
+import math { pi }
 import ./candidate { Candidate }
 import ./contour { Contour }
 import ./details
 import ./field
 import ./lengths { Length, PageSize }
 import ./palette { Inks, Palette }
+import ./period
 import ./plane { Affine, Bounds, Point, point }
 import ./sheet
 import ./sketch { Sketch, Stroke }
@@ -44,6 +46,41 @@ pub fn Artwork.page(self, size: PageSize) -> Text {
   @covered(point(size.width.mm, size.height.mm), Affine {})
 }
 
+// `size` is in millimeters.
+pub data Swatch { svg: Text, tiles: Size, size: Point }
+
+// A rectangle that carries on without a seam when it's laid in rows and columns.
+pub fn Artwork.repeat(self) -> Swatch {
+  repeating = period.rectangle(@found.tile.frame, @palette())
+  grid = @found.tile.scheme().grid
+  first = @found.onto_sketch.linear(grid.to_plane(repeating.first)) * @scale
+  second = @found.onto_sketch.linear(grid.to_plane(repeating.second)) * @scale
+  pose = squaring(first, second)
+  size = pose.apply(first + second).abs()
+  Swatch { svg: @covered(size, pose), tiles: repeating.tiles, size }
+}
+
+// Lines up a parallelogram with the page. It turns the side that's nearer to an axis onto that
+// axis, and slants the other side along it, which keeps the area.
+fn squaring(first: Point, second: Point) -> Affine {
+  is_first_nearer = off_axis(first).abs() <= off_axis(second).abs()
+  (base, leaning) = if is_first_nearer { (first, second) } else { (second, first) }
+  upright = leaning - base * (leaning.dot(base) / base.length_squared())
+  Affine.rotation(-off_axis(base))
+    .after(Affine { x_axis: base, y_axis: upright })
+    .after(Affine { x_axis: base, y_axis: leaning }.inverse())
+}
+
+// The angle from the nearest axis, which is at most 45 degrees either way.
+fn off_axis(side: Point) -> F64 {
+  angle = side.y.atan2(side.x)
+  angle - (angle / (pi / 2.0)).round() * (pi / 2.0)
+}
+
+fn Artwork.palette(self) -> Palette {
+  Palette(@found.tile.scheme(), sheet.field_copies(@found), @inks.fills)
+}
+
 // A rectangle that's covered with copies. The middle one lies as `pose` leaves the sketch.
 fn Artwork.covered(self, size: Point, pose: Affine) -> Text {
   // The tile is defined around the origin, so that its numbers are small on any page.
@@ -51,12 +88,11 @@ fn Artwork.covered(self, size: Point, pose: Affine) -> Text {
   as_defined = onto_origin.after(@found.onto_sketch)
   onto_page = Affine { origin: size / 2.0 }.after(as_defined)
 
-  scheme = @found.tile.scheme()
-  colors = Palette(scheme, sheet.field_copies(@found), @inks.fills)
+  (grid, colors) = (@found.tile.scheme().grid, @palette())
   page = Bounds { low: point(0, 0), high: size }
   var copies = List<Html>()
   for repeat in field.cover_page(@found.tile, onto_page, page, most_copies) {
-    move = onto_page.after(repeat.placement.in_plane(scheme.grid)).after(as_defined.inverse())
+    move = onto_page.after(repeat.placement.in_plane(grid)).after(as_defined.inverse())
     copies.push(
       "<use href='#tile' transform='{svg_text.matrix(move, places)}' fill='{colors.fill(repeat)}'/>\n"
     )

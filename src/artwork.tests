@@ -108,6 +108,66 @@ test "the check of a page notices a copy that's missing, doubled or in its neigh
   expect prints.read(svg.replace("#000001", "#000000")).page_fault() == "neighbors share a color"
 }
 
+test "a repeat is a whole number of tiles, and shows no seam" {
+  set_time_limit(120s)
+  found = cat_tile(each(Scheme.all))
+  for (size, inks) in [(40.0, Inks {}), (1.0, three_inks), (10_000.0, three_inks)] {
+    swatch = cat_at(found, size, inks).repeat()
+    written = prints.read(swatch.svg)
+    expect written.page_fault() is none and written.seam_fault() is none
+    expect is_about(written.size, swatch.size)
+    expect swatch.tiles <= 200 and (written.tiles() - F64(swatch.tiles)).abs() < 1e-3
+  }
+}
+
+test "the check of a repeat notices a seam in its outlines, or in its colors" {
+  found = cat_tile(:sixth_turn)
+  expect prints.read(cat_at(found, 40).page(page_size(100, 100))).seam_fault()
+    == "an outline breaks at a seam"
+
+  var written = prints.read(cat_at(found, 40).repeat().svg)
+  for i in 0..written.copies.size { written.copies[i].fill = "{i}" }
+  expect written.seam_fault() == "a color changes at a seam"
+}
+
+test "a repeat has the tile and its details, turned and slanted no more than they may be" {
+  scheme = each(Scheme.all)
+  art = cat_at(cat_tile(scheme), 62.5)
+  (cut, swatch) = (prints.read(art.tile()), prints.read(art.repeat().svg))
+
+  // Three points are enough to find the map from one to the other.
+  pose = through(swatch.ring).after(through(cut.ring).inverse())
+  (before, after) = (cut.ring + cut.details.join([]), swatch.ring + swatch.details.join([]))
+  expect before.size == after.size and swatch.weights == cut.weights
+  for i, at in before { expect is_about(pose.apply(at), after[i]) }
+
+  // Any such map is a turn and a scale, plus a part that bends. A slant's is its tangent.
+  (x, y) = (pose.x_axis, pose.y_axis)
+  turn = (x.y - y.x).atan2(x.x + y.y).to_degrees()
+  slant = point(x.x - y.y, x.y + y.x).length().atan().to_degrees()
+  expect (pose.determinant() - 1.0).abs() < 1e-6 and turn.abs() <= 45.0
+  expect slant <= if scheme is :slide | :half_turn { 1.0 } else { 1e-4 }
+}
+
+fn through(ring: [Point]) -> Affine {
+  (a, b, c) = (ring[0], ring[ring.size / 3], ring[2 * ring.size / 3])
+  Affine { x_axis: b - a, y_axis: c - a, origin: a }
+}
+
+test "a parallelogram at any angle is squared with a turn of 45 degrees at most" {
+  lean = each(-0.017, 0.0, 0.017)
+  for tenths in 0..3600 {
+    turn = Affine.rotation((F64(tenths) / 10.0).to_radians())
+    (first, second) = (turn.apply(point(3, 0)), turn.apply(point(lean, 1) * 2.0))
+    pose = squaring(first, second)
+    (a, b) = (pose.apply(first), pose.apply(second))
+    expect is_about(point(a.x * a.y, b.x * b.y), point(0, 0)) and (a.cross(b) - 6.0).abs() < 1e-9
+
+    (x, y) = (pose.x_axis, pose.y_axis)
+    expect (x.y - y.x).atan2(x.x + y.y).to_degrees().abs() < 45.000_001
+  }
+}
+
 test length {
   210.0    => "210"
   10_000.0 => "10000"

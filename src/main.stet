@@ -7,7 +7,7 @@ must terminate
 import cli
 import io
 import system
-import ./artwork { Artwork }
+import ./artwork { Artwork, Swatch }
 import ./candidate { Candidate }
 import ./field { TooManyCopies }
 import ./lengths { Length, PageSize }
@@ -46,7 +46,7 @@ data Options {
   where draw is not :sheet or (pick is none and size is none and page is none),
     "--pick, --size and --page are for artwork, and not for the sheet"
 
-type Drawing = sheet | page | tile
+type Drawing = sheet | page | repeat | tile
 
 const default_size = Length { mm: 40 }
 const default_page = PageSize { width: Length { mm: 210 }, height: Length { mm: 297 } }
@@ -55,6 +55,8 @@ const default_page = PageSize { width: Length { mm: 210 }, height: Length { mm: 
 fn Options.ranks(self) -> Count {
   if @draw is :sheet { @top } else { @pick else 1 }
 }
+
+fn Options.inks(self) -> Inks { Inks { lines: @ink, fills: @colors } }
 
 type Count = Int where it >= 1
 
@@ -109,18 +111,7 @@ fn run(options: Options) {
   drawing = read_sketch(options.sketch)
   schemes = Scheme.all.filter(scheme => options.schemes.is_empty() or options.schemes.has(scheme))
   best = candidate.rank(search.candidates(Track(drawing), schemes, options.effort), options.ranks())
-  inks = Inks { lines: options.ink, fills: options.colors }
-  size = options.size else default_size
-  picture = match options.draw {
-    :sheet => {
-      if best.is_empty() { fail BadSketch { message: all_crossed } }
-      sheet.draw(drawing, best, inks)
-    }
-    :page =>
-      Artwork(drawing, pick(best, options.ranks()), size, inks).page(options.page else default_page)
-    :tile => Artwork(drawing, pick(best, options.ranks()), size, inks).tile()
-  }
-
+  Output { picture, summary } = draw(drawing, best, options)
   io.save_or_print(options.out?.path(), add => add(picture)) catch e {
     fail Failure.write_failed("{e}")
   }
@@ -130,19 +121,42 @@ fn run(options: Options) {
       io.print_error("{index + 1}. {found.tile.scheme().option().pad_end(16)} {found.percent()}")
     }
   }
+
+  if summary is some(line) { io.print_error(line) }
 }
+
+// `summary` follows the ranking on standard error.
+data Output { picture: Text, summary: Text? = none }
 
 const all_crossed = "every tile that was tried crosses itself"
 
-fn pick(ranking: [Candidate], rank: Count) -> Candidate {
-  if ranking.size < rank {
-    reason = if ranking.is_empty() { ", since {all_crossed}" } else { "" }
+fn draw(drawing: Sketch, best: [Candidate], options: Options) -> Output {
+  match options.draw {
+    :sheet => {
+      if best.is_empty() { fail BadSketch { message: all_crossed } }
+      Output { picture: sheet.draw(drawing, best, options.inks()) }
+    }
+    :page => Output { picture: picked(drawing, best, options).page(options.page else default_page) }
+    :repeat => {
+      Swatch { svg, tiles, size } = picked(drawing, best, options).repeat()
+      Output {
+        picture: svg,
+        summary: "repeat of {tiles} tiles, {size.x.to_fixed(2)} x {size.y.to_fixed(2)} mm",
+      }
+    }
+    :tile => Output { picture: picked(drawing, best, options).tile() }
+  }
+}
+
+fn picked(drawing: Sketch, best: [Candidate], options: Options) -> Artwork {
+  found = best.get(options.ranks() - 1) else {
+    reason = if best.is_empty() { ", since {all_crossed}" } else { "" }
     fail BadSketch {
-      message: "the ranking has only {ranking.size.with_noun("tile", "tiles")}{reason}",
+      message: "the ranking has only {best.size.with_noun("tile", "tiles")}{reason}",
     }
   }
 
-  ranking[rank - 1]
+  Artwork(drawing, found, options.size else default_size, options.inks())
 }
 
 fn report_error(exit_code: u8, message: Str) -> u8 {

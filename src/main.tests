@@ -266,3 +266,18 @@ test "a page of too many copies is refused" with scenarios {
     () => expect_refusal("kite {briefly} --draw page --page 10000x10000 --size 1", 1, "too many")
   )
 }
+
+test "a repeat's tiles and size go to standard error, after its line of the ranking"
+    with scenarios {
+  with_tool(() => {
+    write_file("fish", fish)
+    command = "fish --scheme sixth-turn --effort quick"
+    printed = run_command("{command} --draw repeat {three_colors} --ink '#000000' --page 5x5")
+    written = prints.read(printed.stdout)
+    measures = "{written.size.x.to_fixed(2)} x {written.size.y.to_fixed(2)} mm"
+    expect printed.stderr
+      == "{run_command("{command} -n 1").stderr}repeat of 36 tiles, {measures}\n"
+    expect written.fills() == Set.of(["#102a43", "#f0b429", "#ffffff"])
+    expect written.page_fault() is none and written.seam_fault() is none
+  })
+}

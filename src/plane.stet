@@ -123,7 +123,8 @@ pub fn Affine.zoom(scale: F64, from: Point, to: Point) -> Affine {
 
 pub fn Affine.apply(self, at: Point) -> Point { @linear(at) + @origin }
 
-fn Affine.linear(self, at: Point) -> Point { @x_axis * at.x + @y_axis * at.y }
+// What the map does to a slide.
+pub fn Affine.linear(self, at: Point) -> Point { @x_axis * at.x + @y_axis * at.y }
 
 // The map that applies `first`, and then this one.
 pub fn Affine.after(self, first: Affine) -> Affine {

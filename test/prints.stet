@@ -110,6 +110,28 @@ pub fn Print.page_fault(self) -> Text? {
   if count != 1 { "the page is covered {count} times" } else { none }
 }
 
+// Whatever crosses a side of a repeat has to come in again at the other, in the same color and
+// facing the same way. The details are part of each copy, so they go with it.
+pub fn Print.seam_fault(self) -> Text? {
+  inside = Bounds { low: point(rounding, rounding), high: @size - point(rounding, rounding) }
+  for placed in @copies {
+    for step in [point(1, 0), point(-1, 0), point(0, 1), point(0, -1)] {
+      move = Affine { ..placed.move, origin: placed.move.origin + step * @size }
+      if not inside.meets(@ring.map(at => move.apply(at))) { continue }
+
+      twin = @copies.first_where(
+        other => @ring.all(at => is_near(other.move.apply(at), move.apply(at)))
+      ) else return "an outline breaks at a seam"
+      if twin.fill != placed.fill { return "a color changes at a seam" }
+    }
+  }
+
+  none
+}
+
+// How many tiles' area the drawing has.
+pub fn Print.tiles(self) -> F64 { @size.x * @size.y / plane.signed_area(@ring) }
+
 // Clips a side to the page, one axis at a time, and says whether any of it is left.
 fn Print.shows(self, side: Side) -> Bool {
   var first = 0.0, last = 1.0
