@@ -5,6 +5,7 @@ import ./candidate { Candidate }
 import ./contour { Contour }
 import ./details
 import ./field
+import ./grid { Placement }
 import ./lengths { Length, PageSize }
 import ./palette { Inks, Palette }
 import ./period
@@ -91,7 +92,8 @@ fn Artwork.covered(self, size: Point, pose: Affine) -> Text {
   (grid, colors) = (@found.tile.scheme().grid, @palette())
   page = Bounds { low: point(0, 0), high: size }
   var copies = List<Html>()
-  for repeat in field.cover_page(@found.tile, onto_page, page, most_copies) {
+  repeats = field.cover_page(@found.tile, onto_page, page, most_copies)
+  for repeat in repeats.sorted_by(repeat => stacking(repeat.placement)) {
     move = onto_page.after(repeat.placement.in_plane(grid)).after(as_defined.inverse())
     copies.push(
       "<use href='#tile' transform='{svg_text.matrix(move, places)}' fill='{colors.fill(repeat)}'/>\n"
@@ -107,6 +109,13 @@ fn Artwork.covered(self, size: Point, pose: Affine) -> Text {
     <g clip-path="url(#page)">
     {copies}</g>
     """)
+}
+
+// A detail that bridges a narrow cleft is hidden by a neighbor that's drawn later. No slide changes
+// this order, so the same copy is on top at both sides of a seam.
+fn stacking(placement: Placement) -> (Int, Int, Int, Int, Int, Int) {
+  Placement { origin, x_axis, y_axis } = placement
+  (origin.y, origin.x, x_axis.x, x_axis.y, y_axis.x, y_axis.y)
 }
 
 fn Artwork.outline(self, onto_page: Affine) -> Text {

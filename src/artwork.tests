@@ -75,7 +75,8 @@ test "a page is covered to every edge, around the tile at its center" {
       expect page.size == point(width, height) and page.page_fault() is none
       expect page.gap_from(row, size) < sheet_rounding
 
-      middle = page.copies[0]
+      middle = page.copies.min_by(placed => (placed.move.origin - page.size / 2.0).length())
+        else panic("it has copies")
       expect is_about(middle.move.x_axis, point(1, 0)) and is_about(middle.move.y_axis, point(0, 1))
       expect is_about(plane.centroid(page.ring_of(middle)), page.size / 2.0)
     }

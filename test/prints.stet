@@ -114,16 +114,20 @@ pub fn Print.page_fault(self) -> Text? {
 // facing the same way. The details are part of each copy, so they go with it.
 pub fn Print.seam_fault(self) -> Text? {
   inside = Bounds { low: point(rounding, rounding), high: @size - point(rounding, rounding) }
-  for placed in @copies {
-    for step in [point(1, 0), point(-1, 0), point(0, 1), point(0, -1)] {
+  for step in [point(1, 0), point(-1, 0), point(0, 1), point(0, -1)] {
+    var twins = List<Size>()
+    for placed in @copies {
       move = Affine { ..placed.move, origin: placed.move.origin + step * @size }
       if not inside.meets(@ring.map(at => move.apply(at))) { continue }
 
-      twin = @copies.first_where(
+      twin = @copies.find_where(
         other => @ring.all(at => is_near(other.move.apply(at), move.apply(at)))
       ) else return "an outline breaks at a seam"
-      if twin.fill != placed.fill { return "a color changes at a seam" }
+      if @copies[twin].fill != placed.fill { return "a color changes at a seam" }
+      twins.push(twin)
     }
+
+    if not twins.is_sorted() { return "copies are stacked another way at a seam" }
   }
 
   none
