@@ -77,10 +77,14 @@ pub fn rank(candidates: [Candidate], count: Int) -> List<Candidate> {
   // A tile is left out only as a look-alike, or because the list is full of tiles that are as near.
   claim every tried in candidates { is_accounted_for(tried, result, count) }
 
+  // The count only says where the ranking stops, so a tile's rank doesn't depend on it.
+  claim identical(result[..], whole_ranking(candidates).first_items(count))
+
   var best = List<Candidate>()
   in_order = candidates.sorted_by(candidate => candidate.distance)
   for at, next in in_order {
     invariant best.size <= count
+    invariant identical(best[..], unlike(in_order, at).first_items(count))
     invariant every shown in best {
       every k in at..in_order.size { shown.distance <= in_order[k].distance }
     }
@@ -90,7 +94,20 @@ pub fn rank(candidates: [Candidate], count: Int) -> List<Candidate> {
     if best.size < count and not best.any(better => look_alike(better, next)) { best.push(next) }
   }
 
+  prove identical(whole_ranking(candidates), unlike(in_order, in_order.size))
   best
+}
+
+spec fn whole_ranking(candidates: [Candidate]) -> List<Candidate> {
+  unlike(candidates.sorted_by(candidate => candidate.distance), candidates.size)
+}
+
+// Those of the first `end` that don't look like an earlier one that was kept.
+spec fn unlike(in_order: [Candidate], end: Int) -> List<Candidate> {
+  if not (0 < end <= in_order.size) { return [] }
+
+  (kept, next) = (unlike(in_order, end - 1), in_order[end - 1])
+  if kept.any(better => look_alike(better, next)) { kept } else { kept + [next] }
 }
 
 spec fn is_among(one: Candidate, candidates: [Candidate]) -> Bool {

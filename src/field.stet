@@ -30,6 +30,12 @@ pub data TooManyCopies { most: Int }
 // The tile itself, and just the copies that reach a page, which may lie anywhere and be any size.
 // Fails as soon as there are more than `most`.
 pub fn cover_page(shape: Tile, onto_page: Affine, page: Bounds, most: Int) -> List<Repeat> {
+  claim if succeeds {
+    every i in 0..result.size {
+      every j in i + 1..result.size { result[i].placement != result[j].placement }
+    }
+  }
+
   var view = View { grid: shape.scheme().grid, outline: shape.outline(), onto_page, window: page }
 
   // Copies are found from neighbor to neighbor, so the window has to reach from the page to the

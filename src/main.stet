@@ -102,6 +102,16 @@ fn run(options: Options) {
     any candidate.rank(_, _) returned ranked { identical(ranked, shown) }
   }
 
+  // Artwork is of the tile at the rank that was picked, at the size that was asked for.
+  claim before Artwork.new(_, found, size, _) {
+    identical(size, options.size else default_size) and any candidate.rank(_, _) returned ranked {
+      ranked.size == (options.pick else 1) and identical(found, ranked[ranked.size - 1])
+    }
+  }
+
+  // Nothing is written unless the whole picture has been made.
+  claim before io.save_or_print(_, _) { draw returned _ }
+
   // Neither the time nor chance has a say in the picture.
   claim never uses Clock
   claim never uses Random

@@ -1,7 +1,7 @@
 // The colors that a drawing is printed in, and which of them fills each copy of a tile.
 import ./field { Repeat }
 import ./grid { Spot }
-import ./scheme { Scheme }
+import ./scheme { Frame, Scheme }
 
 pub data Color { rgb: Rgb }
 
@@ -63,4 +63,20 @@ pub fn Palette.is_same_kind(self, a: Repeat, b: Repeat) -> Bool {
   a.placement.x_axis == b.placement.x_axis
     and a.placement.y_axis == b.placement.y_axis
     and (@headings is not none or a.shade == b.shade)
+}
+
+// With three colors, given or not, a copy's neighbor never has its color.
+pub proof fn neighbors_differ(
+  frame: Frame,
+  in_field: [Repeat],
+  given: Fills,
+  repeat: Repeat,
+  edge: Size,
+) {
+  require edge < frame.moves.size
+  require given.size == 3 or frame.moves.size == 6
+
+  spec colors = Palette(frame.scheme, in_field, given)
+  claim if repeat.neighbor(frame, edge) returns next { colors.fill(next) != colors.fill(repeat) }
+  claim given.is_empty() or given.has(colors.fill(repeat))
 }

@@ -17,6 +17,8 @@ pub data Period { first: Spot, second: Spot, tiles: Size }
 // rectangle of at most 36 tiles. Any other's smallest period has at most 6, so there's room for 33
 // of those, and fractions with denominators up to 33 come within a degree of any lean.
 pub fn rectangle(frame: Frame, colors: Palette) -> Period {
+  claim result.tiles <= 200 and result.suits(frame.scheme)
+
   grid = frame.scheme.grid
   least = smallest(frame, colors)
   for count in 1..=most_tiles / least.tiles {
@@ -57,6 +59,8 @@ fn smallest(frame: Frame, colors: Palette) -> Period {
 
 // Every period that's `count` times as large, each with its shortest sides.
 fn Period.multiples(self, count: Size, grid: Grid) -> List<Period> {
+  claim every period in result { period.tiles == @tiles * count }
+
   var periods = List<Period>()
   for columns in 1..=count {
     if count % columns != 0 { continue }

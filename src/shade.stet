@@ -12,6 +12,7 @@ type Sign = Int where it == 1 or it == -1
 // The shade of the neighbor that an edge's move leads to.
 pub fn Shade.after(self, scheme: Scheme, edge: Size) -> Shade {
   require edge < scheme.edge_count()
+  claim result.color != @color
 
   // The move lays `edge` on its partner, so the neighbor is across the partner.
   pairing = scheme.pairing(edge)

@@ -5,6 +5,7 @@
 // theorem itself isn't.
 import ./grid { ExactSpot, Grid, Move, Turn }
 import ./scheme { Frame, Scheme }
+import ./shade { Shade }
 import ./tile { Tile }
 
 pub proof fn no_move_stretches(frame: Frame, edge: Size, a: ExactSpot, b: ExactSpot) {
@@ -75,7 +76,29 @@ pub proof fn corners_close_up(frame: Frame, corner: Size, at: ExactSpot) {
   claim walk(frame, start, copies_at(frame.scheme, corner)) == start
 }
 
-// That takes a whole number of turns at each corner. It's just one, since a single turn at each
+// A copy's shade comes from whichever neighbor it was found by. By the same theorem, any two routes
+// to it differ only by steps there and back, and by trips around corners. Neither changes a shade.
+pub proof fn shades_come_back(scheme: Scheme, edge: Size, shade: Shade) {
+  require edge < scheme.edge_count()
+  claim shade.after(scheme, edge).after(scheme, scheme.pairing(edge).partner) == shade
+}
+
+pub proof fn shades_close_up(frame: Frame, corner: Size, at: ExactSpot, shade: Shade) {
+  require corner < frame.moves.size
+
+  spec start = Walker { edge: corner, is_at_start: true, at }
+  claim shade_after_walk(frame, start, shade, copies_at(frame.scheme, corner)) == shade
+}
+
+spec fn shade_after_walk(frame: Frame, from: Walker, shade: Shade, steps: Int) -> Shade {
+  if steps <= 0 or not (0 <= from.edge < frame.moves.size) { return shade }
+
+  // The neighbor across an edge is placed by its partner's move.
+  beyond = shade.after(frame.scheme, frame.scheme.pairing(from.edge).partner)
+  shade_after_walk(frame, cross(frame, from), beyond, steps - 1)
+}
+
+// The trip takes a whole number of turns at each corner. It's just one, since a single turn at each
 // already uses up all the degrees that a polygon's corners have.
 pub proof fn corners_go_around_once(scheme: Scheme) {
   spec count = scheme.edge_count()
