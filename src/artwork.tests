@@ -169,6 +169,30 @@ test "a parallelogram at any angle is squared with a turn of 45 degrees at most"
   }
 }
 
+// Corners on so small a grid often make a shape that tiles exactly, and lines up with the page.
+type Peg = Int where 0 <= it <= 6
+
+test "any scribble's page and repeat are whole" (
+  corners: [(Peg, Peg); 6],
+  scheme: Scheme,
+  has_three: Bool,
+) {
+  set_time_limit(120s)
+  drawing = Sketch([
+    Stroke { points: corners[..].map(((x, y)) => point(F64(x), F64(y))) },
+  ]) catch _ {
+    return
+  }
+
+  for found in candidate.rank(search.candidates(Track(drawing), [scheme], :quick), 1) {
+    art = Artwork(drawing, found, Length { mm: 60 }, if has_three { three_inks } else { Inks {} })
+    expect prints.read(art.page(page_size(60, 40))).page_fault() is none
+
+    swatch = prints.read(art.repeat().svg)
+    expect swatch.page_fault() is none and swatch.seam_fault() is none
+  }
+}
+
 test length {
   210.0    => "210"
   10_000.0 => "10000"

@@ -1,0 +1,41 @@
+#!/bin/sh
+# Takes tiles away as artwork with the built program, up to the largest page that's allowed.
+set -eu
+
+cp "$(dirname "$0")/../examples/fish.svg" fish
+printf '%s %s\n' 0 0  30 0  30 20  0 20 > brick
+printf '%s %s\n' 0 0  1 0.7  1 0.70001  0 0.00001 > sliver
+
+# Takes an exit code, some words of standard error, and then the command's arguments.
+expect() {
+  wanted=$1 words=$2 code=0
+  shift 2
+  echo "interlock $*"
+  echo 'as it was' > out.svg
+  timeout 120 "$PROGRAM" "$@" -o out.svg > printed 2> report || code=$?
+  test "$code" -eq "$wanted"
+  test ! -s printed
+  grep -F "$words" report
+  if [ "$code" -eq 0 ]; then last='</svg>'; else last='as it was'; fi
+  test "$(tail -n 1 out.svg)" = "$last"
+}
+
+expect 0 '2. half-turn        2.60%' fish --draw page --pick 2 -n 1 --page 297x420 --size 62.5
+grep -q ' width="297mm" height="420mm" ' out.svg
+expect 0 'repeat of 24 tiles, 76.24 x 165.48 mm' fish --draw repeat --pick 2
+expect 0 'repeat of 36 tiles' fish --scheme sixth-turn --effort quick --draw repeat \
+  --color '#102A43' --color '#f0b429' --color '#ffffff' --ink '#000000'
+expect 0 '1. flip-across      0.00%' brick --draw tile --size 90
+expect 0 '1. flip-across      0.00%' brick --draw page --page 10x10 --size 500
+expect 1 'only 2 tiles' fish --scheme sixth-turn --effort quick --draw tile --pick 3
+expect 2 'three different' brick --draw page --color '#aa0000' --color '#00aa00' --color '#AA0000'
+expect 1 'too many' brick --draw page --page 10000x10000 --size 1
+
+# Just under 50,000 copies, and just over.
+expect 0 '1. crossed-flips' fish --draw page --page 5300x5300
+test "$(grep -c '<use' out.svg)" -gt 49000
+expect 1 'too many' fish --draw page --page 5320x5320
+
+# This strip has the area of only a few thousand slivers, but far more of them cross it.
+expect 1 'too many' sliver --draw page --page 10000x1 --size 400
+expect 0 'repeat of 6 tiles' sliver --draw repeat --size 1
