@@ -64,6 +64,7 @@
 - A length is digits, with or without a point and more digits. `1e2`, `+40` and `40mm` are refused.
 - `--color` has to be given three different colors even for a tile, which doesn't use them.
 - The copy in the middle of a page or a repeat has the first color.
+- If there are no tiles at all, artwork says that there are "only 0 tiles", and why.
 - The copies that a drawing needs are those that reach it, in whole or in part, and the middle one.
 - A repeat has the fewest tiles that it can, even if a larger one would need less slant. Of those it's
   the least slanted, and then the squarest. A slant keeps the tile's area.

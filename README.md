@@ -25,9 +25,35 @@ size, when the two have the same area.
 | `-n N` | Show up to N tiles. The default is 4. |
 | `--scheme NAME` | Try only the schemes that you name. `--help` lists them. |
 | `--effort NAME` | `quick`, `normal` (about a second) or `thorough` (several seconds). Each ranks the lower efforts' tiles along with its own. |
+| `--color '#rrggbb'` | Fill the copies with three different colors of your own. Give it three times. |
+| `--ink '#rrggbb'` | Color the outlines and details, in the sheet's fields and in artwork. |
+| `--draw NAME` | `sheet`, the default, or one tile as artwork: `page`, `repeat` or `tile`. |
+| `--pick N` | Make artwork of the Nth tile in the ranking, whatever `-n` is. The default is 1. |
+| `--size MM` | The tile's width or height in artwork, whichever is greater. The default is 40. |
+| `--page WIDTHxHEIGHT` | The size of a page, in millimeters. The default is `210x297`. |
 
-It exits with 1 if no tile can be made of the sketch, with 2 for a wrong option or an unreadable
-file, and with 3 if the picture couldn't be written.
+A length runs from 1 to 10000, and may have decimals. The sheet refuses `--pick`, `--size` and `--page`.
+
+It exits with 1 if no tile can be made of the sketch, if the ranking is shorter than `--pick`, or if
+a drawing needs more than 50,000 copies. It exits with 2 for a wrong option or an unreadable file,
+and with 3 if the picture couldn't be written.
+
+## Artwork
+Choose a tile from the sheet, and then ask for it with the same sketch, schemes and effort. Artwork
+is an SVG in real millimeters, with no captions. Its line weights are a field's, in proportion to the
+tile. It's colored as the field is.
+
+    tmp/main examples/fish.svg --draw page --pick 2 --page 297x420 --size 62.5 -o tmp/poster.svg
+    tmp/main examples/fish.svg --draw repeat --color '#102a43' --color '#f0b429' --color '#ffffff' -o tmp/fabric.svg
+    tmp/main examples/fish.svg --draw tile --size 90 -o tmp/stencil.svg
+
+- **A page** is covered to every edge. One copy faces as your sketch does, with its center of area at
+  the page's center.
+- **A repeat** is a rectangle to lay in rows and columns, with no offset. It has the area of at most
+  200 tiles, and standard error gives their number and its size. The pattern is turned by up to 45
+  degrees to line up with it. For `slide` and `half-turn`, it's also slanted by up to one degree.
+- **A tile** is one closed, unfilled outline with the id `cut`, and a 5 mm margin. Its details are in
+  a group with the id `details`. If its scheme has flips, turn some of the pieces over to fit them.
 
 ## The sketch
 Draw the outline as one line, in an SVG file. The line that encloses the most is taken as the
@@ -75,10 +101,17 @@ proofs rules out a crash.
 - Going from copy to copy around a corner leads back to the first, exactly where it was. One full
   turn at each corner accounts for all of the tile's angles.
 - Each copy in a field is placed by the tile's own moves, and none is placed twice. The tile and
-  every copy's neighbors are there, unless they were judged to be out of sight.
+  every copy's neighbors are there, unless they were judged to be out of sight. A page or a repeat
+  has some of such a field's copies, and none twice.
 
 The first three are what Poincaré's polygon theorem asks of such a tile, to conclude that its copies
 leave no gaps and no overlaps. The theorem itself isn't proved here, so that step is only tested.
+
+**Three colors** (your own, or the usual ones of a scheme that takes three)
+- A step from a copy to its neighbor always changes the color, and uses no color but yours if you
+  gave any.
+- A step there and back, or a trip around a corner, comes back to the color that it started with.
+  That a copy then has one color by every route rests on the same theorem, and is only tested.
 
 **The ranking**
 - The tiles that are chosen for the picture come from those that the search put forward, in order of
@@ -86,21 +119,27 @@ leave no gaps and no overlaps. The theorem itself isn't proved here, so that ste
 - A tile is left out only if it was judged a look-alike of one that's shown and is at least as near,
   or if `-n` tiles are shown that are all at least as near. No tile that's shown was judged a
   look-alike of one above it.
+- `-n` and `--pick` only say where the ranking stops, so they don't change a tile's rank.
 - With the same sketch and schemes, more effort never gives a first tile whose measured distance is
   greater, and never gives no tile where less effort gave one.
 
 **The command**
 - It saves a file only after the system has said that it isn't the file that the sketch was read
   from. That covers `-o`, and not the shell's `>` or `>>`.
+- Artwork is made from the tile at the rank that you picked, and is given the size that you asked for.
+  Drawing it at that size is only tested.
+- It writes nothing until the whole picture has been made.
 - Reading the sketch and searching for tiles come to an end, whatever the sketch and the options.
-  So does every other loop, though the one that fills a field might do so by running out of memory,
-  and the walk around a tangled outline by giving up with a crash.
+  So does every other loop, though those that fill a field or look for a repeat might do so by running
+  out of memory, and the walk around a tangled outline by giving up with a crash.
 - Making the picture never uses the clock or a random number.
 
 ## What's checked on every run
 - Every tile goes through the crossing check, and is discarded if it fails.
 - A tile's outline goes through it again once it's rounded for the SVG, and gets more decimal places
-  until it passes. If 12 weren't enough, the command would crash and not show it.
+  until it passes. If 14 weren't enough, the command would crash and not show it.
+- A repeat's rectangle is taken only if it has at most 200 tiles, and its corners are square, or within
+  a degree of that for `slide` and `half-turn`. If there were none, the command would crash.
 
 It's proved that no tile or rounded outline is made without passing. That the SVG has just those
 checked numbers is only tested.
@@ -110,6 +149,13 @@ checked numbers is only tested.
   sight. This is tested on random tiles of every scheme. It's also tested on the SVG as it's
   written, edge by edge, for the fish at quick effort, the bird at normal and the cat at thorough.
   Rounding there may leave paired edges up to a fiftieth of a pixel apart.
+- Artwork as it's written, for the cat in every scheme at sizes from 1 to 10000 mm: that it has the
+  sheet's tile at the right size, that it's covered with edges that meet to 0.0001 mm, that neighbors
+  differ in color, and that a repeat has no seam and is turned and slanted within its limits. Cover,
+  colors and seams are tested on random scribbles too.
+- That there's always a rectangle for a repeat, that the smallest is found, and that its tiles are
+  counted rightly.
+- Choosing and counting the copies that reach a page.
 - Finding an outline's outer edge. Its area is compared with a flood of the page on random scribbles,
   and outlines with inner lines and retracings added are compared with the plain ones.
 - The distance itself, and judging what's a look-alike. Distances are measured again from the
@@ -125,5 +171,6 @@ checked numbers is only tested.
 - That runs on a busy computer give the same picture.
 - That the system knows the sketch by its other names, such as a link.
 - Reading the sketch, which includes leaving out the shapes that paint nothing.
-- Drawing the picture, and coloring the copies.
+- Reading the options.
+- Drawing the picture, and coloring the copies of the schemes that usually take four or six colors.
 - That the search finds good tiles. It samples corner positions, so it may miss the best of all.
