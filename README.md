@@ -101,8 +101,8 @@ proofs rules out a crash.
 - Going from copy to copy around a corner leads back to the first, exactly where it was. One full
   turn at each corner accounts for all of the tile's angles.
 - Each copy in a field is placed by the tile's own moves, and none is placed twice. The tile and
-  every copy's neighbors are there, unless they were judged to be out of sight. A page or a repeat
-  has some of such a field's copies, and none twice.
+  every copy's neighbors are there, unless they were judged to be out of sight. No copy is on a page
+  or a repeat twice.
 
 The first three are what Poincaré's polygon theorem asks of such a tile, to conclude that its copies
 leave no gaps and no overlaps. The theorem itself isn't proved here, so that step is only tested.
@@ -138,8 +138,8 @@ leave no gaps and no overlaps. The theorem itself isn't proved here, so that ste
 - Every tile goes through the crossing check, and is discarded if it fails.
 - A tile's outline goes through it again once it's rounded for the SVG, and gets more decimal places
   until it passes. If 14 weren't enough, the command would crash and not show it.
-- A repeat's rectangle is taken only if it has at most 200 tiles, and its corners are square, or within
-  a degree of that for `slide` and `half-turn`. If there were none, the command would crash.
+- A repeat's rectangle is taken only if it has at most 200 tiles, and its corners are square, or
+  within a degree of that for `slide` and `half-turn`. If there were none, the command would crash.
 
 It's proved that no tile or rounded outline is made without passing. That the SVG has just those
 checked numbers is only tested.

@@ -99,7 +99,8 @@ pub fn rank(candidates: [Candidate], count: Int) -> List<Candidate> {
 }
 
 spec fn whole_ranking(candidates: [Candidate]) -> List<Candidate> {
-  unlike(candidates.sorted_by(candidate => candidate.distance), candidates.size)
+  in_order = candidates.sorted_by(candidate => candidate.distance)
+  unlike(in_order, in_order.size)
 }
 
 // Those of the first `end` that don't look like an earlier one that was kept.

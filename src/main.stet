@@ -94,7 +94,7 @@ fn run(options: Options) {
   // What's drawn is the ranking of all that the search put forward, at the effort that was named.
   claim before search.candidates(_, _, effort) { effort == options.effort }
   claim before candidate.rank(tried, count) {
-    count == options.ranks()
+    count == (if options.draw is :sheet { options.top } else { options.pick else 1 })
       and any search.candidates(_, _, _) returned found { identical(found, tried) }
   }
 
