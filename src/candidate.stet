@@ -82,6 +82,7 @@ pub fn rank(candidates: [Candidate], count: Int) -> List<Candidate> {
 
   var best = List<Candidate>()
   in_order = candidates.sorted_by(candidate => candidate.distance)
+  prove identical(whole_ranking(candidates), unlike(in_order, in_order.size))
   for at, next in in_order {
     invariant best.size <= count
     invariant identical(best[..], unlike(in_order, at).first_items(count))
@@ -94,7 +95,6 @@ pub fn rank(candidates: [Candidate], count: Int) -> List<Candidate> {
     if best.size < count and not best.any(better => look_alike(better, next)) { best.push(next) }
   }
 
-  prove identical(whole_ranking(candidates), unlike(in_order, in_order.size))
   best
 }
 
