@@ -1,9 +1,10 @@
 # Notes
 
 ## Open questions about the spec
-1. Should a very large `--draw tile` get a thinner line? Its line is a field's, in proportion, and the
-   5 mm margin is measured from the middle of that line, where the cut goes. So on a tile of more than
-   about a meter, the drawing's edge trims the line's outer side. The cut itself is whole.
+1. Should the command warn when a kerf is too wide for a cleft of the tile? The cut can't go in there
+   without eating into the piece, so it passes over the cleft, and over any wider bay behind it. That
+   wood stays on the piece, and has to be taken out by hand before a neighbor fits. For now nothing is
+   said, since the ticket gives standard error just two lines.
 
 ## Rules that must always hold
 1. Copies of my tile cover the page, with no gaps and no overlaps.
@@ -23,11 +24,16 @@
     nor the edge that distances are measured from.
 12. Repeats laid edge to edge show no seam. Outlines, details and colors all carry on across every side.
 13. What I take away is the tile that the sheet shows at that rank, at the size that I asked for, apart
-    from a repeat's slant.
+    from a repeat's slant. With a kerf, that's the piece that the cut leaves, apart from the wood that
+    so wide a cut can't reach.
 14. Copies that share an edge never share a color, whichever colors are used.
 15. In a page, a repeat or a tile, edges that should meet are within 0.01 mm, in the numbers as written.
+    With a kerf, those are the piece's edges, and not the cut's.
 16. A wrong option, a `--pick` past the end of the ranking or too many copies leaves the output file
     as it was.
+17. The cut never comes nearer to the tile than half the kerf, less 0.01 mm, so it never eats into my
+    piece.
+18. Without a kerf, every drawing is byte for byte as it was before there was a `--kerf`.
 
 ## Other rules
 - A sketch is an SVG file or a list of points, in UTF-8. An SVG file that's cut short is refused.
@@ -71,3 +77,8 @@
 - Three colors can take a larger repeat than four or six do.
 - A tile's details are drawn as in a field, so an eye is filled. Its `details` group is there even if
   it's empty.
+- A very large tile's line stays in proportion, since a cutter follows only its middle. The margin is
+  measured from that middle, so beyond about a meter the drawing's edge trims the line's outer side.
+- A kerf is written as a length is. The sheet refuses even `--kerf 0`.
+- With a kerf, `cut` is still one closed outline that doesn't cross or touch itself. Its arcs' straight
+  lines lie just outside the true arcs, and never inside.
