@@ -201,7 +201,7 @@ fn mean_squared_gap(from: [Point], to: [Point]) -> F64 {
   total / walked
 }
 
-fn squared_gap(at: Point, ring: [Point]) -> F64 {
+pub fn squared_gap(at: Point, ring: [Point]) -> F64 {
   var least = F64.infinity()
   for i, start in ring {
     side = ring[(i + 1) % ring.size] - start

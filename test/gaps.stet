@@ -1,0 +1,28 @@
+// Measures how far a cut is from its piece, in the plainest way.
+import /src/plane { Point }
+import ./picture
+
+// The least and the greatest distance from the cut to the piece's outline. The least is exact for
+// rings that don't cross, and the greatest is taken at four places on each side of the cut.
+pub fn between(cut: [Point], piece: [Point]) -> (F64, F64) {
+  var least = F64.infinity(), most = 0.0
+  for i, from in cut {
+    for quarter in 0..4 {
+      gap = picture.squared_gap(from.mix(cut[(i + 1) % cut.size], F64(quarter) / 4.0), piece)
+      (least, most) = (min(least, gap), max(most, gap))
+    }
+  }
+
+  for at in piece { least = min(least, picture.squared_gap(at, cut)) }
+  (least.sqrt(), most.sqrt())
+}
+
+// A closed line that goes around the piece, and is everywhere half the kerf from it, can only be
+// the cut that was asked for. It may be 0.001 mm farther, but is nearer only by rounding.
+pub fn fault(cut: [Point], piece: [Point], kerf: F64) -> Text? {
+  if not piece.all(at => plane.contains(cut, at)) { return "it doesn't go around the piece" }
+
+  (least, most) = between(cut, piece)
+  if least < kerf / 2.0 - 1e-4 { return "it comes within {least} mm" }
+  if most > kerf / 2.0 + 1e-3 { "it strays to {most} mm" } else { none }
+}
