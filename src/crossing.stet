@@ -118,7 +118,7 @@ spec fn next(ring: [Spot], corner: Int) -> Int {
   if corner + 1 == ring.size { 0 } else { corner + 1 }
 }
 
-proof fn lies_between(a: Int, b: Int, s: Int, n: Int) {
+pub proof fn lies_between(a: Int, b: Int, s: Int, n: Int) {
   require 0 <= s <= n
   claim min(a, b) * n <= a * (n - s) + b * s <= max(a, b) * n
 }
