@@ -27,18 +27,18 @@ pub fn Contour.new(shape: Tile, onto_page: Affine, fewest: Size = fewest_places)
   panic("the tile is simple, and the last rounding is finer than its narrowest gap")
 }
 
-fn rounded(at: Point, places: Size) -> Spot {
+pub fn rounded(at: Point, places: Size) -> Spot {
   scaled = at * F64(10.pow(places))
   spot(grid.whole(scaled.x), grid.whole(scaled.y))
 }
 
 // The SVG path data for the whole outline.
-pub fn Contour.path_data(self) -> Text { "M{@pairs(tile.join(@edges))}Z" }
+pub fn Contour.path_data(self) -> Text { "M{pairs(tile.join(@edges), @places)}Z" }
 
-pub fn Contour.edge_path_data(self, edge: Size) -> Text { "M{@pairs(@edges[edge])}" }
+pub fn Contour.edge_path_data(self, edge: Size) -> Text { "M{pairs(@edges[edge], @places)}" }
 
-fn Contour.pairs(self, points: [Spot]) -> Text {
-  points.map(at => "{decimal(at.x, @places)},{decimal(at.y, @places)}").join(" ")
+pub fn pairs(points: [Spot], places: Size) -> Text {
+  points.map(at => "{decimal(at.x, places)},{decimal(at.y, places)}").join(" ")
 }
 
 // Puts the decimal point back, with no float to round it again.

@@ -1,6 +1,7 @@
 // The lengths that the command line gives, in millimeters.
 
 const longest = 10_000
+const widest_kerf = 10
 
 pub data Length { mm: F64 }
 
@@ -11,17 +12,32 @@ pub Length is Shown {
 pub Length is FromText {
   misfit = "has to be a length from 1 to 10000, in millimeters"
 
-  // The range is judged by the digits, since a float could round a length into it.
-  fn read(text: Str) -> Length? {
-    (before, after) = text.cut('.')
-    whole = try before.parse_digits(10)
-    fraction = after else "0"
-    if fraction.is_empty() or not fraction.bytes.all(byte => byte.is_digit()) { return none }
+  fn read(text: Str) -> Length? { Length { mm: try millimeters(text, 1, longest) } }
+}
 
-    is_whole = fraction.bytes.all(byte => byte == '0')
-    if whole < 1 or whole > longest or (whole == longest and not is_whole) { return none }
-    Length { mm: try text.to_float() }
-  }
+// The range is judged by the digits, since a float could round a length into it.
+fn millimeters(text: Str, least: Int, most: Int) -> F64? {
+  (before, after) = text.cut('.')
+  whole = try before.parse_digits(10)
+  fraction = after else "0"
+  if fraction.is_empty() or not fraction.bytes.all(byte => byte.is_digit()) { return none }
+
+  is_whole = fraction.bytes.all(byte => byte == '0')
+  if whole < least or whole > most or (whole == most and not is_whole) { return none }
+  text.to_float()
+}
+
+// The width of the strip that a cutter takes away.
+pub data Kerf { mm: F64 }
+
+pub Kerf is Shown {
+  fn text(self) -> Text { "{@mm}" }
+}
+
+pub Kerf is FromText {
+  misfit = "has to be a length from 0 to 10, in millimeters"
+
+  fn read(text: Str) -> Kerf? { Kerf { mm: try millimeters(text, 0, widest_kerf) } }
 }
 
 pub data PageSize { width: Length, height: Length }

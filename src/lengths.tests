@@ -17,3 +17,11 @@ expect PageSize.read("297x420.5")
   == PageSize { width: Length { mm: 297 }, height: Length { mm: 420.5 } }
 
 expect PageSize.read(each("210", "210x", "x297", "210x297x5", "210x0.5", "10001x297", "A4")) is none
+
+test "a kerf runs from 0 to 10, and is written as a length is" {
+  (text, mm) = each(("0", 0.0), ("0.00", 0.0), ("0.2", 0.2), ("010", 10.0), ("10.0", 10.0))
+  expect Kerf.read(text) == Kerf { mm }
+}
+
+expect Kerf.read(each("10.00000000000000000001", "11", "-0", "-0.2", ".2", "1e-1", "nan", ""))
+  is none

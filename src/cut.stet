@@ -1,0 +1,57 @@
+// The path that a cutter follows around a piece, in the very numbers that the picture has for it.
+import ./clearance
+import ./contour
+import ./crossing
+import ./grid { Spot }
+import ./lengths { Kerf }
+import ./outset
+import ./plane { Bounds, Point }
+
+const places = 6
+
+// `ring`, `piece` and `gap` are in millionths of a millimeter, as they lie on the page. `shift`
+// takes the piece's outline there, and `size` is the ring's width and height in millimeters.
+pub type Cut {
+  ring: List<Spot>,
+  piece: List<Spot>,
+  gap: Size,
+  pub readonly shift: Point,
+  pub readonly size: Point,
+}
+  claim @ring.size >= 4 and crossing.is_simple(@ring)
+  claim clearance.keep_their_distance(@ring, @piece, @gap)
+
+// Rounding can make a cut touch itself in a cleft that it only just fits, or touch the piece if the
+// kerf is next to nothing. It's then made again, this many millimeters farther out.
+const nudges = [0.0, 0.0001, 0.0002, 0.0003, 0.0004]
+
+// The cut around an outline in millimeters, placed so that its bounds start at `corner`.
+pub fn Cut.new(outline: [Point], kerf: Kerf, corner: Point) -> Cut {
+  require outline.size >= 3
+  claim result.gap == least_gap(kerf)
+  claim identical(result.piece, outline.map(at => contour.rounded(at + result.shift, places)))
+
+  gap = least_gap(kerf)
+  for nudge in nudges {
+    moved = outset.around(outline, kerf.mm / 2.0 + nudge)
+    if moved.is_empty() { continue }
+
+    bounds = Bounds.around(moved)
+    shift = corner - bounds.low
+    var ring = moved.map(at => contour.rounded(at + shift, places))
+    ring.dedup()
+    if ring.last() == ring.first() { _ = ring.pop() }
+
+    piece = outline.map(at => contour.rounded(at + shift, places))
+    if ring.size >= 4 and crossing.is_simple(ring) and clearance.are_apart(ring, piece, gap) {
+      return Cut { ring, piece, gap, shift, size: bounds.high - bounds.low }
+    }
+  }
+
+  panic("rounding spoils a cut only at a few exact widths")
+}
+
+// Half the kerf, less 0.001 mm. The rest of the 0.01 mm that's allowed covers the piece's rounding.
+fn least_gap(kerf: Kerf) -> Size { max(grid.whole((kerf.mm / 2.0 - 0.001) * 1e6), 0) }
+
+pub fn Cut.path_data(self) -> Text { "M{contour.pairs(@ring, places)}Z" }
