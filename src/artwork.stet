@@ -3,10 +3,11 @@ import markup
 import math { pi }
 import ./candidate { Candidate }
 import ./contour { Contour }
+import ./cut { Cut }
 import ./details
 import ./field
 import ./grid { Placement }
-import ./lengths { Length, PageSize }
+import ./lengths { Kerf, Length, PageSize }
 import ./palette { Inks, Palette }
 import ./period
 import ./plane { Affine, Bounds, Point, point }
@@ -37,8 +38,24 @@ pub fn Artwork.new(drawing: Sketch, found: Candidate, size: Length, inks: Inks) 
 pub fn Artwork.tile(self) -> Text {
   bounds = Bounds.around(@found.outline)
   onto_page = Affine.zoom(@scale, bounds.low, tile_margin)
-  document((bounds.high - bounds.low) * @scale + tile_margin * 2.0, """
-    <path id="cut" d="{@outline(onto_page)}" fill="none" stroke="{@inks.lines}" stroke-width="{@weight(sheet.outline_width)}"/>
+  @for_cutter(@outline(onto_page), (bounds.high - bounds.low) * @scale, onto_page)
+}
+
+// `size` is the cut's, in millimeters.
+pub data Stencil { svg: Text, size: Point }
+
+// The same with the outline moved outward, so that it's the piece that has the tile's size.
+pub fn Artwork.stencil(self, kerf: Kerf) -> Stencil {
+  in_millimeters = Affine.scaling(point(@scale, @scale))
+  moved = Cut(@found.outline.map(at => in_millimeters.apply(at)), kerf, tile_margin)
+  onto_page = Affine { ..in_millimeters, origin: moved.shift }
+  Stencil { svg: @for_cutter(moved.path_data(), moved.size, onto_page), size: moved.size }
+}
+
+// `size` is the path's, and `onto_page` places the details.
+fn Artwork.for_cutter(self, path: Str, size: Point, onto_page: Affine) -> Text {
+  document(size + tile_margin * 2.0, """
+    <path id="cut" d="{path}" fill="none" stroke="{@inks.lines}" stroke-width="{@weight(sheet.outline_width)}"/>
     {@details(onto_page)}
     """)
 }

@@ -1,3 +1,4 @@
+import /test/gaps
 import /test/picture
 import /test/prints
 import ./scheme { Scheme }
@@ -50,6 +51,40 @@ test "line weights are a field's, in proportion to the tile" {
   pixels_per_mm = Bounds.around(picture.points_of(row.outline)).longer_side() / size
   weights = prints.read(cat_at(found, size).tile()).weights
   expect (weights * pixels_per_mm - point(1.3, 1)).length() < 1e-3
+}
+
+// Looks for a broken rule in a tile that's drawn with a kerf, by comparing it with the plain one.
+fn kerf_fault(art: Artwork, mm: F64) -> Text? {
+  stencil = art.stencil(Kerf { mm })
+  (plain, moved) = (prints.read(art.tile()), prints.read(stencil.svg))
+  if not moved.is_simple() { return "the cut crosses itself" }
+  if moved.weights != plain.weights { return "the lines have other weights" }
+
+  Bounds { low, high } = Bounds.around(moved.ring)
+  if not is_about(low, point(5, 5)) or not is_about(moved.size - high, point(5, 5)) {
+    return "the margin isn't 5 mm"
+  }
+
+  if not is_about(high - low, stencil.size) { return "its size is misreported" }
+
+  // The drawing doesn't show the piece, but the details say where it is.
+  (before, after) = (plain.details.join([]), moved.details.join([]))
+  if before.size != after.size { return "it has other details" }
+
+  shift = after[0] - before[0]
+  for i, at in before {
+    if not is_about(at + shift, after[i]) { return "a detail is out of place" }
+  }
+
+  gaps.fault(moved.ring, plain.ring.map(at => at + shift), mm)
+}
+
+test "with a kerf, the cut is half of it from the tile, which keeps its size and its details" {
+  set_time_limit(120s)
+  found = cat_tile(each(Scheme.all))
+  for (size, kerf) in [(40.0, 0.2), (62.5, 6.35), (1.0, 10.0), (1e4, 10.0), (1e4, 0.000_001)] {
+    expect kerf_fault(cat_at(found, size), kerf) is none
+  }
 }
 
 const three_inks = Inks { fills: List.filled_by(3, i => palette.Color { rgb: i }) }

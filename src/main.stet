@@ -7,11 +7,13 @@ must terminate
 import cli
 import io
 import system
-import ./artwork { Artwork, Swatch }
+import ./artwork { Artwork, Stencil, Swatch }
 import ./candidate { Candidate }
+import ./cut { Cut }
 import ./field { TooManyCopies }
-import ./lengths { Length, PageSize }
+import ./lengths { Kerf, Length, PageSize }
 import ./palette { Color, Fills, Inks }
+import ./plane { Point }
 import ./point_list
 import ./scheme { Scheme }
 import ./search { Effort }
@@ -42,8 +44,10 @@ data Options {
   pick: Count?,  // which tile of the ranking the artwork has (1 by default)
   size: Length?,  // the tile's width or height, whichever is greater (40 by default)
   page: PageSize?,  // the size of a page, in millimeters (210x297 by default)
+  kerf: Kerf?,  // the width of the strip that cutting a tile takes away (0 by default)
 }
-  where draw is not :sheet or (pick is none and size is none and page is none),
+  where draw is not :sheet or kerf is none, "--kerf is for artwork, and not for the sheet",
+    draw is not :sheet or (pick is none and size is none and page is none),
     "--pick, --size and --page are for artwork, and not for the sheet"
 
 type Drawing = sheet | page | repeat | tile
@@ -70,7 +74,8 @@ Options is cli.Cli {
   ink as "--ink COLOR",
   draw as "--draw",
   size as "--size MM",
-  page as "--page WIDTHxHEIGHT"
+  page as "--page WIDTHxHEIGHT",
+  kerf as "--kerf MM"
 }
 
 fn read_sketch(file: cli.File) -> Sketch {
@@ -107,6 +112,11 @@ fn run(options: Options) {
     identical(size, options.size else default_size) and any candidate.rank(_, _) returned ranked {
       ranked.size == (options.pick else 1) and identical(found, ranked[ranked.size - 1])
     }
+  }
+
+  // A cut is moved only for a tile, and by the kerf that was asked for.
+  claim before Cut.new(_, kerf, _) {
+    options.draw is :tile and options.kerf is some(asked) and identical(kerf, asked)
   }
 
   // Nothing is written unless the whole picture has been made.
@@ -149,14 +159,21 @@ fn draw(drawing: Sketch, best: [Candidate], options: Options) -> Output {
     :page => Output { picture: picked(drawing, best, options).page(options.page else default_page) }
     :repeat => {
       Swatch { svg, tiles, size } = picked(drawing, best, options).repeat()
-      Output {
-        picture: svg,
-        summary: "repeat of {tiles} tiles, {size.x.to_fixed(2)} x {size.y.to_fixed(2)} mm",
+      Output { picture: svg, summary: "repeat of {tiles} tiles, {measures(size)}" }
+    }
+    :tile => {
+      art = picked(drawing, best, options)
+      if options.kerf is some(kerf) and kerf.mm > 0.0 {
+        Stencil { svg, size } = art.stencil(kerf)
+        Output { picture: svg, summary: "cut of {measures(size)}" }
+      } else {
+        Output { picture: art.tile() }
       }
     }
-    :tile => Output { picture: picked(drawing, best, options).tile() }
   }
 }
+
+fn measures(size: Point) -> Text { "{size.x.to_fixed(2)} x {size.y.to_fixed(2)} mm" }
 
 fn picked(drawing: Sketch, best: [Candidate], options: Options) -> Artwork {
   found = best.get(options.ranks() - 1) else {

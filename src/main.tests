@@ -281,3 +281,44 @@ test "a repeat's tiles and size go to standard error, after its line of the rank
     expect written.page_fault() is none and written.seam_fault() is none
   })
 }
+
+const brick = "0 0\n30 0\n30 20\n0 20\n"
+
+test "with a kerf, the cut's size goes to standard error, after its line of the ranking"
+    with scenarios {
+  with_tool(() => {
+    write_file("brick", brick)
+
+    // At quick effort, the tile comes to 90 x 59.98 mm.
+    command = "brick {briefly} --draw tile --size 90"
+    printed = run_command("{command} --kerf 0.2")
+    expect printed.exit_code == 0
+    expect printed.stderr == "{run_command(command).stderr}cut of 90.20 x 60.18 mm\n"
+
+    size = prints.read(printed.stdout).size
+    expect (size.x - 100.2).abs() < 1e-3 and (size.y - 70.18).abs() < 1e-3
+  })
+}
+
+test "a kerf of 0 changes nothing, and nor does any kerf on a page or a repeat" with scenarios {
+  (drawing, kerf) = each(("tile", "0"), ("tile", "0.000"), ("page", "10"), ("repeat", "0.2"))
+  with_tool(() => {
+    plain = run_command("kite {briefly} --draw {drawing}")
+    expect plain.exit_code == 0
+    expect run_command("kite {briefly} --draw {drawing} --kerf {kerf}") == plain
+  })
+}
+
+test "a wrong kerf is refused, and so is any kerf for the sheet" with scenarios {
+  with_tool(() => {
+    for drawing in ["tile", "page", "repeat"] {
+      for kerf in ["10.01", "-0.2", "0.2mm", "''"] {
+        expect_refusal("kite --draw {drawing} --kerf {kerf}", 2, "kerf")
+      }
+    }
+
+    expect_refusal("kite --kerf 0.2", 2, "kerf")
+    expect_refusal("kite --draw sheet --kerf 0", 2, "kerf")
+    expect_refusal("kite --size 90 --kerf 0.2", 2, "kerf")
+  })
+}

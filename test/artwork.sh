@@ -4,6 +4,7 @@ set -eu
 
 cp "$(dirname "$0")/../examples/fish.svg" fish
 printf '%s %s\n' 0 0  30 0  30 20  0 20 > brick
+printf '%s %s\n' 0 0  20 0  20 10  10 10  10 30  0 30 > ell
 printf '%s %s\n' 0 0  1 0.7  1 0.70001  0 0.00001 > sliver
 
 # Takes an exit code, some words of standard error, and then the command's arguments.
@@ -39,3 +40,17 @@ expect 1 'too many' fish --draw page --page 5320x5320
 # This strip has the area of only a few thousand slivers, but far more of them cross it.
 expect 1 'too many' sliver --draw page --page 10000x1 --size 400
 expect 0 'repeat of 6 tiles' sliver --draw repeat --size 1
+
+expect 0 'cut of 90.20 x 60.20 mm' brick --draw tile --size 90 --kerf 0.2
+expect 0 'cut of 40.00 x 30.00 mm' brick --draw tile --size 30 --kerf 10
+expect 0 'cut of 200.50 x 300.50 mm' ell --draw tile --size 300 --kerf 0.5
+expect 0 'cut of 200.20 x 132.35 mm' fish --draw tile --size 200 --kerf 0.2
+expect 0 '1. flip-across      0.00%' brick --draw tile --kerf 0
+test "$(wc -l < report)" -eq 1
+expect 0 'repeat of 24 tiles, 76.24 x 165.48 mm' fish --draw repeat --pick 2 --kerf 0.2
+expect 2 kerf brick --draw tile --kerf 10.01
+expect 2 kerf brick --kerf 0.2
+
+# The widest kerf on the largest tile, and on one that's far smaller than the kerf.
+expect 0 'cut of 10010.00 x ' fish --draw tile --effort thorough --size 10000 --kerf 10
+expect 0 'cut of 11.00 x 10.70 mm' sliver --draw tile --size 1 --kerf 10
