@@ -6,8 +6,13 @@ import ./plane { Point, point }
 // leaves the rest for rounding.
 const arc_error = 0.0005
 
+// On the largest tile, the search for the outer edge can't see a side that's shorter than this, and
+// would leave one in that doubles back.
+const shortest_side = 0.000_02
+
 // The path of the center of a circle that rolls around a ring, so it passes over a cleft that the
-// circle can't enter. The ring has to be simple, and to have a positive signed area.
+// circle can't enter. The ring has to be simple, and to have a positive signed area. There may be
+// no path if both the ring and the circle are thinner than the shortest side.
 pub fn around(ring: [Point], radius: F64) -> List<Point> {
   require ring.size >= 3
 
@@ -15,7 +20,10 @@ pub fn around(ring: [Point], radius: F64) -> List<Point> {
   for i, at in ring {
     (before, after) = (ring[(i + ring.size - 1) % ring.size], ring[(i + 1) % ring.size])
     for offset in corner(outward(at - before), outward(after - at), radius) {
-      moved.push(at + offset)
+      next = at + offset
+      if moved.last() is not some(last) or (next - last).length() > shortest_side {
+        moved.push(next)
+      }
     }
   }
 

@@ -31,6 +31,11 @@ test "at a corner that points in, the moved sides meet" {
   expect moved.count(at => (at - point(10, 10)).length() < 9.0) == 1
 }
 
+test "the moved sides meet in one point, though they overshoot by less than a huge tile's rounding" {
+  dented = ring([(0, 0), (5000, each(1..40)), (10_000, 0), (10_000, 7000), (0, 7000)])
+  expect around(dented, 0.0002).count(at => (at - dented[1]).length() < 1.0) == 1
+}
+
 // A slot that's 2 wide leads down to a bay that's 10 wide.
 const keyhole = ring([
   (0, 0),
