@@ -31,8 +31,10 @@ size, when the two have the same area.
 | `--pick N` | Make artwork of the Nth tile in the ranking, whatever `-n` is. The default is 1. |
 | `--size MM` | The tile's width or height in artwork, whichever is greater. The default is 40. |
 | `--page WIDTHxHEIGHT` | The size of a page, in millimeters. The default is `210x297`. |
+| `--kerf MM` | The width of the strip that cutting a tile takes away, from 0 to 10. The default is 0. A page and a repeat ignore it. |
 
-A length runs from 1 to 10000, and may have decimals. The sheet refuses `--pick`, `--size` and `--page`.
+Any other length runs from 1 to 10000, and all may have decimals. The sheet refuses `--pick`, `--size`,
+`--page` and `--kerf`.
 
 It exits with 1 if no tile can be made of the sketch, if the ranking is shorter than `--pick`, or if
 a drawing needs more than 50,000 copies. It exits with 2 for a wrong option or an unreadable file,
@@ -54,6 +56,23 @@ tile. It's colored as the field is.
   degrees to line up with it. For `slide` and `half-turn`, it's also slanted by up to one degree.
 - **A tile** is one closed, unfilled outline with the id `cut`, and a 5 mm margin. Its details are in
   a group with the id `details`. If its scheme has flips, turn some of the pieces over to fit them.
+
+### Allowing for the cut
+A beam or a bit follows the middle of `cut`, and takes away a strip of wood, the kerf. Give its width,
+and `cut` moves outward by half of that, so that it's the finished piece that has your `--size`.
+
+    tmp/main examples/fish.svg --draw tile --size 200 --kerf 0.2 -o tmp/plywood.svg
+
+The moved sides meet at a corner that points in. At one that points out, they're joined by an arc, in
+straight lines that are within 0.001 mm of it. The details keep their size and their place on the
+piece. The margin is measured from the moved `cut`, whose size goes to standard error:
+
+    1. crossed-flips    2.43%
+    cut of 200.20 x 132.35 mm
+
+The cut never eats into the piece, so it leaves any wood that it can't reach: a little in each corner
+that points in, and all of a cleft whose mouth is narrower than the kerf. There's no warning of that.
+With a wide bit, you may have to file that wood away before the pieces fit.
 
 ## The sketch
 Draw the outline as one line, in an SVG file. The line that encloses the most is taken as the
@@ -123,6 +142,11 @@ leave no gaps and no overlaps. The theorem itself isn't proved here, so that ste
 - With the same sketch and schemes, more effort never gives a first tile whose measured distance is
   greater, and never gives no tile where less effort gave one.
 
+**The cut, with a kerf**
+- The clearance check misses nothing. If a cut passes it, then no point along the cut touches the
+  tile's outline, or is nearer to it than the gap that was checked for.
+- A cut is moved only for `--draw tile`, and is given the kerf that you asked for.
+
 **The command**
 - It saves a file only after the system has said that it isn't the file that the sketch was read
   from. That covers `-o`, and not the shell's `>` or `>>`.
@@ -140,9 +164,12 @@ leave no gaps and no overlaps. The theorem itself isn't proved here, so that ste
   until it passes. If 14 weren't enough, the command would crash and not show it.
 - A repeat's rectangle is taken only if it has at most 200 tiles, and its corners are square, or
   within a degree of that for `slide` and `half-turn`. If there were none, the command would crash.
+- With a kerf, the rounded cut goes through the crossing check, and through the clearance check with a
+  gap of half the kerf, less 0.001 mm. If it fails, it's made again 0.0001 mm farther out. If four such
+  steps weren't enough, the command would crash and not show it.
 
-It's proved that no tile or rounded outline is made without passing. That the SVG has just those
-checked numbers is only tested.
+It's proved that no tile, rounded outline or moved cut is made without passing. That the SVG has just
+those checked numbers is only tested, and so is working out the gap from the kerf.
 
 ## What's only tested
 - That the copies cover the field with no gaps or overlaps, which includes judging what's out of
@@ -153,6 +180,11 @@ checked numbers is only tested.
   sheet's tile at the right size, that it's covered with edges that meet to 0.0001 mm, that neighbors
   differ in color, and that a repeat has no seam and is turned and slanted within its limits. Cover,
   colors and seams are tested on random scribbles too.
+- That a moved cut can always be made, goes around the outside of the tile, and is nowhere more than
+  0.001 mm too far from it. This is tested on random tiles, and on clefts that the kerf only just fits.
+  For the cat in every scheme it's tested on the SVG as it's written, along with the piece's size, the
+  details, the margin and the size that's reported.
+- That drawings without a kerf are byte for byte as before, for the fish, the bird and the cat.
 - That there's always a rectangle for a repeat, that the smallest is found, and that its tiles are
   counted rightly.
 - Choosing and counting the copies that reach a page.
