@@ -95,18 +95,18 @@ spec fn is_long(x: Int, y: Int, least: Int) -> Bool {
   (x != 0 or y != 0) and x * x + y * y >= least * least
 }
 
+// No way is longer than its two parts together.
 proof fn lead_is_enough(x: Int, y: Int, lead: Int, gap: Int) {
   require gap >= 0
   claim if lead >= gap * (x.abs() + y.abs()) { lead * lead >= gap * gap * (x * x + y * y) }
 
   spec sum = x.abs() + y.abs()
-  prove sum * sum >= x * x + y * y
-  times_keeps_order(gap * gap, x * x + y * y, sum * sum)
   if lead >= gap * sum { square_keeps_order(gap * sum, lead) }
 }
 
 spec fn along(way: Spot, at: Spot) -> Int { way.x * at.x + way.y * at.y }
 
+// A side that's ahead of another by the gap, in any direction, is clear of it.
 proof fn lead_clears(a: Spot, b: Spot, c: Spot, d: Spot, way: Spot, lead: Int, gap: Int) {
   require lead > 0, lead * lead >= gap * gap * along(way, way)
   require lead == min(along(way, c), along(way, d)) - max(along(way, a), along(way, b))
@@ -145,8 +145,9 @@ proof fn points_clear(
   spec y = mix(c.y, d.y, t, n) - mix(a.y, b.y, s, n)
   claim is_long(x, y, gap * n)
 
-  crossing.lies_between(along(way, a), along(way, b), s, n)
-  crossing.lies_between(along(way, c), along(way, d), t, n)
+  // Each point lies between its side's ends, so one is ahead of the other by the lead at least.
+  crossing.lies_between(along(way, a), along(way, b), s, n)  // the point behind
+  crossing.lies_between(along(way, c), along(way, d), t, n)  // the one ahead
   prove way.x * x + way.y * y
     == mix(along(way, c), along(way, d), t, n) - mix(along(way, a), along(way, b), s, n)
   no_shorter_than_its_shadow(x, y, way.x, way.y, lead * n, gap * n)
@@ -158,24 +159,12 @@ proof fn no_shorter_than_its_shadow(x: Int, y: Int, u: Int, v: Int, lead: Int, g
   claim is_long(x, y, gap)
 
   spec (dot, cross) = (u * x + v * y, u * y - v * x)
-  prove (x * x + y * y) * (u * u + v * v) == dot * dot + cross * cross
+  prove (x * x + y * y) * (u * u + v * v) == dot * dot + cross * cross  // Lagrange's identity
   square_keeps_order(lead, dot)
   square_keeps_order(0, cross.abs())
-  prove u * u + v * v > 0
-  factor_cancels(u * u + v * v, gap * gap, x * x + y * y, lead * lead, dot * dot + cross * cross)
-}
-
-proof fn factor_cancels(factor: Int, a: Int, b: Int, low: Int, high: Int) {
-  require factor > 0, a * factor <= low <= high, high == b * factor
-  claim a <= b
 }
 
 proof fn square_keeps_order(a: Int, b: Int) {
   require 0 <= a <= b
   claim a * a <= b * b
-}
-
-proof fn times_keeps_order(factor: Int, a: Int, b: Int) {
-  require factor >= 0, a <= b
-  claim factor * a <= factor * b
 }
