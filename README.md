@@ -105,14 +105,14 @@ cross the page, and four times that for twice as many.
 Plump animals interlock best. Long, thin legs get averaged away.
 
 ## What's proved
-Tiles are built on a grid of whole numbers, so what's said of them holds exactly. None of these
-proofs rules out a crash.
+Tiles are built on a grid of whole numbers, so what's said of them holds exactly. Turning a tile, its
+copies and their colors into an SVG is only tested. None of these proofs rules out a crash.
 
 **The tile**
 - Its edges join into one closed outline. Paired edges have the same number of points, and the move
   that the scheme assigns lays each point on its partner's.
-- The crossing check misses no contact. In an outline that passes it, two sides have no point in
-  common, apart from the corner between neighbors.
+- The check for an outline that crosses or touches itself misses nothing. In an outline that passes
+  this crossing check, two sides have no point in common, apart from the corner between neighbors.
 
 **Covering the page**
 - No move stretches the tile, and the moves of two paired edges undo each other.
@@ -143,9 +143,14 @@ leave no gaps and no overlaps. The theorem itself isn't proved here, so that ste
   greater, and never gives no tile where less effort gave one.
 
 **The cut, with a kerf**
-- The clearance check misses nothing. If a cut passes it, then no point along the cut touches the
-  tile's outline, or is nearer to it than the gap that was checked for.
-- A cut is moved only for `--draw tile`, and is given the kerf that you asked for.
+- The check for a cut that comes too near the piece misses nothing. If a cut passes this clearance
+  check, then no point along it touches the piece's outline, or is nearer than the gap that was
+  checked for.
+- The cut is never moved except for `--draw tile`, and never for any kerf but yours.
+
+The rest of "the cut never eats into the piece" is only tested: that giving a kerf does move the cut,
+that the cut goes outside the piece and not inside it, that the gap is worked out rightly from the
+kerf, and that the piece in the check is your tile at your size.
 
 **The command**
 - It saves a file only after the system has said that it isn't the file that the sketch was read
@@ -153,9 +158,9 @@ leave no gaps and no overlaps. The theorem itself isn't proved here, so that ste
 - Artwork is made from the tile at the rank that you picked, and is given the size that you asked for.
   Drawing it at that size is only tested.
 - It writes nothing until the whole picture has been made.
-- Reading the sketch and searching for tiles come to an end, whatever the sketch and the options.
-  So does every other loop, though those that fill a field or look for a repeat might do so by running
-  out of memory, and the walk around a tangled outline by giving up with a crash.
+- It never loops forever, whatever the sketch and the options. The proof would still allow it to run
+  out of memory while it lays out copies or looks for a repeat, or to give up with a crash while it
+  traces a tangled outline or a cut.
 - Making the picture never uses the clock or a random number.
 
 ## What's checked on every run
@@ -168,8 +173,8 @@ leave no gaps and no overlaps. The theorem itself isn't proved here, so that ste
   gap of half the kerf, less 0.001 mm. If it fails, it's made again 0.0001 mm farther out. If four such
   steps weren't enough, the command would crash and not show it.
 
-It's proved that no tile, rounded outline or moved cut is made without passing. That the SVG has just
-those checked numbers is only tested, and so is working out the gap from the kerf.
+It's proved that no tile, rounded outline or moved cut is made without passing its checks. That the
+SVG has just those checked numbers is only tested.
 
 ## What's only tested
 - That the copies cover the field with no gaps or overlaps, which includes judging what's out of
@@ -204,5 +209,7 @@ those checked numbers is only tested, and so is working out the gap from the ker
 - That the system knows the sketch by its other names, such as a link.
 - Reading the sketch, which includes leaving out the shapes that paint nothing.
 - Reading the options.
+- Carrying the details onto the tile. One that crosses a narrow cleft can stray outside it, as
+  REVIEWS.md shows.
 - Drawing the picture, and coloring the copies of the schemes that usually take four or six colors.
 - That the search finds good tiles. It samples corner positions, so it may miss the best of all.
