@@ -59,3 +59,89 @@ None of these goes against README.md or NOTES.md. Each exits with 0 and no warni
   input, and the edges of `--kerf` and `--pick`.
 - An outline of a million points (4 s), 50,000 details (11 s), every tile at thorough effort (10 s),
   slivers, and pages past the limit on copies.
+
+## 2027-01-07, at 0fe0d20
+A second look at the same code, where the review above didn't look. Three bugs were found, and none is
+grave. The bug above is still open.
+
+### Bug 1: in some SVG files the style sheet is missed, and a hidden shape is tiled
+Such files are uncommon, but there's no warning. Save this as guide.svg, and run `tmp/main guide.svg -n 1`:
+
+    <s:svg xmlns:s="http://www.w3.org/2000/svg" viewBox="0 0 400 320">
+    <s:style><![CDATA[ .guide { display: none } ]]></s:style>
+    <s:circle class="guide" cx="200" cy="160" r="150"/>
+    <s:path d="M30 160 L150 90 L290 140 L370 90 V230 L290 180 L150 230 Z"/></s:svg>
+
+**The right answer:** the fish is tiled (half-turn, 1.25%), as it is without the prefix or without the
+CDATA marks. Chromium shows only the fish. NOTES.md says that what's hidden by `display` is ignored, and
+that a rule counts if it picks elements by their class.
+
+**What the program did:** it tiled the hidden circle (flip-adjacent, 2.39%), and exited with 0.
+
+With the prefix taken off, each of these goes wrong too, though Chromium shows the same fish:
+- With `<metadata><p>A fish</p></metadata>` before the `<style>`, the circle is tiled.
+- With the rule written as `<![CDATA[<!-- .guide { display: none } -->]]>`, the circle is tiled.
+- With `<metadata><p>A fish</p></metadata><title/>` before the `<style>`, and no CDATA marks, the whole
+  file is refused: "the file ends before its </svg>".
+
+### Bug 2: a detail that's drawn to the edge stops short of it
+The input is a brick with one stripe from top to bottom. Save it as brick.txt, and run
+`tmp/main brick.txt --draw tile --size 200`:
+
+    0 0
+    200 0
+    200 100
+    0 100
+
+    100 0
+    100 100
+
+**The right answer:** the tile is the brick itself (0.00%), so the stripe runs from y = 5 to y = 105, as
+`cut` does. NOTES.md says "Details are cut off at the tile's edge."
+
+**What the program did:** the stripe runs from 7.94 to 102.06, so 2.9 mm is left unengraved at each end.
+If it's drawn past the edges, from `100 -10` to `100 110`, it stops 1.7 mm short.
+
+Stripes across the fish, the bird and the cat end a little over 1 mm short on average at that size, and
+by as much as 4.9 mm. The gaps vary from stripe to stripe, and are plain to see. To see one, add
+`<path d="M200 10V310"/>` to the cat, which leaves 2.5 mm at the top and 2.1 mm at the bottom.
+
+### Bug 3: a dot that's one tap of the pen is left off the tile
+In examples/fish.svg, replace the eye's `<circle>` with this, which Chromium shows as a round eye:
+
+    <path d="M84 146 h0" stroke-width="16" stroke-linecap="round"/>
+
+**The right answer:** the tile has a dot there, as wide as its other lines. README.md says that eyes are
+carried over, and NOTES.md leaves one out only if it doesn't fit. With `h.01` for `h0`, it's carried.
+
+**What the program did:** the sheet's "Sketch" panel has the dot, but the tile and its copies don't, and
+`--draw tile` has 11 details in place of 12. It exited with 0. `M84 146 L84 146`, `M84 146 Z` and a
+`<line>` with no length are lost too, though `M84 146 L84 146 Z` is kept.
+
+### For the owner to decide
+Each exits with 0 and no warning.
+
+1. **A second copy of the outline becomes scraps of detail.** An editor may save a shape's fill and its
+   stroke as two paths. With the fish's outline there twice, `--draw tile --size 200` has seven more lines
+   in `details`, 78 mm in all, up to 3 mm inside `cut`. A cutter would engrave them.
+2. **`-o` overwrites a sketch that was piped in,** as in `cat fish.svg | tmp/main /dev/stdin -o fish.svg`.
+   The program can't know the file, but rule 6 names only `>` and `>>` as your own lookout.
+3. **More ways of hiding a shape aren't read, and README.md doesn't list them.** A frame is tiled in place
+   of the fish if it's hidden by `systemLanguage`, by an `<svg>` of no width, by a `var()` that comes to
+   `none`, or by a rule for an id with an escape in it, such as `#\31 a`.
+
+### Tried, with no other fault found
+- About 190 more SVG files, with what editors put in them: DOCTYPEs, metadata, `<foreignObject>`, fonts,
+  empty elements and style sheets. A few others that were misread are too contrived to list. Files in
+  Latin-1 or UTF-16, and odd values such as `d="none"`, were refused with a message.
+- Known answers. Each example's best tile in each scheme was given back as the sketch, and was found
+  again to within 0.23% at normal effort. Quick effort missed 5 of those 30, by up to 4.5%. A square,
+  triangles, a hexagon, an L, a U and a cross each got a tile within 0.1%.
+- 80 repeats, in every scheme, with and without `--color`. A separate search of each pattern's page found
+  the same fewest tiles, and the reported count agreed with the area.
+- Eyes near the edge, details on an outline that crosses itself, and sheets as Chromium shows them.
+- `-o` onto a named pipe, a dangling link, a folder and other spellings of the sketch's path. Six runs
+  saving to one file at once, closed output streams, and the same picture on one, two and four cores.
+- Odd colors, lengths and counts in the options, and options that are given twice.
+- 20,000 style rules, 100,000 nested groups, a 50 MB embedded image, an outline sketched in 300 passes or
+  100 laps, and a pen that jitters in one place. None took over 6 s.
