@@ -4,6 +4,7 @@ import /src/crossing
 import /src/grid { Spot, spot, whole }
 import /src/plane { Affine, Bounds, Point, point }
 import ./picture { attribute, numbers, points_of }
+import ./strays
 
 // Lengths are in millimeters. `weights` has the widths of the outline and of the details.
 pub data Print {
@@ -30,7 +31,7 @@ pub fn read(svg: Str) -> Print {
     size,
     outline: attribute(paths[0], "d"),
     ring: points_of(attribute(paths[0], "d")),
-    details: paths[1..].map(tag => points_of(attribute(tag, "d"))),
+    details: paths[1..].map(tag => strays.line_of(attribute(tag, "d"))),
     weights: point(numbers(paths[0], "stroke-width")[0], numbers(group, "stroke-width")[0]),
     copies: copies_of(svg, "#tile"),
   }
@@ -73,6 +74,11 @@ pub fn Print.ring_of(self, placed: Placed) -> List<Point> { @ring.map(at => plac
 // Points that should meet have to be this near. It's a hundredth of what's asked, so that the sides
 // of a 1 mm tile can be told apart.
 const rounding = 1e-4
+
+pub fn Print.detail_fault(self) -> Text? { strays.fault(@details, @ring, rounding) }
+
+// Whether a point is on the outline.
+pub fn Print.has_on_edge(self, at: Point) -> Bool { strays.is_on_edge(at, @ring, rounding) }
 
 // One side of a copy, with the copy on its left.
 data Side { from: Point, to: Point, fill: Str }
