@@ -1,3 +1,4 @@
+import random
 import /test/gaps
 import /test/picture
 import /test/prints
@@ -225,6 +226,47 @@ test "any scribble's page and repeat are whole" (
 
     swatch = prints.read(art.repeat().svg)
     expect swatch.page_fault() is none and swatch.seam_fault() is none
+  }
+}
+
+// A body 100 wide on a row of legs, with gaps from a hair's width up to a leg's.
+fn comb(edit rng: random.Rng) -> Stroke {
+  legs = 2 + rng.below(4)
+  var points: List<Point> = [point(100, 0), point(0, 0), point(0, 80)]
+  for leg in 1..legs {
+    (x, gap) = (100.0 * F64(leg) / F64(legs), 10.0 / 10.0.pow(3.0 * rng.float()))
+    top = 30.0 + 45.0 * rng.float()
+    points.extend([point(x, 80), point(x, top), point(x + gap, top), point(x + gap, 80)])
+  }
+
+  Stroke { points: points + [point(100, 80)] }
+}
+
+fn anywhere(edit rng: random.Rng) -> Point {
+  x = 120.0 * rng.float() - 10.0
+  point(x, 100.0 * rng.float() - 10.0)
+}
+
+// A line, a loop or an eye.
+fn doodle(edit rng: random.Rng) -> Stroke {
+  (start, reach) = (anywhere(edit rng), if rng.below(2) == 0 { 0.06 } else { 0.7 })
+  points = List.filled_by(2 + rng.below(2), _ => start.mix(anywhere(edit rng), reach))
+  Stroke { points, is_closed: rng.below(2) == 0 }
+}
+
+test "no part of any detail is outside its tile, in any drawing" (scheme: Scheme, seed: u32) {
+  set_time_limit(120s)
+  var rng = random.new(seed)
+  drawing = Sketch([comb(edit rng)] + List.filled_by(60, _ => doodle(edit rng)))
+  for found in candidate.rank(search.candidates(Track(drawing), [scheme], :quick), 1) {
+    art = Artwork(drawing, found, Length { mm: 10_000 }, Inks {})
+    for svg in [art.tile(), art.page(page_size(10, 10)), art.repeat().svg] {
+      written = prints.read(svg)
+      expect written.details.size > 10 and written.detail_fault() is none
+    }
+
+    row = picture.rows(sheet.draw(drawing, [found]))[0]
+    expect row.details.size == prints.read(art.tile()).details.size and row.detail_fault() is none
   }
 }
 

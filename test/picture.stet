@@ -6,6 +6,7 @@ import /src/plane { Affine, Bounds, Point, point }
 import /src/svg_numbers
 import /src/svg_path
 import /src/tile
+import ./strays
 
 // One tile's part of the picture. `outline` is the field's path, and `edges` are the small panel's,
 // which `onto_sketch` lays over the sketch. `percent` is the distance in the caption.
@@ -16,6 +17,7 @@ pub data Row {
   onto_sketch: Affine = Affine {},
   outline: Text = "",
   edges: List<Text> = [],
+  details: List<List<Point>> = [],
   copies: List<Affine> = [],
 }
 
@@ -43,6 +45,10 @@ pub fn rows(svg: Str) -> List<Row> {
     edit row = found[found.size - 1]
     if attribute(tag, "id") == name { row.outline = attribute(tags[index + 1], "d") }
     if tag.name == "path" and tag.get("stroke") is not none { row.edges.push(attribute(tag, "d")) }
+    if tag.name == "path" and tag.get("fill") is not none and not row.outline.is_empty() {
+      row.details.push(strays.line_of(attribute(tag, "d")))
+    }
+
     if attribute(tag, "transform").contains("scale(") {
       [x, y, scale] = numbers(tag, "transform") else panic("it's a slide and a scale")
       row.onto_sketch = Affine { ..Affine.scaling(point(scale, scale)), origin: point(x, y) }
@@ -79,9 +85,9 @@ pub fn faults(svg: Str) -> List<Text> {
       found.push("tile {index + 1}: out of order")
     }
 
-    if (row.outline_fault() else row.field_fault() else row.distance_fault()) is some(fault) {
-      found.push("tile {index + 1}: {fault}")
-    }
+    first =
+      row.outline_fault() else row.field_fault() else row.distance_fault() else row.detail_fault()
+    if first is some(fault) { found.push("tile {index + 1}: {fault}") }
   }
 
   found
@@ -131,6 +137,8 @@ pub fn Row.field_fault(self) -> Text? {
   count = @copies.count(move => plane.contains(ring.map(at => move.apply(at)), probe))
   if count != 1 { "the field is covered {count} times" } else { none }
 }
+
+pub fn Row.detail_fault(self) -> Text? { strays.fault(@details, points_of(@outline), rounding) }
 
 fn Row.shows(self, edge: [Point]) -> Bool {
   inside = Bounds {
