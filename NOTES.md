@@ -33,7 +33,10 @@
     as it was.
 17. The cut never comes nearer to the tile than half the kerf, less 0.01 mm, so it never eats into my
     piece.
-18. Without a kerf, every drawing is byte for byte as it was before there was a `--kerf`.
+18. Without a kerf, every drawing is byte for byte as it was before there was a `--kerf`, apart from
+    its details.
+19. No part of a detail lies outside its tile. In artwork, that holds to within 0.01 mm, along the
+    middle of its line.
 
 ## Other rules
 - A sketch is an SVG file or a list of points, in UTF-8. An SVG file that's cut short is refused.

@@ -128,8 +128,8 @@ fn Artwork.covered(self, size: Point, pose: Affine) -> Text {
     """)
 }
 
-// A detail that bridges a narrow cleft is hidden by a neighbor that's drawn later. No slide changes
-// this order, so the same copy is on top at both sides of a seam.
+// Lines have a width, so a copy covers a little of each neighbor that's drawn before it. No slide
+// changes this order, so the same copy is on top at both sides of a seam.
 fn stacking(placement: Placement) -> (Int, Int, Int, Int, Int, Int) {
   Placement { origin, x_axis, y_axis } = placement
   (origin.y, origin.x, x_axis.x, x_axis.y, y_axis.x, y_axis.y)

@@ -1,4 +1,5 @@
 // Carries a sketch's eyes, gills and feathers onto a tile, bending them as the outline was bent.
+import ./border { Border }
 import ./plane { Bounds, Point, point }
 import ./sketch { Stroke }
 
@@ -16,6 +17,7 @@ pub fn is_dot(stroke: Stroke) -> Bool {
 pub fn carry(strokes: [Stroke], from: [Point], to: [Point]) -> List<Stroke> {
   require from.size == to.size
 
+  tile = Border(to)
   var carried = List<Stroke>()
   for stroke in strokes {
     if is_dot(stroke) {
@@ -23,12 +25,13 @@ pub fn carry(strokes: [Stroke], from: [Point], to: [Point]) -> List<Stroke> {
       center = Bounds.around(stroke.points).center()
       moved = warp(center, from, to) else continue
       points = stroke.points.map(at => at - center + moved)
-      if points.all(at => plane.contains(to, at)) {
-        carried.push(Stroke { points, is_closed: true })
-      }
+      rim = points + points[..1]
+      if tile.parts_of(rim) == [rim] { carried.push(Stroke { points, is_closed: true }) }
     } else {
       for run in in_pieces(stroke).map(at => warp(at, from, to)).split_where(at => at is none) {
-        if run.size >= 2 { carried.push(Stroke { points: run.filter_map(at => at) }) }
+        for points in take tile.parts_of(run.filter_map(at => at)) {
+          carried.push(Stroke { points })
+        }
       }
     }
   }

@@ -17,13 +17,21 @@ pub fn signed_area(ring: [Point]) -> F64 {
 pub fn contains(ring: [Point], at: Point) -> Bool {
   var is_inside = false
   for i, a in ring {
-    b = ring[(i + 1) % ring.size]
-    if (a.y > at.y) != (b.y > at.y) and at.x < a.x + (b.x - a.x) * (at.y - a.y) / (b.y - a.y) {
-      is_inside = not is_inside
-    }
+    if is_beside(a, ring[(i + 1) % ring.size], at) { is_inside = not is_inside }
   }
 
   is_inside
+}
+
+// Whether the side from a to b is crossed by going from a point in the direction of the x axis.
+pub fn is_beside(a: Point, b: Point, at: Point) -> Bool {
+  (a.y > at.y) != (b.y > at.y) and at.x < a.x + (b.x - a.x) * (at.y - a.y) / (b.y - a.y)
+}
+
+// How far along the side from a to b it's nearest to a point, from 0 to 1.
+pub fn nearest_share(a: Point, b: Point, at: Point) -> F64 {
+  square = (b - a).length_squared()
+  if square > 0.0 { ((at - a).dot(b - a) / square).clamp(0, 1) } else { 0.0 }
 }
 
 // Points that are equally far apart along a ring, starting from its first. It has to have a length.

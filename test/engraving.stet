@@ -41,5 +41,5 @@ fn check_hooves(drawing: Str) {
 
 fn main() {
   for drawing in ["tile", "page", "repeat"] { check_hooves(drawing) }
-  check(artwork(fish, size: 1000).details.size == 12, "the fish has all its details")
+  check(artwork(fish, size: 1000).details.size == 13, "the ray of the lower fin is cut in two")
 }

@@ -1,0 +1,95 @@
+// Tells where points and lines lie against a ring that's about 1 across.
+import ./plane { Bounds, Point, point }
+
+// What's this near to the ring is on it, since rounding could put it on either side.
+const hair = 1e-9
+
+// The ring is kept in stretches, so that a question needs to look at only a few of its sides.
+pub type Border { stretches: List<Stretch> }
+
+// Some sides that follow one another.
+type Stretch { corners: List<Point>, bounds: Bounds }
+
+pub fn Border.new(ring: [Point]) -> Border {
+  require ring.size >= 3
+
+  (path, step) = (ring + ring[..1], ring.size.isqrt())
+  var stretches = List<Stretch>()
+  for first in 0..ring.size by step {
+    corners = path[first..].first_items(step + 1)
+    Bounds { low, high } = Bounds.around(corners)
+    bounds = Bounds { low: low - point(hair, hair), high: high + point(hair, hair) }
+    stretches.push(Stretch { corners: copy corners, bounds })
+  }
+
+  Border { stretches }
+}
+
+// Whether a point is inside by the even-odd rule, and farther than the margin from the ring.
+pub fn Border.has(self, at: Point, margin: F64 = hair) -> Bool {
+  var crossings = 0
+  for stretch in @stretches {
+    if at.y < stretch.bounds.low.y or at.y > stretch.bounds.high.y { continue }
+    for i in 1..stretch.corners.size {
+      if plane.is_beside(stretch.corners[i - 1], stretch.corners[i], at) { crossings += 1 }
+    }
+  }
+
+  crossings % 2 == 1 and not @is_near(at, margin)
+}
+
+fn Border.is_near(self, at: Point, reach: F64) -> Bool {
+  for stretch in @stretches {
+    if stretch.bounds.squared_gap(at) > reach * reach { continue }
+    for i in 1..stretch.corners.size {
+      (from, to) = (stretch.corners[i - 1], stretch.corners[i])
+      gap = from.mix(to, plane.nearest_share(from, to, at)) - at
+      if gap.length_squared() <= reach * reach { return true }
+    }
+  }
+
+  false
+}
+
+// The parts of a line that are inside. A part ends where the line does, or else on the ring.
+pub fn Border.parts_of(self, line: [Point]) -> List<List<Point>> {
+  var parts = List<List<Point>>(), part = List<Point>()
+  for i in 1..line.size {
+    var from = line[i - 1]
+    for to in @meetings(from, line[i]) + [line[i]] {
+      if @has(from.mix(to, 0.5)) {
+        if part.is_empty() { part.push(from) }
+        part.push(to)
+      } else if not part.is_empty() {
+        parts.push(replace(edit part, []))
+      }
+
+      from = to
+    }
+  }
+
+  if not part.is_empty() { parts.push(part) }
+  parts
+}
+
+// Where the way between two points meets the ring, in order, leaving out those two.
+fn Border.meetings(self, from: Point, to: Point) -> List<Point> {
+  (way, bounds) = (to - from, Bounds.around([from, to]))
+  slack = hair * way.length()
+  var shares = List<F64>()
+  for stretch in @stretches {
+    if not stretch.bounds.overlaps(bounds) { continue }
+    for i in 1..stretch.corners.size {
+      (a, b) = (stretch.corners[i - 1] - from, stretch.corners[i] - from)
+      (a_off, b_off) = (way.cross(a), way.cross(b))
+      if a_off.abs() > slack and a_off * b_off >= 0.0 { continue }
+
+      // A corner that's on the way counts too, since the ring may go along the way from there.
+      met = if a_off.abs() <= slack { a } else { a.mix(b, a_off / (a_off - b_off)) }
+      along = met.dot(way)
+      if 0.0 < along < way.length_squared() { shares.push(along / way.length_squared()) }
+    }
+  }
+
+  shares.sorted_by(share => share).map(share => from.mix(to, share))
+}
