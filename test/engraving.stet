@@ -2,9 +2,12 @@
 import error
 import exec { any_argument }
 import io
+import /src/plane { point }
 import ./prints { Print }
 
 const fish: Str = embed "../examples/fish.svg"
+const cat: Str = embed "../examples/cat.svg"
+const brick = "0 0\n200 0\n200 100\n0 100\n"
 
 const pig = """
   <svg xmlns="http://www.w3.org/2000/svg" viewBox="0 0 400 320" fill="none" stroke="#333">
@@ -39,7 +42,32 @@ fn check_hooves(drawing: Str) {
   )
 }
 
+fn check_brick(top: Int, bottom: Int) {
+  [stripe] = artwork("{brick}\n100 {top}\n100 {bottom}\n").details
+    else fail error.other("the stripe isn't one line")
+  (first, last) = (stripe[0], stripe[stripe.size - 1])
+  check(
+    (first - point(105, 5)).length() < 0.01 and (last - point(105, 105)).length() < 0.01,
+    "the stripe from {first.y} to {last.y} goes from the brick's top to its bottom",
+  )
+}
+
+fn check_striped_cat() {
+  (plain, striped) = (artwork(cat), artwork(cat.replace("</svg>", "<path d='M200 10V310'/></svg>")))
+  stripes = striped.details[plain.details.size..]
+  check(
+    not stripes.is_empty()
+      and stripes.all(
+        line => striped.has_on_edge(line[0]) and striped.has_on_edge(line[line.size - 1])
+      ),
+    "a stripe across the cat ends on its edge",
+  )
+}
+
 fn main() {
   for drawing in ["tile", "page", "repeat"] { check_hooves(drawing) }
   check(artwork(fish, size: 1000).details.size == 13, "the ray of the lower fin is cut in two")
+  check_brick(0, 100)
+  check_brick(-10, 110)
+  check_striped_cat()
 }
