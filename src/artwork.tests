@@ -270,6 +270,51 @@ test "no part of any detail is outside its tile, in any drawing" (scheme: Scheme
   }
 }
 
+// A flower as large as a comb. A tile's points are too few to follow it into every nook.
+fn flower(edit rng: random.Rng) -> Stroke {
+  (petals, depth) = (F64(2 + rng.below(6)), 15.0 * rng.float())
+  points = List.filled_by(300, i => {
+    angle = F64(i) * pi / 150.0
+    radius = 30.0 + depth * (petals * angle / 2.0).sin().abs()
+    point(50, 40) + Affine.rotation(angle).apply(point(radius, 0))
+  })
+
+  Stroke { points }
+}
+
+// A point on an outline, or else anything from a hair to a fair way outside it.
+fn not_inside(outline: [Point], edit rng: random.Rng) -> Point {
+  side = 1 + rng.below(outline.size - 1)
+  on_it = outline[side - 1].mix(outline[side], rng.float())
+  off = on_it.mix(anywhere(edit rng), 0.3 * 0.001.pow(rng.float()))
+  if plane.contains(outline, off) { on_it } else { off }
+}
+
+test "a detail that's drawn to the outline or past it ends on the tile's edge" (
+  scheme: Scheme,
+  has_legs: Bool,
+  seed: u32,
+) {
+  set_time_limit(120s)
+  var rng = random.new(seed)
+  outline = if has_legs { comb(edit rng) } else { flower(edit rng) }
+  for found in candidate.rank(search.candidates(Track(Sketch([outline])), [scheme], :quick), 1) {
+    for _ in 0..20 {
+      (start, end) = (not_inside(outline.points, edit rng), not_inside(outline.points, edit rng))
+      middle = point(50, 22).mix(anywhere(edit rng), 0.05)
+      stripe = Stroke { points: [start, middle, end] }
+      hoop = Stroke { points: [middle, point(45, -10), point(55, -10)], is_closed: true }
+      for (stroke, free_ends) in [(stripe, 0), (hoop, 0), (Stroke { points: [middle, end] }, 1)] {
+        art = Artwork(Sketch([outline, stroke]), found, Length { mm: 10_000 }, Inks {})
+        written = prints.read(art.tile())
+        ends = written.details.flat_map(line => [line[0], line[line.size - 1]])
+        expect ends.count(at => not written.has_on_edge(at)) <= free_ends
+        expect not ends.is_empty() and written.detail_fault() is none
+      }
+    }
+  }
+}
+
 test length {
   210.0    => "210"
   10_000.0 => "10000"
