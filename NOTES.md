@@ -35,8 +35,8 @@
     piece.
 18. Without a kerf, every drawing is byte for byte as it was before there was a `--kerf`, apart from
     its details.
-19. No part of a detail lies outside its tile. In artwork, that holds to within 0.01 mm, along the
-    middle of its line.
+19. No part of a detail lies outside its tile, and one that's cut off ends on the edge. In artwork,
+    both hold to within 0.01 mm, along the middle of its line. With a kerf, the edge is the piece's.
 
 ## Other rules
 - A sketch is an SVG file or a list of points, in UTF-8. An SVG file that's cut short is refused.
@@ -65,8 +65,11 @@
   both on, and an opacity below 0 is 0. A mistake in a shape that paints nothing is ignored with it.
 - An `<svg>` inside another is placed and scaled as a browser does it, but isn't cut off at its edges.
 - A stroke that strays more than the outline's longer side from its middle is dropped.
-- Details are cut off at the tile's edge. A small closed one, such as an eye, is filled and keeps its
-  shape, and is left out if it doesn't fit. A stroke that ends where it began counts as closed.
+- A small closed detail, such as an eye, is filled and keeps its shape, and is left out if it doesn't
+  fit. A stroke that ends where it began counts as closed.
+- A detail that ends within 1/500 of the sketch's longer side from the outline counts as drawn to it,
+  and so ends on the tile's edge. If it never gets farther inside than that, as a whisker's root
+  doesn't, it's left out, unless it's a speck no larger than that.
 - The sketch and the tiles in the small panels all have one scale. Each field holds about 36 tiles.
 - A tile's outline is written to a hundredth of a pixel on the sheet, and to a millionth of a
   millimeter in the other drawings, or finer if it would touch itself.

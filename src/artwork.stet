@@ -28,7 +28,7 @@ pub type Artwork { found: Candidate, carried: List<Stroke>, scale: F64, inks: In
 pub fn Artwork.new(drawing: Sketch, found: Candidate, size: Length, inks: Inks) -> Artwork {
   Artwork {
     found,
-    carried: details.carry(drawing.details, found.sources, found.outline),
+    carried: details.carry(drawing.details, drawing.outline, found.sources, found.outline),
     scale: size.mm / Bounds.around(found.outline).longer_side(),
     inks,
   }

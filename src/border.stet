@@ -7,8 +7,8 @@ const hair = 1e-9
 // The ring is kept in stretches, so that a question needs to look at only a few of its sides.
 pub type Border { stretches: List<Stretch> }
 
-// Some sides that follow one another.
-type Stretch { corners: List<Point>, bounds: Bounds }
+// Some sides that follow one another, from the ring's side number `first`.
+type Stretch { first: Size, corners: List<Point>, bounds: Bounds }
 
 pub fn Border.new(ring: [Point]) -> Border {
   require ring.size >= 3
@@ -19,7 +19,7 @@ pub fn Border.new(ring: [Point]) -> Border {
     corners = path[first..].first_items(step + 1)
     Bounds { low, high } = Bounds.around(corners)
     bounds = Bounds { low: low - point(hair, hair), high: high + point(hair, hair) }
-    stretches.push(Stretch { corners: copy corners, bounds })
+    stretches.push(Stretch { first, corners: copy corners, bounds })
   }
 
   Border { stretches }
@@ -35,20 +35,33 @@ pub fn Border.has(self, at: Point, margin: F64 = hair) -> Bool {
     }
   }
 
-  crossings % 2 == 1 and not @is_near(at, margin)
+  crossings % 2 == 1 and @nearest(at, margin) is none
 }
 
-fn Border.is_near(self, at: Point, reach: F64) -> Bool {
+// A place on a ring, by its side and how far along that it is.
+pub type Place { side: Size, share: F64 }
+
+// The point at this place, on any ring that has as many sides.
+pub fn Place.on(self, ring: [Point]) -> Point {
+  ring[@side].mix(ring[(@side + 1) % ring.size], @share)
+}
+
+// Where the ring is nearest to a point, or none if that's out of reach.
+pub fn Border.nearest(self, at: Point, reach: F64) -> Place? {
+  var place: Place? = none, least = reach * reach
   for stretch in @stretches {
-    if stretch.bounds.squared_gap(at) > reach * reach { continue }
+    if stretch.bounds.squared_gap(at) > least { continue }
     for i in 1..stretch.corners.size {
       (from, to) = (stretch.corners[i - 1], stretch.corners[i])
-      gap = from.mix(to, plane.nearest_share(from, to, at)) - at
-      if gap.length_squared() <= reach * reach { return true }
+      share = plane.nearest_share(from, to, at)
+      gap = (from.mix(to, share) - at).length_squared()
+      if gap <= least {
+        (place, least) = (Place { side: stretch.first + i - 1, share }, gap)
+      }
     }
   }
 
-  false
+  place
 }
 
 // The parts of a line that are inside. A part ends where the line does, or else on the ring.
@@ -69,11 +82,18 @@ pub fn Border.parts_of(self, line: [Point]) -> List<List<Point>> {
   }
 
   if not part.is_empty() { parts.push(part) }
+
+  // A loop doesn't end where the pen went down, so its last part goes on into its first.
+  if parts.size >= 2 and parts[parts.size - 1].last() == parts[0].first() {
+    start = parts.remove(0)
+    parts[parts.size - 1].extend(start[1..])
+  }
+
   parts
 }
 
 // Where the way between two points meets the ring, in order, leaving out those two.
-fn Border.meetings(self, from: Point, to: Point) -> List<Point> {
+pub fn Border.meetings(self, from: Point, to: Point) -> List<Point> {
   (way, bounds) = (to - from, Bounds.around([from, to]))
   slack = hair * way.length()
   var shares = List<F64>()

@@ -2,7 +2,7 @@
 const ell = [point(0, 0), point(1, 0), point(1, 0.4), point(0.4, 0.4), point(0.4, 1), point(0, 1)]
 
 fn stretched(strokes: [Stroke]) -> List<Stroke> {
-  carry(strokes, ell, ell[..].map(at => point(2.0 * at.x, at.y)))
+  carry(strokes, ell, ell, ell[..].map(at => point(2.0 * at.x, at.y)))
 }
 
 fn is_about(a: Point, b: Point) -> Bool { (a - b).length() < 1e-9 }
@@ -22,10 +22,55 @@ test "an eye moves, and keeps its shape" {
 
 test "a line is cut where it leaves the outline" {
   parts = stretched([Stroke { points: [point(0.2, 0.9), point(0.9, 0.2)] }])
-  expect parts.size == 2
-  expect parts[0].points.all(at => at.x < 0.8) and parts[1].points.all(at => at.y < 0.4)
+  [first, second] = parts.map(part => copy part.points) else panic("it's in two parts")
+  last = first.size - 1
+  expect first[..last].all(at => at.x < 0.8) and is_about(first[last], point(0.8, 0.7))
+  expect second[1..].all(at => at.y < 0.4) and is_about(second[0], point(1.4, 0.4))
 }
 
 test "a line along the outline itself is dropped" {
   expect stretched([Stroke { points: [point(0, 0), point(1, 0)] }]) == []
+}
+
+// The L as a tile might follow it, cutting across its inner corner.
+const beveled = [
+  point(0, 0),
+  point(1, 0),
+  point(1, 0.4),
+  point(0.5, 0.4),
+  point(0.4, 0.5),
+  point(0.4, 1),
+  point(0, 1),
+]
+
+fn ends_on_bevel(points: [Point]) -> List<Point> {
+  lines = carry([Stroke { points: copy points }], ell, beveled, beveled)
+  lines.map(line => line.points[line.points.size - 1].map(value => value.round_to(9)))
+}
+
+test ends_on_bevel {
+  // To the outline, all but to it, past it and past the bevel.
+  [point(0.42, 0.1), point(0.42, 0.4)]      => [point(0.42, 0.48)]
+  [point(0.42, 0.1), point(0.42, 0.399)]    => [point(0.42, 0.48)]
+  [point(0.42, 0.1), point(0.42, 0.43)]     => [point(0.42, 0.48)]
+  [point(0.42, 0.1), point(0.42, 0.9)]      => [point(0.42, 0.48)]
+
+  // Well inside, and a speck that's only just inside.
+  [point(0.42, 0.1), point(0.42, 0.397)]    => [point(0.42, 0.397)]
+  [point(0.42, 0.3989), point(0.42, 0.399)] => [point(0.42, 0.399)]
+
+  // Going straight on would be far longer than turning to the edge.
+  [point(0.58, 0.25), point(0.42, 0.41)]    => [point(0.455, 0.445)]
+
+  // A whisker.
+  [point(0.42, 0.4), point(0.42, 0.9)]      => []
+}
+
+test "a loop that's cut is one line from edge to edge, wherever the pen went down" {
+  corners = [point(0.6, 0.2), point(0.8, 0.2), point(0.8, 0.6), point(0.6, 0.6)]
+  start = each(0..4)
+  hoop = Stroke { points: corners[start..] + corners[..start], is_closed: true }
+  [line] = stretched([hoop]) else panic("it's one line")
+  expect is_about(line.points[0], point(1.2, 0.4))
+  expect is_about(line.points[line.points.size - 1], point(1.6, 0.4))
 }

@@ -62,7 +62,7 @@ pub fn draw(drawing: Sketch, best: [Candidate], inks: Inks = Inks {}) -> Text {
 
 fn row(rank: Int, drawing: Sketch, found: Candidate, onto_panel: Affine, inks: Inks) -> Html {
   scheme = found.tile.scheme()
-  carried = details.carry(drawing.details, found.sources, found.outline)
+  carried = details.carry(drawing.details, drawing.outline, found.sources, found.outline)
   onto_field = field_zoom(found)
   outline = Contour(found.tile, onto_field.after(found.onto_sketch))
   """
