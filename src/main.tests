@@ -322,3 +322,19 @@ test "a wrong kerf is refused, and so is any kerf for the sheet" with scenarios 
     expect_refusal("kite --size 90 --kerf 0.2", 2, "kerf")
   })
 }
+
+test "an eye that's one tap of the pen is a dot on the tile, as a very short line is"
+    with scenarios {
+  with_tool(() => {
+    eye = `<circle cx="84" cy="146" r="8" fill="#333"/>`
+    pen = `stroke-width="16" stroke-linecap="round"`
+    write_file("tapped", fish.replace(eye, "<path d='M84 146 h0' {pen}/>"))
+    write_file("short", fish.replace(eye, "<path d='M84 146 h.01' {pen}/>"))
+    [tapped, short] = ["tapped", "short"][..].map(name => {
+      prints.read(run_command("{name} {briefly} --draw tile --size 200").stdout).details
+    }) else panic("there are two")
+
+    expect tapped.size == 12 and short.size == 12 and tapped[1..] == short[1..]
+    expect tapped[0] == [short[0][0], short[0][0]]
+  })
+}

@@ -70,4 +70,9 @@ fn main() {
   check_brick(0, 100)
   check_brick(-10, 110)
   check_striped_cat()
+
+  // These are the fish's 12 details, with the fin's ray in two parts.
+  tapped =
+    artwork(fish.replace(`<circle cx="84" cy="146" r="8" fill="#333"/>`, "<path d='M84 146 h0'/>"))
+  check(tapped.details.size == 13, "an eye that's one tap of the pen is on the tile")
 }
