@@ -1,3 +1,6 @@
+import ./sketch { Sketch }
+import ./svg_drawing
+
 // An L, and the same stretched to twice its width.
 const ell = [point(0, 0), point(1, 0), point(1, 0.4), point(0.4, 0.4), point(0.4, 1), point(0, 1)]
 
@@ -73,4 +76,28 @@ test "a loop that's cut is one line from edge to edge, wherever the pen went dow
   [line] = stretched([hoop]) else panic("it's one line")
   expect is_about(line.points[0], point(1.2, 0.4))
   expect is_about(line.points[line.points.size - 1], point(1.6, 0.4))
+}
+
+type Hundredths = Int where 10 <= it <= 30
+
+test "every stroke that's well inside is carried, however short it is and however it's written" (
+  x: Hundredths,
+  y: Hundredths,
+) {
+  (at, reach) = ("{x} {y}", each(0.0, 1e-9, 1e-4, 0.01, 0.3, 5.0))
+  shapes = """
+    <path d="M{at} h{reach} M{at} l0 {reach} 0 0 M{at} h{reach} z M{at} h{reach} h{-reach}"/>
+    <path d="M{at} q{reach} 0 0 {reach} M{at} c0 0 0 0 {reach} 0 M{at} a9 9 0 0 1 {reach} 0"/>
+    <line x1="{x}" y1="{y}" x2="{x}" y2="{F64(y) + reach}"/><polyline points="{at} {at} {at}"/>
+    <polygon points="{at} {at}"/><circle cx="{x}" cy="{y}" r="{reach}"/>
+    """
+  drawing = Sketch(svg_drawing.read("<svg><path d='M0 0H100V40H40V100H0z'/>{shapes}</svg>"))
+  moved = drawing.outline.map(corner => corner + point(1, 2))
+  carried = carry(drawing.details, drawing.outline, drawing.outline, moved)
+  expect drawing.details.size == 11 and carried.size == 11
+  for i, stroke in carried {
+    // A path with just one point would show nothing.
+    expect stroke.points.size >= 2
+    expect is_about(stroke.points[0], drawing.details[i].points[0] + point(1, 2))
+  }
 }
