@@ -67,6 +67,9 @@
 - A stroke that strays more than the outline's longer side from its middle is dropped.
 - A small closed detail, such as an eye, is filled and keeps its shape, and is left out if it doesn't
   fit. A stroke that ends where it began counts as closed.
+- A stroke of no length is a dot as wide as the other lines. A lone point, as in `M84 146 Z`, isn't a
+  stroke, so neither the sketch's panel nor the tile shows it.
+- A detail that's cut into parts is written as a path for each.
 - A detail that ends within 1/500 of the sketch's longer side from the outline counts as drawn to it,
   and so ends on the tile's edge. If it never gets farther inside than that, as a whisker's root
   doesn't, it's left out, unless it's a speck no larger than that.

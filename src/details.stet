@@ -22,10 +22,11 @@ pub fn carry(strokes: [Stroke], outline: [Point], from: [Point], to: [Point]) ->
   bend = Bend { from, to, outline: Border(outline), source: Border(from), tile: Border(to) }
   var carried = List<Stroke>()
   for stroke in strokes {
-    if not is_dot(stroke) {
+    // A tap of the pen has no length to bend.
+    if is_dot(stroke) or extent(stroke) == 0.0 {
+      if bend.dot(stroke) is some(dot) { carried.push(dot) }
+    } else {
       carried.append(bend.lines(stroke))
-    } else if bend.dot(stroke) is some(dot) {
-      carried.push(dot)
     }
   }
 
