@@ -51,6 +51,18 @@ expect 0 'repeat of 24 tiles, 76.24 x 165.48 mm' fish --draw repeat --pick 2 --k
 expect 2 kerf brick --draw tile --kerf 10.01
 expect 2 kerf brick --kerf 0.2
 
+# A kerf that's wider than the keyhole's mouth, and one that only just fits.
+printf '%s %s\n' 0 0  14 0  14 -3  10 -3  10 -9  20 -9  20 -3  16 -3  16 0  30 0 \
+  30 30  16 30  16 27  20 27  20 21  10 21  10 27  14 27  14 30  0 30 > keyhole
+expect 0 'cut of ' keyhole --draw tile --size 39 --kerf 2.5
+test "$(tail -n +3 report)" = 'warning: the cut leaves wood 8.98 mm deep'
+expect 0 'cut of ' keyhole --draw tile --size 39 --kerf 1.99
+test "$(wc -l < report)" -eq 2
+for options in '--draw tile' '--draw page --kerf 2.5' '--draw repeat --kerf 2.5'; do
+  expect 0 '1. ' keyhole --size 39 $options
+  test "$(grep -c warning report)" -eq 0
+done
+
 # The widest kerf on the largest tile, and on one that's far smaller than the kerf.
 expect 0 'cut of 10010.00 x ' fish --draw tile --effort thorough --size 10000 --kerf 10
 expect 0 'cut of 11.00 x 10.70 mm' sliver --draw tile --size 1 --kerf 10
