@@ -1,5 +1,6 @@
 // These tests run the real main on a simulated machine.
 import server/scenarios { CommandResult, read_file, run_command, write_file }
+import /test/gaps
 import /test/picture
 import /test/prints
 
@@ -336,5 +337,53 @@ test "an eye that's one tap of the pen is a dot on the tile, as a very short lin
 
     expect tapped.size == 12 and short.size == 12 and tapped[1..] == short[1..]
     expect tapped[0] == [short[0][0], short[0][0]]
+  })
+}
+
+type Millimeters = Int where 1 <= it <= 8
+type Tenths = Int where 1 <= it <= 100
+
+// A jigsaw piece, with a knob on top and a socket for one below. Its stripe says where it lies.
+fn jigsaw(neck: Millimeters, head: Millimeters) -> Text {
+  knob = [
+    (-neck, 0),
+    (-neck, 3),
+    (-head, 3),
+    (-head, 9),
+    (head, 9),
+    (head, 3),
+    (neck, 3),
+    (neck, 0),
+  ]
+  top = knob[..].map(((x, y)) => "{x} {-y}\n").join("")
+  bottom = knob.reversed().map(((x, y)) => "{x} {30 - y}\n").join("")
+  "-15 0\n{top}15 0\n15 30\n{bottom}-15 30\n\n-1 10\n1 10\n"
+}
+
+test "a warning gives the depth of any wood that's deeper than both the kerf and 0.1 mm" (
+  neck: Millimeters,
+  head: Millimeters,
+  tenths: Tenths,
+) with scenarios {
+  set_time_limit(120s)
+  (size, kerf) = each((39.0, F64(tenths) / 10.0), (1.0, F64(tenths) / 500.0))
+  with_tool(() => {
+    write_file("jigsaw", jigsaw(neck, head))
+    command = "jigsaw --effort quick --scheme slide --draw tile --size {size}"
+    printed = run_command("{command} --kerf {kerf}")
+    (plain, moved) = (prints.read(run_command(command).stdout), prints.read(printed.stdout))
+    piece = plain.ring.map(at => at + moved.details[0][0] - plain.details[0][0])
+    (depth, allowed) = (gaps.depth(moved.ring, piece, kerf, slack: 0.004), max(kerf, 0.1))
+    expect printed.exit_code == 0
+    match printed.stderr.lines()[2..] {
+      [] => expect depth <= allowed + 1e-5
+      [warning] => {
+        number = warning.trim_prefix("warning: the cut leaves wood ").trim_suffix(" mm deep")
+        said = number.to_float() else panic("it's a number")
+        expect warning == "warning: the cut leaves wood {said.to_fixed(2)} mm deep"
+        expect (said - depth).abs() <= 0.01 and depth + 0.004 > allowed
+      }
+      else => panic("there's at most one warning")
+    }
   })
 }

@@ -26,3 +26,22 @@ pub fn fault(cut: [Point], piece: [Point], kerf: F64) -> Text? {
   if least < kerf / 2.0 - 1e-4 { return "it comes within {least} mm" }
   if most > kerf / 2.0 + 1e-3 { "it strays to {most} mm" } else { none }
 }
+
+// The farthest that the piece's outline gets from the cut, less half the kerf. It walks along the
+// outline, and may fall short by the slack.
+pub fn depth(cut: [Point], piece: [Point], kerf: F64, slack: F64) -> F64 {
+  var most = 0.0
+  for i, from in piece {
+    side = piece[(i + 1) % piece.size] - from
+    var walked = 0.0
+    while walked < side.length() {
+      gap = picture.squared_gap(from + side * (walked / side.length()), cut).sqrt()
+      most = max(most, gap)
+
+      // The gap can grow no faster than the walk goes.
+      walked += most - gap + slack
+    }
+  }
+
+  most - kerf / 2.0
+}
