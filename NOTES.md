@@ -1,10 +1,7 @@
 # Notes
 
 ## Open questions about the spec
-1. Should the command warn when a kerf is too wide for a cleft of the tile? The cut can't go in there
-   without eating into the piece, so it passes over the cleft, and over any wider bay behind it. That
-   wood stays on the piece, and has to be taken out by hand before a neighbor fits. For now nothing is
-   said, since the ticket gives standard error just two lines.
+None.
 
 ## Rules that must always hold
 1. Copies of my tile cover the page, with no gaps and no overlaps.
@@ -37,6 +34,7 @@
     its details.
 19. No part of a detail lies outside its tile, and one that's cut off ends on the edge. In artwork,
     both hold to within 0.01 mm, along the middle of its line. With a kerf, the edge is the piece's.
+20. I'm always warned when a cut leaves wood deeper than both the kerf and 0.1 mm.
 
 ## Other rules
 - A sketch is an SVG file or a list of points, in UTF-8. An SVG file that's cut short is refused.

@@ -41,15 +41,16 @@ pub fn Artwork.tile(self) -> Text {
   @for_cutter(@outline(onto_page), (bounds.high - bounds.low) * @scale, onto_page)
 }
 
-// `size` is the cut's, in millimeters.
-pub data Stencil { svg: Text, size: Point }
+// `size` and `depth` are the cut's.
+pub data Stencil { svg: Text, size: Point, depth: F64 }
 
 // The same with the outline moved outward, so that it's the piece that has the tile's size.
 pub fn Artwork.stencil(self, kerf: Kerf) -> Stencil {
   in_millimeters = Affine.scaling(point(@scale, @scale))
   moved = Cut(@found.outline.map(at => in_millimeters.apply(at)), kerf, tile_margin)
   onto_page = Affine { ..in_millimeters, origin: moved.shift }
-  Stencil { svg: @for_cutter(moved.path_data(), moved.size, onto_page), size: moved.size }
+  svg = @for_cutter(moved.path_data(), moved.size, onto_page)
+  Stencil { svg, size: moved.size, depth: moved.depth }
 }
 
 // `size` is the path's, and `onto_page` places the details.

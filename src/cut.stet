@@ -3,6 +3,7 @@ import ./clearance
 import ./contour
 import ./crossing
 import ./grid { Spot }
+import ./leftover
 import ./lengths { Kerf }
 import ./outset
 import ./plane { Bounds, Point }
@@ -11,12 +12,14 @@ const places = 6
 
 // `ring`, `piece` and `gap` are in millionths of a millimeter, as they lie on the page. `shift`
 // takes the piece's outline there, and `size` is the ring's width and height in millimeters.
+// `depth` is how deep the wood is that the cut leaves on the piece, in millimeters too.
 pub type Cut {
   ring: List<Spot>,
   piece: List<Spot>,
   gap: Size,
   pub readonly shift: Point,
   pub readonly size: Point,
+  pub readonly depth: F64,
 }
   claim @ring.size >= 4 and crossing.is_simple(@ring)
   claim clearance.keep_their_distance(@ring, @piece, @gap)
@@ -44,7 +47,8 @@ pub fn Cut.new(outline: [Point], kerf: Kerf, corner: Point) -> Cut {
 
     piece = outline.map(at => contour.rounded(at + shift, places))
     if ring.size >= 4 and crossing.is_simple(ring) and clearance.are_apart(ring, piece, gap) {
-      return Cut { ring, piece, gap, shift, size: bounds.high - bounds.low }
+      depth = leftover.farthest(in_millimeters(piece), in_millimeters(ring)) - kerf.mm / 2.0
+      return Cut { ring, piece, gap, shift, size: bounds.high - bounds.low, depth }
     }
   }
 
@@ -53,5 +57,7 @@ pub fn Cut.new(outline: [Point], kerf: Kerf, corner: Point) -> Cut {
 
 // Half the kerf, less 0.001 mm. The rest of the 0.01 mm that's allowed covers the piece's rounding.
 fn least_gap(kerf: Kerf) -> Size { max(grid.whole((kerf.mm / 2.0 - 0.001) * 1e6), 0) }
+
+fn in_millimeters(ring: [Spot]) -> List<Point> { ring.map(at => at.in_steps() / 1e6) }
 
 pub fn Cut.path_data(self) -> Text { "M{contour.pairs(@ring, places)}Z" }

@@ -25,6 +25,21 @@ test "any tile can be cut, at any size and with any kerf" (scheme: Scheme, seed:
   expect fault(forward.map(at => at * scale), 10.0 / 10.0.pow(8.0 * rng.float())) is none
 }
 
+test "the depth of the wood that's left is the one that a walk around the piece finds" (
+  scheme: Scheme,
+  seed: u32,
+) {
+  var rng = random.new(seed)
+  outline = tiles.wild_tile(scheme, edit rng).outline()
+  forward = if plane.signed_area(outline) > 0.0 { outline } else { outline.reversed() }
+  scale = 10.0.pow(2.0 * rng.float()) / Bounds.around(outline).longer_side()
+  (piece, mm) = (forward.map(at => at * scale), 10.0 / 10.0.pow(2.0 * rng.float()))
+  made = Cut(piece, Kerf { mm }, point(5, 5))
+  ring = picture.points_of(made.path_data())
+  walked = gaps.depth(ring, piece.map(at => at + made.shift), mm, slack: 0.004)
+  expect walked - 1e-5 <= made.depth <= walked + 0.004 + 1e-5
+}
+
 test "a cleft that's as wide as the kerf, or all but, is cut at any angle" {
   (length, taper) = (each(10.0, 10_000.0), each(0.0, 1e-6, -1e-6))
   fork = [

@@ -119,6 +119,20 @@ fn run(options: Options) {
     options.draw is :tile and options.kerf is some(asked) and identical(kerf, asked)
   }
 
+  // Wood that's left deeper than both the kerf and 0.1 mm is always warned of, and no other is.
+  claim if succeeds {
+    after Cut.new(_, kerf, _) returned made {
+      if made.depth > kerf.mm and made.depth > 0.1 {
+        any warn_of_wood(depth) returned _ { identical(depth, made.depth) }
+      }
+    }
+  }
+
+  claim before warn_of_wood(depth) {
+    depth > 0.1
+      and any Cut.new(_, kerf, _) returned made { identical(depth, made.depth) and depth > kerf.mm }
+  }
+
   // Nothing is written unless the whole picture has been made.
   claim before io.save_or_print(_, _) { draw returned _ }
 
@@ -131,7 +145,7 @@ fn run(options: Options) {
   drawing = read_sketch(options.sketch)
   schemes = Scheme.all.filter(scheme => options.schemes.is_empty() or options.schemes.has(scheme))
   best = candidate.rank(search.candidates(Track(drawing), schemes, options.effort), options.ranks())
-  Output { picture, summary } = draw(drawing, best, options)
+  Output { picture, summary, deep_wood } = draw(drawing, best, options)
   io.save_or_print(options.out?.path(), add => add(picture)) catch e {
     fail Failure.write_failed("{e}")
   }
@@ -143,10 +157,19 @@ fn run(options: Options) {
   }
 
   if summary is some(line) { io.print_error(line) }
+  if deep_wood is some(depth) { warn_of_wood(depth) }
 }
 
-// `summary` follows the ranking on standard error.
-data Output { picture: Text, summary: Text? = none }
+fn warn_of_wood(depth: F64) {
+  io.print_error("warning: the cut leaves wood {depth.to_fixed(2)} mm deep")
+}
+
+// `summary` follows the ranking on standard error. `deep_wood` is the depth of what a cut leaves,
+// if that calls for a warning.
+data Output { picture: Text, summary: Text? = none, deep_wood: F64? = none }
+
+// Wood that's no deeper than this many millimeters gets no warning, however thin the kerf.
+const harmless_depth = 0.1
 
 const all_crossed = "every tile that was tried crosses itself"
 
@@ -164,8 +187,9 @@ fn draw(drawing: Sketch, best: [Candidate], options: Options) -> Output {
     :tile => {
       art = picked(drawing, best, options)
       if options.kerf is some(kerf) and kerf.mm > 0.0 {
-        Stencil { svg, size } = art.stencil(kerf)
-        Output { picture: svg, summary: "cut of {measures(size)}" }
+        Stencil { svg, size, depth } = art.stencil(kerf)
+        deep_wood = if depth > kerf.mm and depth > harmless_depth { depth } else { none }
+        Output { picture: svg, summary: "cut of {measures(size)}", deep_wood }
       } else {
         Output { picture: art.tile() }
       }
