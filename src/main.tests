@@ -387,3 +387,25 @@ test "a warning gives the depth of any wood that's deeper than both the kerf and
     }
   })
 }
+
+const guided = """
+  <circle class="guide" cx="200" cy="160" r="150"/>
+  <path d="M30 160 L150 90 L290 140 L370 90 V230 L290 180 L150 230 Z"/>
+  """
+
+test "a guide circle that a style sheet hides isn't tiled" with scenarios {
+  (space, rule) = (`"http://www.w3.org/2000/svg" viewBox="0 0 400 320"`, `.guide { display: none }`)
+  about = "<metadata><p>A fish</p></metadata>"
+  file = each(
+    "<s:svg xmlns:s={space}><s:style><![CDATA[ {rule} ]]></s:style>{guided.replace("<", "<s:")}</s:svg>",
+    "<svg xmlns={space}>{about}<style><![CDATA[ {rule} ]]></style>{guided}</svg>",
+    "<svg xmlns={space}><style><![CDATA[<!-- {rule} -->]]></style>{guided}</svg>",
+    "<svg xmlns={space}>{about}<title/><style> {rule} </style>{guided}</svg>",
+  )
+  with_tool(() => {
+    write_file("guide.svg", file)
+    write_file("fish.svg", "<svg>{guided.lines()[1]}</svg>")
+    drawn = run_command("fish.svg {briefly}")
+    expect drawn.exit_code == 0 and run_command("guide.svg {briefly}") == drawn
+  })
+}
