@@ -286,3 +286,74 @@ test "if no shape that's read paints anything, they all count" {
   expect read("<svg>{shapes}{unread}</svg>")[..2]
     == read("<svg><path d='M0 0h9v9z'/><circle r='1'/></svg>")
 }
+
+// HTML gives most of these a meaning of its own. To XML, they're all just names.
+table Element {
+  p
+  div
+  br
+  font
+  title
+  desc
+  script
+  textarea
+  plaintext
+  xmp
+  iframe
+  noscript
+  math
+  metadata
+  foreignObject
+}
+
+// Something that a browser doesn't draw.
+type Aside =
+  | empty(Element)
+  | around(Element, Element)
+  | data_in(Element)
+  | comment
+  | instruction
+  | sheet(Bool)
+
+const decoy = "> </svg> <circle r='9'/> <style>line\{display:none}</style> <g>"
+
+fn Aside.written(self) -> Text {
+  match self {
+    :empty(element) => "<{element.name}/>"
+    :around(outer, inner) =>
+      "<{outer.name}><{inner.name}>A fish</{inner.name}><{inner.name}/></{outer.name}>"
+    :data_in(element) => "<{element.name}><![CDATA[{decoy}]]></{element.name}>"
+    :comment => "<!--{decoy}-->"
+    :instruction => "<?editor {decoy}?>"
+    :sheet(is_in_comment) => if is_in_comment {
+      "<style>/* to do</style>"
+    } else {
+      "<style>a\{fill:red</style>"
+    }
+  }
+}
+
+test "a style sheet hides its shape however it's written, and whatever else is in the file" (
+  asides: [Aside; 4],
+  prefix_is_used: Bool,
+) {
+  css = each(
+    `.guide{display:none}`,
+    `<![CDATA[.guide{display:none}]]>`,
+    `<![CDATA[<!-- .guide{display:none} -->]]>`,
+    `&lt;!--a{fill:red}--&gt;&#46;guide{display:none}`,
+    `.gui<![CDATA[de{dis]]>play:<!-- inline -->none}`,
+    `<![CDATA[a>b{content:"</style>"}]]>.guide{display:none}`,
+    `<desc>line{display:none}</desc><br/>.guide{display:none}`,
+  )
+  [a, b, c, d] = asides[..].map(aside => aside.written()) else panic("there are four")
+  (s, space) = if prefix_is_used { ("s:", "xmlns:s") } else { ("", "xmlns") }
+  source = """
+    <{s}svg {space}="http://www.w3.org/2000/svg">{a}{b}<{s}style>{css}</{s}style>{c}
+    <{s}circle class="guide" r="5"/><{s}line x2="1"/>{d}</{s}svg>
+    """
+  expect read(source) == [Stroke { points: [point(0, 0), point(1, 0)] }]
+  for size in source.find_or_end('>') + 1..source.size {
+    expect read(source[..size]) fails BadSketch { message: "the file ends before its </svg>" }
+  }
+}
