@@ -37,7 +37,8 @@ None.
 20. I'm always warned when a cut leaves wood deeper than both the kerf and 0.1 mm.
 
 ## Other rules
-- A sketch is an SVG file or a list of points, in UTF-8. An SVG file that's cut short is refused.
+- A sketch is an SVG file or a list of points, in UTF-8. An SVG file is split into elements as XML is,
+  though mistakes in it are forgiven. One that's cut short is refused.
 - If several strokes enclose the most, to within a millionth, the first is the outline.
 - What a stroke encloses is the area inside its outer edge.
 - To measure its distance, a tile is scaled to the sketch's area and laid on it, center on center.

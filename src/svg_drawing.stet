@@ -6,6 +6,7 @@ import ./sketch { BadSketch, Stroke }
 import ./svg_numbers
 import ./svg_path
 import ./svg_style { Paint, Styles }
+import ./svg_tokens
 import ./svg_viewport { Viewport }
 
 // What a group passes on to the elements inside it. There's no viewport until the first <svg>.
@@ -56,7 +57,7 @@ fn is_group(tag: Tag) -> Bool { tag.name is "svg" | "g" | "a" | "switch" }
 
 // The tokenizer forgives a file that's cut short, which may have lost the outline itself.
 fn tokens_of(source: Str) -> List<Token> {
-  tokens = without_prefixes(html.tokens(source))
+  tokens = without_prefixes(svg_tokens.of(source))
   opened =
     tokens.count(token => token is :start(tag) and tag.name == "svg" and not tag.is_self_closing)
   closed = tokens.count(token => token is :end(name) and name == "svg")

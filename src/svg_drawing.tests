@@ -357,3 +357,7 @@ test "a style sheet hides its shape however it's written, and whatever else is i
     expect read(source[..size]) fails BadSketch { message: "the file ends before its </svg>" }
   }
 }
+
+test "a declaration that lacks its last question mark is forgiven" {
+  expect read(`<?xml version="1.0">` + fish) == read(fish)
+}

@@ -14,25 +14,37 @@ type Selector { name: Text?, ids: List<Text> = [], classes: List<Text> = [] }
 pub type Styles { rules: List<(Selector, Declaration)>, by_key: Map<Text, List<Size>> }
 
 pub fn Styles.new(tokens: [Token]) -> Styles {
-  var css = "", is_in_style = false
-  for token in tokens {
-    match token {
-      :start(tag) => is_in_style = opens_screen_style(tag)
-      :end(_) => is_in_style = false
-      :text(text) => if is_in_style { css.add(text) }
-      :comment(_) => {}
-    }
-  }
-
-  rules = rules_in(css_syntax.strip_comments(css)).sorted_by(rule => rule.0.strength())
+  rules = sheets_in(tokens)
+    .flat_map(css => rules_in(css_syntax.strip_comments(css)))
+    .sorted_by(rule => rule.0.strength())
   var by_key = Map<Text, List<Size>>()
   for position, rule in rules { by_key.get_or_insert(rule.0.key(), []).push(position) }
   Styles { rules, by_key }
 }
 
-fn opens_screen_style(tag: Tag) -> Bool {
+// The text of each <style> element. They're kept apart, since one may leave a rule open.
+fn sheets_in(tokens: [Token]) -> List<Text> {
+  // There's an entry for each open element, which is the number of its sheet if it has one.
+  var open = List<Size?>(), sheets = List<Text>()
+  for token in tokens {
+    match token {
+      :start(tag) if tag.is_self_closing => {}
+      :start(tag) if is_screen_style(tag) => {
+        open.push(sheets.size)
+        sheets.push("")
+      }
+      :start(_) => open.push(none)
+      :end(_) => _ = open.pop()
+      :text(text) => if open.last() is some(some(sheet)) { sheets[sheet].add(text) }
+      :comment(_) => {}
+    }
+  }
+
+  sheets
+}
+
+fn is_screen_style(tag: Tag) -> Bool {
   tag.name == "style"
-    and not tag.is_self_closing
     and css_syntax.evaluate_media(tag.get("media") else "all", (_, _) => none) == true
 }
 
@@ -88,7 +100,8 @@ fn rules_in(css: Str) -> List<(Selector, Declaration)> {
     }
 
     (body, next) = cut_outside(after, rule_end)
-    for selector in split_outside(selectors, ",").filter_map(text => read_selector(text)) {
+    for selector in split_outside(unmarked(selectors), ",")
+        .filter_map(text => read_selector(text)) {
       for declaration in declarations_in(body) { rules.push((copy selector, copy declaration)) }
     }
 
@@ -96,6 +109,18 @@ fn rules_in(css: Str) -> List<(Selector, Declaration)> {
   }
 
   rules
+}
+
+// CSS skips the marks of an HTML comment between its rules, and reads what's inside them.
+fn unmarked(selectors: Str) -> Str {
+  var rest = selectors.trim_start()
+  while (rest.strip_prefix("<!--") else rest.strip_prefix("-->")) is some(after) {
+    decreases rest.size
+
+    rest = after.trim_start()
+  }
+
+  rest
 }
 
 fn declarations_in(css: Str) -> List<Declaration> {
