@@ -51,7 +51,7 @@ fn Bend.dot(self, stroke: Stroke) -> Stroke? {
 fn Bend.lines(self, stroke: Stroke) -> List<Stroke> {
   var parts = @source.parts_of(in_pieces(stroke))
 
-  // A loop has no ends, and a speck has no way to go on in.
+  // A loop has no ends to draw out, and a speck has to stay a speck.
   if not stroke.is_closed and extent(stroke) > clear {
     parts = parts.filter_map(part => @drawn_out(part))
   }

@@ -4,7 +4,7 @@ import ./plane { Point }
 // The answer may be too high by this much, and is never too low.
 const slack = 1e-6
 
-// The slack is more than the longest side of a tile that's halved this often.
+// The longest side of any tile is shorter than the slack once it's halved this often.
 const most_halvings = 40
 
 // The farthest that the piece's outline gets from the cut. That can be partway along a side.

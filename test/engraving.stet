@@ -1,4 +1,4 @@
-// Has the built program draw sketches whose details once went wrong, and reads the details back.
+// Has the built program draw hooves, stripes and a dot as artwork, and reads them back.
 import error
 import exec { any_argument }
 import io

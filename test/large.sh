@@ -21,6 +21,13 @@ timeout 120 "$PROGRAM" retraced -o retraced.svg 2> again
 diff ranking again
 cmp traced.svg retraced.svg
 
+# Details all over it mustn't each be tried against every side of the outline.
+awk 'BEGIN {
+  for (i = 0; i < 40000; i++) printf "\n%d %d\n%d %d\n", i % 200 - 100, i / 200 - 100, i % 200 - 97, i / 200 - 96
+}' | cat traced - > shaded
+timeout 60 "$PROGRAM" shaded --effort quick --draw tile --kerf 10 -o shaded.svg 2> report
+test "$(grep -c '<path' shaded.svg)" -gt 20000
+
 # A spiral of 100,000 sides doesn't touch itself, and finding that out mustn't try each pair.
 awk 'function corner(i, r) { print r * ((i % 4 == 0) - (i % 4 == 2)), r * ((i % 4 == 1) - (i % 4 == 3)) }
 BEGIN {
