@@ -1,7 +1,9 @@
 # Notes
 
 ## Open questions about the spec
-None.
+1. Should a lone point that's closed, as in `M84 146 Z`, be a dot? A browser shows one if the line has
+   round ends. The ticket asks only for strokes that the sketch's panel shows, and the panel has never
+   shown this one, so for now neither it nor the tile does.
 
 ## Rules that must always hold
 1. Copies of my tile cover the page, with no gaps and no overlaps.
@@ -10,7 +12,8 @@ None.
 4. A tile that's nearer to my sketch is never ranked below one that's farther from it.
 5. How large I drew the sketch, and where on the page, makes no difference to a tile's distance. A
    resized copy that was rounded when it was saved is another sketch.
-6. My sketch is never overwritten by `-o`. The shell's `>` and `>>` are my own lookout.
+6. My sketch is never overwritten by `-o`. The shell's `>` and `>>` are my own lookout, and so is a
+   sketch that I pipe in.
 7. Whatever I sketch, at any effort and with any schemes, the command ends by itself, with a picture
    or a reason.
 8. The same sketch and options give the same picture, however fast or busy my computer is.
@@ -66,9 +69,8 @@ None.
 - A stroke that strays more than the outline's longer side from its middle is dropped.
 - A small closed detail, such as an eye, is filled and keeps its shape, and is left out if it doesn't
   fit. A stroke that ends where it began counts as closed.
-- A stroke of no length is a dot as wide as the other lines. A lone point, as in `M84 146 Z`, isn't a
-  stroke, so neither the sketch's panel nor the tile shows it.
-- A detail that's cut into parts is written as a path for each.
+- A detail that's cut into parts is written as a path for each. So the example fish's first tile has 13
+  paths for its 12 details, since the lower fin's ray leaves the tile and comes back.
 - A detail that ends within 1/500 of the sketch's longer side from the outline counts as drawn to it,
   and so ends on the tile's edge. If it never gets farther inside than that, as a whisker's root
   doesn't, it's left out, unless it's a speck no larger than that.

@@ -36,6 +36,9 @@ size, when the two have the same area.
 Any other length runs from 1 to 10000, and all may have decimals. The sheet refuses `--pick`, `--size`,
 `--page` and `--kerf`.
 
+`-o` refuses to overwrite your sketch. A sketch that you pipe in is your own lookout, as it is with
+the shell's `>`, since the command can't tell which file it came from.
+
 It exits with 1 if no tile can be made of the sketch, if the ranking is shorter than `--pick`, or if
 a drawing needs more than 50,000 copies. It exits with 2 for a wrong option or an unreadable file,
 and with 3 if the picture couldn't be written.
@@ -71,21 +74,37 @@ piece. The margin is measured from the moved `cut`, whose size goes to standard 
     cut of 200.20 x 132.35 mm
 
 The cut never eats into the piece, so it leaves any wood that it can't reach: a little in each corner
-that points in, and all of a cleft whose mouth is narrower than the kerf. There's no warning of that.
-With a wide bit, you may have to file that wood away before the pieces fit.
+that points in, and all of a cleft whose mouth is narrower than the kerf. Its depth is the farthest
+that the piece's outline gets from `cut`, less half the kerf. If that's more than both the kerf and
+0.1 mm, standard error gets a third line:
+
+    warning: the cut leaves wood 8.98 mm deep
+
+The cut is drawn all the same, and the exit code is 0. You'll have to take that wood out by hand
+before the pieces fit.
 
 ## The sketch
 Draw the outline as one line, in an SVG file. The line that encloses the most is taken as the
 outline, and the others are details. Paths, polygons, polylines, lines, circles and ellipses are
-read, with their `transform` attributes. Hidden layers are ignored.
+read, with their `transform` attributes. A second copy of the outline, such as a separate fill,
+counts as a detail, so remove it.
+
+Details bend with the outline, and are cut off at the tile's edge. A line that you draw to the outline
+or past it ends on that edge, and one that crosses two legs stops at the first and starts again on the
+next. A tap of the pen is a dot as wide as the other lines.
+
+A shape or a layer is ignored if it's hidden by `display` or `visibility`. Those may be set by an
+attribute, by `style`, or by a style sheet's rule for the element's own name, id or classes.
 
 So is a shape that paints nothing: one whose fill and stroke are both `none`, or that has an
 `opacity` of 0, itself or on a group around it. If no shape paints anything, they're all used.
 Anything else counts as painted, even `transparent` or a `fill-opacity` of 0. So a white or a visible
-frame that's drawn as a path is taken for the outline, unless you remove or hide it.
+frame that's drawn as a path is taken for the outline, unless you remove or hide it. Only the ways of
+hiding a shape that are named here are understood.
 
 These parts of SVG aren't read. There's no warning, and they can change which line is the outline:
 - `<use>` clones, `<rect>`, text and images.
+- Clipping and masks, and the edges of the page. A shape that's off the page is read like any other.
 - A transform that's set by CSS, `transform-origin`, and a page that's stretched by
   `preserveAspectRatio="none"`.
 - Hiding or painting by a rule such as `.layer path`, by one inside `@media`, or by a DOCTYPE's entity.
@@ -147,6 +166,9 @@ leave no gaps and no overlaps. The theorem itself isn't proved here, so that ste
   check, then no point along it touches the piece's outline, or is nearer than the gap that was
   checked for.
 - The cut is never moved except for `--draw tile`, and never for any kerf but yours.
+- If the depth that's measured for a cut is more than both the kerf and 0.1 mm, a run that succeeds
+  always gives the warning, with that depth. No other run does. Measuring the depth, and the
+  warning's wording, are only tested.
 
 The rest of "the cut never eats into the piece" is only tested: that giving a kerf does move the cut,
 that the cut goes outside the piece and not inside it, that the gap is worked out rightly from the
@@ -154,7 +176,7 @@ kerf, and that the piece in the check is your tile at your size.
 
 **The command**
 - It saves a file only after the system has said that it isn't the file that the sketch was read
-  from. That covers `-o`, and not the shell's `>` or `>>`.
+  from. That covers `-o`, and not the shell's `>` or `>>`, or the file behind a pipe.
 - Artwork is made from the tile at the rank that you picked, and is given the size that you asked for.
   Drawing it at that size is only tested.
 - It writes nothing until the whole picture has been made.
@@ -189,7 +211,10 @@ SVG has just those checked numbers is only tested.
   0.001 mm too far from it. This is tested on random tiles, and on clefts that the kerf only just fits.
   For the cat in every scheme it's tested on the SVG as it's written, along with the piece's size, the
   details, the margin and the size that's reported.
-- That drawings without a kerf are byte for byte as before, for the fish, the bird and the cat.
+- The depth of the wood that a cut leaves. It's compared with a walk around the piece, on random tiles,
+  and on the SVG and the warning as they're written for random jigsaw pieces.
+- That drawings without a kerf are byte for byte as before, for the fish, the bird and the cat at quick
+  effort, where none of their details is cut off.
 - That there's always a rectangle for a repeat, that the smallest is found, and that its tiles are
   counted rightly.
 - Choosing and counting the copies that reach a page.
@@ -207,9 +232,10 @@ SVG has just those checked numbers is only tested.
   or a reason and not a crash.
 - That runs on a busy computer give the same picture.
 - That the system knows the sketch by its other names, such as a link.
-- Reading the sketch, which includes leaving out the shapes that paint nothing.
+- Reading the sketch, which includes leaving out the shapes that are hidden or paint nothing.
 - Reading the options.
-- Carrying the details onto the tile. One that crosses a narrow cleft can stray outside it, as
-  REVIEWS.md shows.
+- Carrying the details onto the tile. Random lines, loops and eyes are read back from the SVG of a
+  10000 mm tile. None may lie outside it, and those that are cut off have to end on its edge, both to
+  within 0.0001 mm.
 - Drawing the picture, and coloring the copies of the schemes that usually take four or six colors.
 - That the search finds good tiles. It samples corner positions, so it may miss the best of all.
