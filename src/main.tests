@@ -5,6 +5,7 @@ import /test/picture
 import /test/prints
 
 const kite = "0 0\n4 -2\n10 0\n4 3\n"
+const dumbbell = "0 0\n1 1\n50 1\n51 0\n51 2\n50 1\n1 1\n0 2\n"
 const briefly = "--effort quick --scheme half-turn -n 1"
 
 fn with_tool(scene: fn()) {
@@ -82,7 +83,7 @@ test "each kind of failure has its message and exit code" with scenarios {
     write_file("line", "0 0\n1 1\n2 2\n")
     expect run_command("line")
       == CommandResult { exit_code: 1, stderr: "interlock: the outline encloses no area\n" }
-    write_file("dumbbell", "0 0\n1 1\n50 1\n51 0\n51 2\n50 1\n1 1\n0 2\n")
+    write_file("dumbbell", dumbbell)
     expect run_command("dumbbell {briefly}") == CommandResult {
       exit_code: 1,
       stderr: "interlock: every tile that was tried crosses itself\n",
@@ -95,6 +96,38 @@ test "each kind of failure has its message and exit code" with scenarios {
       == CommandResult { exit_code: 2, stderr: "interlock: \"x\": no such file or folder\n" }
     expect run_command("kite -n 0").exit_code == 2
     expect run_command("kite {briefly} -o nowhere/out.svg").exit_code == 3
+  })
+}
+
+const cut_short = """
+  <svg xmlns="http://www.w3.org/2000/svg" viewBox="0 0 400 320" fill="none" stroke="#333" stroke-linecap="round">
+  <path d="M30 160 L150 90 L290 140 L370 90 V230 L290 180 L150 230 Z"/>
+  <path d="M80 150 h8 v8 h-8 Z"/>
+  <path d="M270 120 V200"/>
+  <path d="M150 160 h0"/>
+  <path d="M200 160 Z"/>
+
+  """
+
+test "a run that fails writes no file, and leaves the sketch as it was" with scenarios {
+  (text, options, exit_code, words) = each(
+    (kite, "-o ./sketch", 2, "would overwrite the sketch"),
+    (kite, "--effort quick --scheme slide -o nowhere/out.svg", 3, "no such file or folder"),
+    ("# a kite\n0,0\n4 -2\n10\n4 3\n", "-o out.svg", 1, "line 4: expected two numbers, x and y"),
+    (cut_short, "-o out.svg", 1, "the file ends before its </svg>"),
+    (
+      dumbbell,
+      "--effort quick --scheme half-turn --draw tile -o out.svg",
+      1,
+      "only 0 tiles, since every tile that was tried crosses itself",
+    ),
+  )
+  with_tool(() => {
+    write_file("sketch", text)
+    failed = run_command("sketch {options}")
+    expect Int(failed.exit_code) == exit_code and failed.stderr.contains(words)
+    expect failed.stdout == "" and read_file("sketch") == text
+    expect read_file("out.svg") is none and read_file("nowhere/out.svg") is none
   })
 }
 
@@ -230,7 +263,7 @@ test "a pick past the end of the ranking says how many tiles there are" with sce
       1,
       "only 2 tiles",
     )
-    write_file("dumbbell", "0 0\n1 1\n50 1\n51 0\n51 2\n50 1\n1 1\n0 2\n")
+    write_file("dumbbell", dumbbell)
     expect_refusal("dumbbell {briefly} --draw tile", 1, "only 0 tiles, since every tile")
   })
 }
