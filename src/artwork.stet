@@ -5,7 +5,7 @@ import ./candidate { Candidate }
 import ./contour { Contour }
 import ./cut { Cut }
 import ./details
-import ./field
+import ./covering
 import ./grid { Placement }
 import ./lengths { Kerf, Length, PageSize }
 import ./palette { Inks, Palette }
@@ -25,10 +25,10 @@ const most_copies = 50_000
 pub type Artwork { found: Candidate, carried: List<Stroke>, scale: F64, inks: Inks }
 
 // `size` is the tile's longer side, when it faces as the sketch does.
-pub fn Artwork.new(drawing: Sketch, found: Candidate, size: Length, inks: Inks) -> Artwork {
+pub fn Artwork.new(sketch: Sketch, found: Candidate, size: Length, inks: Inks) -> Artwork {
   Artwork {
     found,
-    carried: details.carry(drawing.details, drawing.outline, found.sources, found.outline),
+    carried: details.carry(sketch.details, sketch.outline, found.sources, found.outline),
     scale: size.mm / Bounds.around(found.outline).longer_side(),
     inks,
   }
@@ -66,17 +66,17 @@ pub fn Artwork.page(self, size: PageSize) -> Text {
 }
 
 // `size` is in millimeters.
-pub data Swatch { svg: Text, tiles: Size, size: Point }
+pub data Repeat { svg: Text, tiles: Size, size: Point }
 
 // A rectangle that carries on without a seam when it's laid in rows and columns.
-pub fn Artwork.repeat(self) -> Swatch {
-  repeating = period.rectangle(@found.tile.frame, @palette())
+pub fn Artwork.repeat(self) -> Repeat {
+  rectangle = period.rectangle(@found.tile.frame, @palette())
   grid = @found.tile.scheme().grid
-  first = @found.onto_sketch.linear(grid.to_plane(repeating.first)) * @scale
-  second = @found.onto_sketch.linear(grid.to_plane(repeating.second)) * @scale
+  first = @found.onto_sketch.linear(grid.to_plane(rectangle.first)) * @scale
+  second = @found.onto_sketch.linear(grid.to_plane(rectangle.second)) * @scale
   pose = squaring(first, second)
   size = pose.apply(first + second).abs()
-  Swatch { svg: @covered(size, pose), tiles: repeating.tiles, size }
+  Repeat { svg: @covered(size, pose), tiles: rectangle.tiles, size }
 }
 
 // Lines up a parallelogram with the page. It turns the side that's nearer to an axis onto that
@@ -109,12 +109,12 @@ fn Artwork.covered(self, size: Point, pose: Affine) -> Text {
 
   (grid, colors) = (@found.tile.scheme().grid, @palette())
   page = Bounds { low: point(0, 0), high: size }
-  var copies = List<Html>()
-  repeats = field.cover_page(@found.tile, onto_page, page, most_copies)
-  for repeat in repeats.sorted_by(repeat => stacking(repeat.placement)) {
-    move = onto_page.after(repeat.placement.in_plane(grid)).after(as_defined.inverse())
-    copies.push(
-      "<use href='#tile' transform='{svg_text.matrix(move, places)}' fill='{colors.fill(repeat)}'/>\n"
+  var uses = List<Html>()
+  copies = covering.cover_page(@found.tile, onto_page, page, most_copies)
+  for placed in copies.sorted_by(placed => stacking(placed.placement)) {
+    move = onto_page.after(placed.placement.in_plane(grid)).after(as_defined.inverse())
+    uses.push(
+      "<use href='#tile' transform='{svg_text.matrix(move, places)}' fill='{colors.fill(placed)}'/>\n"
     )
   }
 
@@ -125,7 +125,7 @@ fn Artwork.covered(self, size: Point, pose: Affine) -> Text {
     {@details(onto_origin)}
     </g></defs>
     <g clip-path="url(#page)">
-    {copies}</g>
+    {uses}</g>
     """)
 }
 

@@ -4,12 +4,12 @@ import /test/picture
 import /test/prints
 import ./scheme { Scheme }
 import ./search
-import ./svg_drawing
+import ./svg_sketch
 import ./track { Track }
 
 const cat: Str = embed "../examples/cat.svg"
 
-fn cat_sketch() -> Sketch { Sketch(svg_drawing.read(cat)) }
+fn cat_sketch() -> Sketch { Sketch(svg_sketch.read(cat)) }
 
 fn cat_tile(scheme: Scheme) -> Candidate {
   candidate.rank(search.candidates(Track(cat_sketch()), [scheme], :quick), 1)[0]
@@ -149,11 +149,11 @@ test "a repeat is a whole number of tiles, and shows no seam" {
   set_time_limit(120s)
   found = cat_tile(each(Scheme.all))
   for (size, inks) in [(40.0, Inks {}), (1.0, three_inks), (10_000.0, three_inks)] {
-    swatch = cat_at(found, size, inks).repeat()
-    written = prints.read(swatch.svg)
+    repeat = cat_at(found, size, inks).repeat()
+    written = prints.read(repeat.svg)
     expect written.page_fault() is none and written.seam_fault() is none
-    expect is_about(written.size, swatch.size)
-    expect swatch.tiles <= 200 and (written.tiles() - F64(swatch.tiles)).abs() < 1e-3
+    expect is_about(written.size, repeat.size)
+    expect repeat.tiles <= 200 and (written.tiles() - F64(repeat.tiles)).abs() < 1e-3
   }
 }
 
@@ -170,12 +170,12 @@ test "the check of a repeat notices a seam in its outlines, or in its colors" {
 test "a repeat has the tile and its details, turned and slanted no more than they may be" {
   scheme = each(Scheme.all)
   art = cat_at(cat_tile(scheme), 62.5)
-  (cut, swatch) = (prints.read(art.tile()), prints.read(art.repeat().svg))
+  (cut, repeat) = (prints.read(art.tile()), prints.read(art.repeat().svg))
 
   // Three points are enough to find the map from one to the other.
-  pose = through(swatch.ring).after(through(cut.ring).inverse())
-  (before, after) = (cut.ring + cut.details.join([]), swatch.ring + swatch.details.join([]))
-  expect before.size == after.size and swatch.weights == cut.weights
+  pose = through(repeat.ring).after(through(cut.ring).inverse())
+  (before, after) = (cut.ring + cut.details.join([]), repeat.ring + repeat.details.join([]))
+  expect before.size == after.size and repeat.weights == cut.weights
   for i, at in before { expect is_about(pose.apply(at), after[i]) }
 
   // Any such map is a turn and a scale, plus a part that bends. A slant's is its tangent.
@@ -214,18 +214,16 @@ test "any scribble's page and repeat are whole" (
   has_three: Bool,
 ) {
   set_time_limit(120s)
-  drawing = Sketch([
-    Stroke { points: corners[..].map(((x, y)) => point(F64(x), F64(y))) },
-  ]) catch _ {
+  sketch = Sketch([Stroke { points: corners[..].map(((x, y)) => point(F64(x), F64(y))) }]) catch _ {
     return
   }
 
-  for found in candidate.rank(search.candidates(Track(drawing), [scheme], :quick), 1) {
-    art = Artwork(drawing, found, Length { mm: 60 }, if has_three { three_inks } else { Inks {} })
+  for found in candidate.rank(search.candidates(Track(sketch), [scheme], :quick), 1) {
+    art = Artwork(sketch, found, Length { mm: 60 }, if has_three { three_inks } else { Inks {} })
     expect prints.read(art.page(page_size(60, 40))).page_fault() is none
 
-    swatch = prints.read(art.repeat().svg)
-    expect swatch.page_fault() is none and swatch.seam_fault() is none
+    repeat = prints.read(art.repeat().svg)
+    expect repeat.page_fault() is none and repeat.seam_fault() is none
   }
 }
 
@@ -257,15 +255,15 @@ fn doodle(edit rng: random.Rng) -> Stroke {
 test "no part of any detail is outside its tile, in any drawing" (scheme: Scheme, seed: u32) {
   set_time_limit(120s)
   var rng = random.new(seed)
-  drawing = Sketch([comb(edit rng)] + List.filled_by(60, _ => doodle(edit rng)))
-  for found in candidate.rank(search.candidates(Track(drawing), [scheme], :quick), 1) {
-    art = Artwork(drawing, found, Length { mm: 10_000 }, Inks {})
+  sketch = Sketch([comb(edit rng)] + List.filled_by(60, _ => doodle(edit rng)))
+  for found in candidate.rank(search.candidates(Track(sketch), [scheme], :quick), 1) {
+    art = Artwork(sketch, found, Length { mm: 10_000 }, Inks {})
     for svg in [art.tile(), art.page(page_size(10, 10)), art.repeat().svg] {
       written = prints.read(svg)
       expect written.details.size > 10 and written.detail_fault() is none
     }
 
-    row = picture.rows(sheet.draw(drawing, [found]))[0]
+    row = picture.rows(sheet.draw(sketch, [found]))[0]
     expect row.details.size == prints.read(art.tile()).details.size and row.detail_fault() is none
   }
 }

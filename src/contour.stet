@@ -1,4 +1,4 @@
-// A tile's outline in the very numbers that the picture has for it. Rounding can push two sides
+// A tile's outline in the very numbers that the drawing has for it. Rounding can push two sides
 // across each other, so the outline is checked again once it's rounded.
 import ./crossing
 import ./grid { Spot, spot }

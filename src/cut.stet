@@ -1,4 +1,4 @@
-// The path that a cutter follows around a piece, in the very numbers that the picture has for it.
+// The path that a cutter follows around a piece, in the very numbers that the drawing has for it.
 import ./clearance
 import ./contour
 import ./crossing

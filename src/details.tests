@@ -1,5 +1,5 @@
 import ./sketch { Sketch }
-import ./svg_drawing
+import ./svg_sketch
 
 // An L, and the same stretched to twice its width.
 const ell = [point(0, 0), point(1, 0), point(1, 0.4), point(0.4, 0.4), point(0.4, 1), point(0, 1)]
@@ -91,13 +91,13 @@ test "every stroke that's well inside is carried, however short it is and howeve
     <line x1="{x}" y1="{y}" x2="{x}" y2="{F64(y) + reach}"/><polyline points="{at} {at} {at}"/>
     <polygon points="{at} {at}"/><circle cx="{x}" cy="{y}" r="{reach}"/>
     """
-  drawing = Sketch(svg_drawing.read("<svg><path d='M0 0H100V40H40V100H0z'/>{shapes}</svg>"))
-  moved = drawing.outline.map(corner => corner + point(1, 2))
-  carried = carry(drawing.details, drawing.outline, drawing.outline, moved)
-  expect drawing.details.size == 11 and carried.size == 11
+  sketch = Sketch(svg_sketch.read("<svg><path d='M0 0H100V40H40V100H0z'/>{shapes}</svg>"))
+  moved = sketch.outline.map(corner => corner + point(1, 2))
+  carried = carry(sketch.details, sketch.outline, sketch.outline, moved)
+  expect sketch.details.size == 11 and carried.size == 11
   for i, stroke in carried {
     // A path with just one point would show nothing.
     expect stroke.points.size >= 2
-    expect is_about(stroke.points[0], drawing.details[i].points[0] + point(1, 2))
+    expect is_about(stroke.points[0], sketch.details[i].points[0] + point(1, 2))
   }
 }

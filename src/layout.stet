@@ -72,7 +72,7 @@ pub fn all_even(scheme: Scheme, stops: Int) -> List<Layout> {
   for lengths in edge_lengths(scheme, [], stops) {
     for start in 0..stops {
       marks = List.filled_by(lengths.size, edge => (start + lengths[..edge].sum()) * (lap / stops))
-      if marks[marks.size - scheme.period()] < lap { layouts.push(Layout { scheme, marks }) }
+      if marks[marks.size - scheme.cycle_length()] < lap { layouts.push(Layout { scheme, marks }) }
     }
   }
 

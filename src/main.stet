@@ -1,16 +1,16 @@
 // interlock [options] SKETCH
 //
 // Exits with 1 if the drawing can't be made of the sketch, with 2 for a wrong option or an
-// unreadable file, and with 3 if the picture couldn't be written.
+// unreadable file, and with 3 if the drawing couldn't be written.
 must terminate
 
 import cli
 import io
 import system
-import ./artwork { Artwork, Stencil, Swatch }
+import ./artwork { Artwork, Stencil, Repeat }
 import ./candidate { Candidate }
 import ./cut { Cut }
-import ./field { TooManyCopies }
+import ./covering { TooManyCopies }
 import ./lengths { Kerf, Length, PageSize }
 import ./palette { Color, Fills, Inks }
 import ./plane { Point }
@@ -19,7 +19,7 @@ import ./scheme { Scheme }
 import ./search { Effort }
 import ./sheet
 import ./sketch { BadSketch, Sketch }
-import ./svg_drawing
+import ./svg_sketch
 import ./track { Track }
 
 // The only file that's written is one that was found not to be the file that was read.
@@ -40,7 +40,7 @@ data Options {
   effort: Effort = :normal,  // how hard to look
   colors: Fills,  // fill the copies with this color, and two others that are named
   ink: Color = palette.usual_ink,  // the color of outlines and details
-  draw: Drawing = :sheet,  // a sheet of the best tiles, or artwork of one of them
+  draw: DrawingKind = :sheet,  // a sheet of the best tiles, or artwork of one of them
   pick: Count?,  // which tile of the ranking the artwork has (1 by default)
   size: Length?,  // the tile's width or height, whichever is greater (40 by default)
   page: PageSize?,  // the size of a page, in millimeters (210x297 by default)
@@ -50,7 +50,7 @@ data Options {
     draw is not :sheet or (pick is none and size is none and page is none),
     "--pick, --size and --page are for artwork, and not for the sheet"
 
-type Drawing = sheet | page | repeat | tile
+type DrawingKind = sheet | page | repeat | tile
 
 const default_size = Length { mm: 40 }
 const default_page = PageSize { width: Length { mm: 210 }, height: Length { mm: 297 } }
@@ -83,7 +83,7 @@ fn read_sketch(file: cli.File) -> Sketch {
   text = bytes.utf8() else fail BadSketch { message: "the sketch isn't UTF-8 text" }
   source = text.trim_prefix("\u{feff}")
   is_svg = source.trim_start().starts_with("<")
-  Sketch(if is_svg { svg_drawing.read(source) } else { point_list.read(source) })
+  Sketch(if is_svg { svg_sketch.read(source) } else { point_list.read(source) })
 }
 
 fn would_overwrite_sketch(options: Options) -> Bool {
@@ -133,20 +133,20 @@ fn run(options: Options) {
       and any Cut.new(_, kerf, _) returned made { identical(depth, made.depth) and depth > kerf.mm }
   }
 
-  // Nothing is written unless the whole picture has been made.
+  // Nothing is written unless the whole drawing has been made.
   claim before io.save_or_print(_, _) { draw returned _ }
 
-  // Neither the time nor chance has a say in the picture.
+  // Neither the time nor chance has a say in the drawing.
   claim never uses Clock
   claim never uses Random
 
   if would_overwrite_sketch(options) { fail Failure.would_overwrite }
 
-  drawing = read_sketch(options.sketch)
+  sketch = read_sketch(options.sketch)
   schemes = Scheme.all.filter(scheme => options.schemes.is_empty() or options.schemes.has(scheme))
-  best = candidate.rank(search.candidates(Track(drawing), schemes, options.effort), options.ranks())
-  Output { picture, summary, deep_wood } = draw(drawing, best, options)
-  io.save_or_print(options.out?.path(), add => add(picture)) catch e {
+  best = candidate.rank(search.candidates(Track(sketch), schemes, options.effort), options.ranks())
+  Output { svg, summary, deep_wood } = draw(sketch, best, options)
+  io.save_or_print(options.out?.path(), add => add(svg)) catch e {
     fail Failure.write_failed("{e}")
   }
 
@@ -166,32 +166,32 @@ fn warn_of_wood(depth: F64) {
 
 // `summary` follows the ranking on standard error. `deep_wood` is the depth of what a cut leaves,
 // if that calls for a warning.
-data Output { picture: Text, summary: Text? = none, deep_wood: F64? = none }
+data Output { svg: Text, summary: Text? = none, deep_wood: F64? = none }
 
 // Wood that's no deeper than this many millimeters gets no warning, however thin the kerf.
 const harmless_depth = 0.1
 
 const all_crossed = "every tile that was tried crosses itself"
 
-fn draw(drawing: Sketch, best: [Candidate], options: Options) -> Output {
+fn draw(sketch: Sketch, best: [Candidate], options: Options) -> Output {
   match options.draw {
     :sheet => {
       if best.is_empty() { fail BadSketch { message: all_crossed } }
-      Output { picture: sheet.draw(drawing, best, options.inks()) }
+      Output { svg: sheet.draw(sketch, best, options.inks()) }
     }
-    :page => Output { picture: picked(drawing, best, options).page(options.page else default_page) }
+    :page => Output { svg: picked(sketch, best, options).page(options.page else default_page) }
     :repeat => {
-      Swatch { svg, tiles, size } = picked(drawing, best, options).repeat()
-      Output { picture: svg, summary: "repeat of {tiles} tiles, {measures(size)}" }
+      Repeat { svg, tiles, size } = picked(sketch, best, options).repeat()
+      Output { svg, summary: "repeat of {tiles} tiles, {measures(size)}" }
     }
     :tile => {
-      art = picked(drawing, best, options)
+      art = picked(sketch, best, options)
       if options.kerf is some(kerf) and kerf.mm > 0.0 {
         Stencil { svg, size, depth } = art.stencil(kerf)
         deep_wood = if depth > kerf.mm and depth > harmless_depth { depth } else { none }
-        Output { picture: svg, summary: "cut of {measures(size)}", deep_wood }
+        Output { svg, summary: "cut of {measures(size)}", deep_wood }
       } else {
-        Output { picture: art.tile() }
+        Output { svg: art.tile() }
       }
     }
   }
@@ -199,7 +199,7 @@ fn draw(drawing: Sketch, best: [Candidate], options: Options) -> Output {
 
 fn measures(size: Point) -> Text { "{size.x.to_fixed(2)} x {size.y.to_fixed(2)} mm" }
 
-fn picked(drawing: Sketch, best: [Candidate], options: Options) -> Artwork {
+fn picked(sketch: Sketch, best: [Candidate], options: Options) -> Artwork {
   found = best.get(options.ranks() - 1) else {
     reason = if best.is_empty() { ", since {all_crossed}" } else { "" }
     fail BadSketch {
@@ -207,7 +207,7 @@ fn picked(drawing: Sketch, best: [Candidate], options: Options) -> Artwork {
     }
   }
 
-  Artwork(drawing, found, options.size else default_size, options.inks())
+  Artwork(sketch, found, options.size else default_size, options.inks())
 }
 
 fn report_error(exit_code: u8, message: Str) -> u8 {

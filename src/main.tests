@@ -12,7 +12,7 @@ fn with_tool(scene: fn()) {
   scenarios.run(main, autostart: false, files: [("kite", kite)], scene)
 }
 
-test "the picture is printed or saved, and the ranking goes to standard error" with scenarios {
+test "the drawing is printed or saved, and the ranking goes to standard error" with scenarios {
   with_tool(() => {
     printed = run_command("kite {briefly}")
     expect printed.exit_code == 0 and printed.stdout.starts_with("<svg ")
@@ -22,7 +22,7 @@ test "the picture is printed or saved, and the ranking goes to standard error" w
   })
 }
 
-test "the ranking that's printed is the picture's, of the schemes that were named" with scenarios {
+test "the ranking that's printed is the drawing's, of the schemes that were named" with scenarios {
   with_tool(() => {
     write_file("bat", bat(1, 0))
     printed = run_command("bat --effort quick --scheme slide --scheme third-turn -n 3")
@@ -36,7 +36,7 @@ test "the ranking that's printed is the picture's, of the schemes that were name
   })
 }
 
-test "a sketch gives the same picture as points and as SVG" with scenarios {
+test "a sketch gives the same drawing as points and as SVG" with scenarios {
   with_tool(() => {
     write_file("kite.svg", "\u{feff}\n<svg><path d='M0 0l4-2 6 2-6 3z'/></svg>")
     expect run_command("kite.svg {briefly}") == run_command("kite {briefly}")
@@ -61,7 +61,7 @@ fn bat(scale: F64, shift: F64) -> Text {
   (right[..] + left).map(((x, y)) => "{F64(x) * scale + shift} {F64(y) * scale + shift}\n").join("")
 }
 
-test "a symmetric sketch gives the same picture at any size and place" with scenarios {
+test "a symmetric sketch gives the same drawing at any size and place" with scenarios {
   with_tool(() => {
     write_file("bat", bat(1, 0))
     write_file("moved", bat(each(0.1, 1.0 / 3.0, 700.0), each(10.0, -0.3)))
@@ -159,7 +159,7 @@ test "an eye in a list of points is filled if it ends where it began" with scena
 
 const fish: Str = embed "../examples/fish.svg"
 
-test "a frame that can't be seen leaves the fish's picture as it is" with scenarios {
+test "a frame that can't be seen leaves the fish's drawing as it is" with scenarios {
   frame = each(
     `<path d="M0 0h400v320H0z" fill="none" stroke="none"/>`,
     `<style>.box { stroke: none }</style><path class="box" d="M0 0h400v320H0z"/>`,
@@ -173,7 +173,7 @@ test "a frame that can't be seen leaves the fish's picture as it is" with scenar
   })
 }
 
-test "a drawing that paints nothing at all is still tiled" with scenarios {
+test "a sketch that paints nothing at all is still tiled" with scenarios {
   with_tool(() => {
     write_file("unpainted", "<svg fill='none'><path d='M0 0l4-2 6 2-6 3z'/></svg>")
     expect run_command("unpainted {briefly}") == run_command("kite {briefly}")
@@ -335,19 +335,19 @@ test "with a kerf, the cut's size goes to standard error, after its line of the 
 }
 
 test "a kerf of 0 changes nothing, and nor does any kerf on a page or a repeat" with scenarios {
-  (drawing, kerf) = each(("tile", "0"), ("tile", "0.000"), ("page", "10"), ("repeat", "0.2"))
+  (kind, kerf) = each(("tile", "0"), ("tile", "0.000"), ("page", "10"), ("repeat", "0.2"))
   with_tool(() => {
-    plain = run_command("kite {briefly} --draw {drawing}")
+    plain = run_command("kite {briefly} --draw {kind}")
     expect plain.exit_code == 0
-    expect run_command("kite {briefly} --draw {drawing} --kerf {kerf}") == plain
+    expect run_command("kite {briefly} --draw {kind} --kerf {kerf}") == plain
   })
 }
 
 test "a wrong kerf is refused, and so is any kerf for the sheet" with scenarios {
   with_tool(() => {
-    for drawing in ["tile", "page", "repeat"] {
+    for kind in ["tile", "page", "repeat"] {
       for kerf in ["10.01", "-0.2", "0.2mm", "''"] {
-        expect_refusal("kite --draw {drawing} --kerf {kerf}", 2, "kerf")
+        expect_refusal("kite --draw {kind} --kerf {kerf}", 2, "kerf")
       }
     }
 

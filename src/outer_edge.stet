@@ -57,7 +57,7 @@ fn touches_itself(ring: [Side]) -> Bool {
   touching is not none
 }
 
-// Cuts the sides wherever they pass a corner, so that lines which touched in the drawing still do
+// Cuts the sides wherever they pass a corner, so that lines which touched in the sketch still do
 // after rounding. Each piece is there once, with the number of the first side that drew it.
 fn pieces_of(drawn: [Side]) -> Map<Side, Size> {
   distinct = Set.of(drawn.map(side => undirected(side))).keys()

@@ -1,5 +1,5 @@
 // The colors that a drawing is printed in, and which of them fills each copy of a tile.
-import ./field { Repeat }
+import ./covering { TileCopy }
 import ./grid { Spot }
 import ./scheme { Frame, Scheme }
 
@@ -43,23 +43,23 @@ pub type Palette { colors: List<Color>, headings: List<Spot>? = none }
 
 // A pentagon's neighbors are all turned from it, so unless colors are given, each way that it faces
 // gets its own, in the order that they come in the field.
-pub fn Palette.new(scheme: Scheme, in_field: [Repeat], given: Fills) -> Palette {
+pub fn Palette.new(scheme: Scheme, in_field: [TileCopy], given: Fills) -> Palette {
   if not given.is_empty() { return Palette { colors: given } }
   if scheme.edge_count() == 6 { return Palette { colors: usual_colors } }
 
-  headings = Set.of(in_field.map(repeat => repeat.placement.x_axis)).keys()
+  headings = Set.of(in_field.map(placed => placed.placement.x_axis)).keys()
   Palette { colors: usual_colors, headings }
 }
 
-pub fn Palette.fill(self, repeat: Repeat) -> Color {
-  headings = @headings else return @colors[repeat.shade.color]
+pub fn Palette.fill(self, placed: TileCopy) -> Color {
+  headings = @headings else return @colors[placed.shade.color]
   @colors[
-    headings.find(repeat.placement.x_axis) else panic("a field has copies that face each way")
+    headings.find(placed.placement.x_axis) else panic("a field has copies that face each way")
   ]
 }
 
 // Whether sliding one copy onto the other would lay every copy on one of its own color.
-pub fn Palette.is_same_kind(self, a: Repeat, b: Repeat) -> Bool {
+pub fn Palette.is_same_kind(self, a: TileCopy, b: TileCopy) -> Bool {
   a.placement.x_axis == b.placement.x_axis
     and a.placement.y_axis == b.placement.y_axis
     and (@headings is not none or a.shade == b.shade)
@@ -68,15 +68,15 @@ pub fn Palette.is_same_kind(self, a: Repeat, b: Repeat) -> Bool {
 // With three colors, given or not, a copy's neighbor never has its color.
 pub proof fn neighbors_differ(
   frame: Frame,
-  in_field: [Repeat],
+  in_field: [TileCopy],
   given: Fills,
-  repeat: Repeat,
+  placed: TileCopy,
   edge: Size,
 ) {
   require edge < frame.moves.size
   require given.size == 3 or frame.moves.size == 6
 
   spec colors = Palette(frame.scheme, in_field, given)
-  claim if repeat.neighbor(frame, edge) returns next { colors.fill(next) != colors.fill(repeat) }
-  claim given.is_empty() or given.has(colors.fill(repeat))
+  claim if placed.neighbor(frame, edge) returns next { colors.fill(next) != colors.fill(placed) }
+  claim given.is_empty() or given.has(colors.fill(placed))
 }

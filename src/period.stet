@@ -1,6 +1,6 @@
 // Finds a rectangle that a tile's colored pattern repeats in.
 import math { pi }
-import ./field { Repeat }
+import ./covering { TileCopy }
 import ./grid { Grid, Spot }
 import ./palette { Palette }
 import ./scheme { Frame, Scheme }
@@ -34,7 +34,7 @@ pub fn rectangle(frame: Frame, colors: Palette) -> Period {
 // Gathers a patch with one copy of each kind. That patch covers the page by sliding, and the slides
 // to any two of its neighbors that aren't in line are a smallest period.
 fn smallest(frame: Frame, colors: Palette) -> Period {
-  var patch: List<Repeat> = [Repeat {}], slides = List<Spot>(), done = 0
+  var patch: List<TileCopy> = [TileCopy {}], slides = List<Spot>(), done = 0
   while done < patch.size {
     // That there are only so many kinds is tested.
     decreases Int.max_value() - done

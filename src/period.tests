@@ -11,11 +11,11 @@ fn palette_of(shape: Tile, given: Size) -> Palette {
 }
 
 // The copies that are this many steps from the tile, or fewer.
-fn copies_within(shape: Tile, steps: Size) -> List<Repeat> {
-  var found = Set.of([Repeat {}])
+fn copies_within(shape: Tile, steps: Size) -> List<TileCopy> {
+  var found = Set.of([TileCopy {}])
   for _ in 0..steps {
-    for repeat in found.keys() {
-      for edge in 0..shape.edges.size { found.add(repeat.neighbor(shape.frame, edge)) }
+    for placed in found.keys() {
+      for edge in 0..shape.edges.size { found.add(placed.neighbor(shape.frame, edge)) }
     }
   }
 
@@ -47,11 +47,11 @@ test "the smallest period's slides keep every color, and no slide that it leaves
   shape = tiles.wild_tile(each(Scheme.all), edit rng)
   colors = palette_of(shape, each(0, 3))
   least = smallest(shape.frame, colors)
-  fills = Map.of(copies_within(shape, 12), repeat => (repeat.placement, colors.fill(repeat)))
+  fills = Map.of(copies_within(shape, 12), placed => (placed.placement, colors.fill(placed)))
   area = least.first.cross(least.second)
-  for repeat in copies_within(shape, 8) {
-    slide = repeat.placement.origin
-    if repeat.placement != Placement { origin: slide } { continue }
+  for placed in copies_within(shape, 8) {
+    slide = placed.placement.origin
+    if placed.placement != Placement { origin: slide } { continue }
 
     keeps_colors = fills.all((placement, fill) => {
       there = fills.get(Placement { ..placement, origin: placement.origin.plus(slide) })

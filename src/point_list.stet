@@ -1,4 +1,4 @@
-// Reads a drawing that has one point on each line, as "x y" or "x,y". A blank line ends a stroke,
+// Reads a sketch that has one point on each line, as "x y" or "x,y". A blank line ends a stroke,
 // and # starts a comment.
 import ./plane { Point, point }
 import ./sketch { BadSketch, Stroke }

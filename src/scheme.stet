@@ -76,8 +76,8 @@ fn hinge(edge: Size, forward: Turn, back: Turn) -> Pairing {
   if edge % 2 == 0 { to(edge + 1, forward) } else { to(edge - 1, back) }
 }
 
-// The pairings repeat after this many edges.
-pub fn Scheme.period(self) -> Size {
+// The pairings come around again after this many edges.
+pub fn Scheme.cycle_length(self) -> Size {
   match self {
     :slide => 1
     :third_turn => 2

@@ -38,12 +38,12 @@ test "a scheme's code and its flips agree with its pairings" {
   expect scheme.has_flips() == (flips > 0)
 }
 
-test "the pairings repeat with the scheme's period" {
+test "the pairings come around again after the scheme's cycle" {
   scheme = each(Scheme.all)
   count = scheme.edge_count()
   for edge in 0..count {
     Pairing { partner, turn } = scheme.pairing(edge)
-    expect scheme.pairing((edge + scheme.period()) % count)
-      == to((partner + scheme.period()) % count, turn)
+    expect scheme.pairing((edge + scheme.cycle_length()) % count)
+      == to((partner + scheme.cycle_length()) % count, turn)
   }
 }

@@ -1,6 +1,6 @@
 import ./plane { Affine, point }
 import ./sketch { Sketch, Stroke }
-import ./svg_drawing
+import ./svg_sketch
 
 const fish: Str = embed "../examples/fish.svg"
 
@@ -9,7 +9,7 @@ fn nearest(points: [Point], scheme: Scheme, effort: Effort) -> Candidate {
   candidate.rank(found, 1)[0]
 }
 
-fn fish_outline() -> List<Point> { svg_drawing.read(fish)[0].points }
+fn fish_outline() -> List<Point> { svg_sketch.read(fish)[0].points }
 
 test "a shape that already tiles is found again" {
   set_time_limit(120s)
@@ -47,6 +47,6 @@ test "a needle counts for more the sharper it is" {
 
 test "the best fish have no needles" {
   set_time_limit(120s)
-  found = candidates(Track(Sketch(svg_drawing.read(fish))), [:crossed_flips], :normal)
+  found = candidates(Track(Sketch(svg_sketch.read(fish))), [:crossed_flips], :normal)
   for best in candidate.rank(found, 3) { expect needles(best.outline) < 0.2 }
 }

@@ -4,7 +4,7 @@ import markup
 import ./candidate { Candidate }
 import ./contour { Contour }
 import ./details
-import ./field { Repeat }
+import ./covering { TileCopy }
 import ./grid { Turn }
 import ./palette { Inks, Palette, usual_ink }
 import ./plane { Affine, Bounds, Point, point }
@@ -32,15 +32,15 @@ pub const detail_width = 1.0
 
 const edge_colors = ["#d1453b", "#1f77b4", "#2e9448", "#c98400", "#8a4fb5"]
 
-pub fn draw(drawing: Sketch, best: [Candidate], inks: Inks = Inks {}) -> Text {
+pub fn draw(sketch: Sketch, best: [Candidate], inks: Inks = Inks {}) -> Text {
   // One scale serves every panel, so that any two shapes on the sheet can be compared.
-  bounds = Bounds.around(drawing.outline + best.flat_map(found => copy found.outline))
+  bounds = Bounds.around(sketch.outline + best.flat_map(found => copy found.outline))
   size = bounds.high - bounds.low
   scale = min(F64(panel_width - 36) / size.x, F64(panel_height - 56) / size.y)
   onto_panel =
     Affine.zoom(scale, bounds.center(), point(F64(panel_width / 2), F64(panel_height / 2)))
 
-  rows = List.filled_by(best.size, index => row(index + 1, drawing, best[index], onto_panel, inks))
+  rows = List.filled_by(best.size, index => row(index + 1, sketch, best[index], onto_panel, inks))
   height = margin + best.size * row_height
   page: Html = """
     <svg xmlns="http://www.w3.org/2000/svg" width="{page_width}" height="{height}" viewBox="0 0 {page_width} {height}" font-family="Helvetica, Arial, sans-serif" stroke-linejoin="round" stroke-linecap="round">
@@ -48,10 +48,10 @@ pub fn draw(drawing: Sketch, best: [Candidate], inks: Inks = Inks {}) -> Text {
     <clipPath id="panel"><rect width="{panel_width}" height="{panel_height}" rx="8"/></clipPath>
     <clipPath id="window"><rect width="{field_width}" height="{field_height}" rx="8"/></clipPath>
     <defs>
-    <path id="outline" d="{path_data(drawing.outline, onto_panel, is_closed: true, places: 2)}" fill="#ebe8e1"/>
+    <path id="outline" d="{path_data(sketch.outline, onto_panel, is_closed: true, places: 2)}" fill="#ebe8e1"/>
     <g id="sketch" clip-path="url(#panel)">
     <use href="#outline" stroke="{usual_ink}" stroke-width="1.6"/>
-    {line_work(drawing.details, onto_panel, usual_ink, 2)}</g>
+    {line_work(sketch.details, onto_panel, usual_ink, 2)}</g>
     </defs>
     <rect width="{page_width}" height="{height}" fill="#f6f3ec"/>
     {rows}</svg>
@@ -60,9 +60,9 @@ pub fn draw(drawing: Sketch, best: [Candidate], inks: Inks = Inks {}) -> Text {
   page.xml()
 }
 
-fn row(rank: Int, drawing: Sketch, found: Candidate, onto_panel: Affine, inks: Inks) -> Html {
+fn row(rank: Int, sketch: Sketch, found: Candidate, onto_panel: Affine, inks: Inks) -> Html {
   scheme = found.tile.scheme()
-  carried = details.carry(drawing.details, drawing.outline, found.sources, found.outline)
+  carried = details.carry(sketch.details, sketch.outline, found.sources, found.outline)
   onto_field = field_zoom(found)
   outline = Contour(found.tile, onto_field.after(found.onto_sketch))
   """
@@ -76,7 +76,7 @@ fn row(rank: Int, drawing: Sketch, found: Candidate, onto_panel: Affine, inks: I
     <use href="#outline"/>
     <g opacity="0.45">{line_work(carried, onto_panel, usual_ink, 2)}</g>
     {paired_edges(found, outline, onto_panel, onto_field)}</g>
-    <g transform="translate({field_left} 0)">{repeating_field(rank, found, outline, carried, onto_field, inks)}</g>
+    <g transform="translate({field_left} 0)">{drawn_field(rank, found, outline, carried, onto_field, inks)}</g>
     </g>
 
     """
@@ -94,9 +94,9 @@ pub fn field_scale(found: Candidate) -> F64 {
 }
 
 // The copies in a tile's field.
-pub fn field_copies(found: Candidate) -> List<Repeat> {
+pub fn field_copies(found: Candidate) -> List<TileCopy> {
   onto_page = field_zoom(found).after(found.onto_sketch)
-  field.cover(found.tile, onto_page, Bounds { low: point(0, 0), high: field_size })
+  covering.cover(found.tile, onto_page, Bounds { low: point(0, 0), high: field_size })
 }
 
 fn panel(caption: Str) -> Html {
@@ -148,7 +148,7 @@ table move_name(turn: Turn) -> Str {
 }
 
 // The tile is defined once, facing as the sketch does, so that editing it changes every copy.
-fn repeating_field(
+fn drawn_field(
   rank: Int,
   found: Candidate,
   outline: Contour,
@@ -157,16 +157,16 @@ fn repeating_field(
   inks: Inks,
 ) -> Html {
   onto_page = onto_field.after(found.onto_sketch)
-  repeats = field_copies(found)
-  colors = Palette(found.tile.scheme(), repeats, inks.fills)
+  copies = field_copies(found)
+  colors = Palette(found.tile.scheme(), copies, inks.fills)
 
-  var copies = List<Html>()
-  for repeat in repeats {
+  var uses = List<Html>()
+  for placed in copies {
     move = onto_page
-      .after(repeat.placement.in_plane(found.tile.scheme().grid))
+      .after(placed.placement.in_plane(found.tile.scheme().grid))
       .after(onto_page.inverse())
-    copies.push(
-      "<use href='#tile{rank}' transform='{matrix(move, 3)}' fill='{colors.fill(repeat)}'/>\n"
+    uses.push(
+      "<use href='#tile{rank}' transform='{matrix(move, 3)}' fill='{colors.fill(placed)}'/>\n"
     )
   }
 
@@ -176,6 +176,6 @@ fn repeating_field(
     {line_work(carried, onto_field, inks.lines, 2)}
     </g></defs>
     <g clip-path="url(#window)">
-    {copies}</g>
+    {uses}</g>
     """
 }

@@ -7,7 +7,7 @@ import ./fit { Fit }
 import ./grid { spot, whole }
 import ./scheme { Frame, Scheme }
 import ./search
-import ./svg_drawing
+import ./svg_sketch
 import ./svg_numbers
 import ./svg_path
 import ./tile { Tile }
@@ -16,8 +16,8 @@ import ./track { Track }
 const cat: Str = embed "../examples/cat.svg"
 
 fn cats(schemes: [Scheme], count: Int) -> Text {
-  drawing = Sketch(svg_drawing.read(cat))
-  draw(drawing, candidate.rank(search.candidates(Track(drawing), schemes, :quick), count))
+  sketch = Sketch(svg_sketch.read(cat))
+  draw(sketch, candidate.rank(search.candidates(Track(sketch), schemes, :quick), count))
 }
 
 fn tags_for(schemes: [Scheme], count: Int) -> List<Tag> {
@@ -50,7 +50,7 @@ test "every edge in a written field has just one copy on each side" {
   expect picture.rows(svg).size == 1 and picture.faults(svg) == []
 }
 
-test "the check of a picture notices a copy that's missing, doubled or stretched" {
+test "the check of a sheet notices a copy that's missing, doubled or stretched" {
   svg = cats([:half_turn], 1)
   first = svg.lines().first_where(line => line.starts_with("<use href='#tile1'"))
     else panic("it has copies")
@@ -59,12 +59,12 @@ test "the check of a picture notices a copy that's missing, doubled or stretched
   expect picture.faults(svg.replace("(1.000000", "(1.001000")) == ["tile 1: a copy is stretched"]
 }
 
-test "the check of a picture notices a wrong distance, and a wrong order" {
-  drawing = Sketch(svg_drawing.read(cat))
-  best = candidate.rank(search.candidates(Track(drawing), [:slide, :half_turn], :quick), 2)
-  svg = draw(drawing, best)
+test "the check of a sheet notices a wrong distance, and a wrong order" {
+  sketch = Sketch(svg_sketch.read(cat))
+  best = candidate.rank(search.candidates(Track(sketch), [:slide, :half_turn], :quick), 2)
+  svg = draw(sketch, best)
   expect picture.faults(svg) == []
-  expect picture.faults(draw(drawing, best.reversed())) == ["tile 2: out of order"]
+  expect picture.faults(draw(sketch, best.reversed())) == ["tile 2: out of order"]
 
   flattered = picture.faults(svg.replace(best[0].percent(), "3.00%"))
   expect flattered.size == 1 and flattered[0].ends_with("away, not 3%")
@@ -83,15 +83,15 @@ test "a tile that's a hair from touching itself isn't rounded into doing so" {
   draft[3].insert(1, spot(375_000, 250_000))
   spiked = Tile.average(frame, draft) else panic("the spike stops short of the right side")
 
-  drawing = Sketch([Stroke { points: spiked.outline() }])
+  sketch = Sketch([Stroke { points: spiked.outline() }])
   fitted = Fit {
     tile: spiked,
     pose: Affine.rotation(each(0.0, 1.0, 2.0)),
     sources: spiked.outline(),
   }
 
-  found = Candidate.measure(fitted, Track(drawing)) else panic("it isn't inside out")
-  [written] = picture.rows(draw(drawing, [found])) else panic("it has one tile")
+  found = Candidate.measure(fitted, Track(sketch)) else panic("it isn't inside out")
+  [written] = picture.rows(draw(sketch, [found])) else panic("it has one tile")
   expect written.outline_fault() is none and written.field_fault() is none
 }
 
@@ -105,9 +105,9 @@ test "each tile has a field of its own, beside the same sketch" {
 test "any scribble is drawn, or refused with a reason" (corners: [(i8, i8); 7], scheme: Scheme) {
   set_time_limit(120s)
   points = corners[..].map(((x, y)) => point(F64(x), F64(y)))
-  drawing = Sketch([Stroke { points }, Stroke { points: copy points[2..5] }]) catch _ { return }
-  best = candidate.rank(search.candidates(Track(drawing), [scheme], :quick), 1)
-  svg = draw(drawing, best)
+  sketch = Sketch([Stroke { points }, Stroke { points: copy points[2..5] }]) catch _ { return }
+  best = candidate.rank(search.candidates(Track(sketch), [scheme], :quick), 1)
+  svg = draw(sketch, best)
   expect not svg.contains("NaN") and picture.rows(svg).all(row => row.outline_fault() is none)
 }
 
@@ -122,9 +122,9 @@ test "any row of blocks is drawn" (columns: [(Blocks, Blocks); 2], scheme: Schem
     x += F64(width)
   }
 
-  drawing = Sketch([Stroke { points: points + [point(x, 0)] }])
-  best = candidate.rank(search.candidates(Track(drawing), [scheme], :quick), 1)
-  svg = draw(drawing, best)
+  sketch = Sketch([Stroke { points: points + [point(x, 0)] }])
+  best = candidate.rank(search.candidates(Track(sketch), [scheme], :quick), 1)
+  svg = draw(sketch, best)
   expect svg.contains("#tile1") and picture.faults(svg) == []
 }
 
@@ -136,18 +136,18 @@ test "a figure eight is drawn, however nearly it cancels" {
   eight = [point(0, 0), point(1, height), point(1, 0), point(0, height)]
   var points = List.filled(each(1, track.lap + 1), copy eight[..]).join([])
   points[3].y += 2.2 * 0.1.powi(each(1..=9))
-  drawing = Sketch([Stroke { points }])
+  sketch = Sketch([Stroke { points }])
   schemes = [Scheme.half_turn, :crossed_flips, :sixth_turn]
-  best = candidate.rank(search.candidates(Track(drawing), schemes, :quick), 2)
-  svg = draw(drawing, best)
+  best = candidate.rank(search.candidates(Track(sketch), schemes, :quick), 2)
+  svg = draw(sketch, best)
   expect not best.is_empty() and not svg.contains("NaN")
   expect picture.rows(svg).all(row => row.outline_fault() is none)
 }
 
 test "a fish in one line is shown by its outer edge, and its distances are from that" {
   line = svg_path.read("M55 -10 25 10 10 10 0 0 10 -10 25 -10 55 10")
-  drawing = Sketch(line)
-  svg = draw(drawing, candidate.rank(search.candidates(Track(drawing), [:half_turn], :quick), 2))
+  sketch = Sketch(line)
+  svg = draw(sketch, candidate.rank(search.candidates(Track(sketch), [:half_turn], :quick), 2))
   expect picture.faults(svg) == [] and picture.rows(svg)[0].sketch.words().count() == 9
 }
 
@@ -161,9 +161,9 @@ fn centipede(legs: Size, length: F64) -> Sketch {
 
 test "a centipede's nearest tile comes first" {
   set_time_limit(120s)
-  drawing = centipede(30, 25)
-  best = candidate.rank(search.candidates(Track(drawing), Scheme.all, :quick), 3)
-  expect picture.rows(draw(drawing, best)).map(row => row.measured_percent()).is_sorted()
+  sketch = centipede(30, 25)
+  best = candidate.rank(search.candidates(Track(sketch), Scheme.all, :quick), 3)
+  expect picture.rows(draw(sketch, best)).map(row => row.measured_percent()).is_sorted()
 }
 
 type Spikes = Int where 3 <= it <= 60
@@ -180,7 +180,7 @@ test "a caption gives the distance between the whole outlines, however spiky the
     Affine.rotation(F64(i) * pi / F64(spikes)).apply(point(radius, 0)) * point(1.3, 1)
   })
 
-  drawing = Sketch([Stroke { points }])
-  best = candidate.rank(search.candidates(Track(drawing), [scheme], :quick), 1)
-  expect picture.faults(draw(drawing, best)) == []
+  sketch = Sketch([Stroke { points }])
+  best = candidate.rank(search.candidates(Track(sketch), [scheme], :quick), 1)
+  expect picture.faults(draw(sketch, best)) == []
 }

@@ -1,11 +1,11 @@
-// The illustrator's drawing, brought to a standard size, place and direction.
+// What the illustrator drew, brought to a standard size, place and direction.
 import ./outer_edge
 import ./plane { Bounds, Point, point }
 
-// One line of the drawing, in the drawing's own units.
+// One line of the sketch, in the sketch's own units.
 pub data Stroke { points: List<Point>, is_closed: Bool = false }
 
-// Why a drawing can't be used, in words for the person who drew it.
+// Why a sketch can't be used, in words for the person who drew it.
 pub data BadSketch { message: Text }
 
 // The outline is a stroke's outer edge. It has a positive area, and its bounds are centered on 0
@@ -40,7 +40,7 @@ pub fn Sketch.new(strokes: [Stroke]) -> Sketch {
   Sketch { outline, details }
 }
 
-// A stroke's position in the drawing, and its outer edge.
+// A stroke's position in the sketch, and its outer edge.
 data Largest { index: Size, edge: List<Point> }
 
 // Of strokes that enclose as much as each other, such as two wings, it's the first. The last bits
@@ -79,14 +79,14 @@ fn standardized(points: [Point], outline: Bounds) -> List<Point> {
   points.map(p => (p - outline.center()) / outline.longer_side())
 }
 
-// Scaling or moving a drawing changes the last bits of its standardized points, and those would
+// Scaling or moving a sketch changes the last bits of its standardized points, and those would
 // settle the search's ties, which a symmetric sketch is full of. Snapping takes them away.
 fn snapped(points: [Point]) -> List<Point> { points.map(p => point(snap(p.x), snap(p.y))) }
 
 // This is about as fine as a tile's grid.
 const snap_steps = 1_048_576
 
-// With an offset of just a half, a curve in a drawing that's 512 wide could land on the line
+// With an offset of just a half, a curve in a sketch that's 512 wide could land on the line
 // between two steps, where the last bit would decide after all.
 fn snap(value: F64) -> F64 {
   (value * F64(snap_steps) + 15.0 / 32.0).floor() / F64(snap_steps)

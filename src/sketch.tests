@@ -13,7 +13,7 @@ test "an outline may be drawn in either direction" {
   expect plane.signed_area(Sketch([stroke([(0, 0), (0, 4), (4, 0)])]).outline) == 0.5
 }
 
-test "a drawing with nothing to tile is refused" {
+test "a sketch with nothing to tile is refused" {
   too_few = "there's no outline, which needs at least three points"
   expect Sketch([]) fails BadSketch { message: too_few }
   expect Sketch([stroke([(0, 0), (1, 1)])]) fails BadSketch { message: too_few }
@@ -52,7 +52,7 @@ type Digit = Int where 1 <= it <= 99
 type Power = Int where -100 <= it <= 100
 
 // All that comes later sees only the Sketch, so equal ones give the same picture.
-test "a drawing's size and place make no difference to its Sketch" (
+test "a sketch's size and place make no difference once it's read" (
   corners: [(i8, i8); 8],
   size: (Digit, Power),
   place: (i16, i16),
@@ -128,7 +128,7 @@ type Flourish = along(Tenths) | back(Tenths) | inward(Tenths) | through_middle(C
 
 const compass = [(1, 0), (1, 1), (0, 1), (-1, 1), (-1, 0), (-1, -1), (0, -1), (1, -1)]
 
-test "lines inside an outline, or along it again, make no difference to its Sketch" (
+test "lines inside an outline, or along it again, make no difference once it's read" (
   reaches: [Digit; 8],
   is_mirrored: Bool,
   flourishes: [Flourish; 6],

@@ -1,7 +1,7 @@
 import math { pi }
 import ./sketch { BadSketch }
 
-fn same_drawing(a: Str, b: Str) -> Bool {
+fn same_strokes(a: Str, b: Str) -> Bool {
   first = read(a)[0].points
   second = read(b)[0].points
   first.size == second.size
@@ -19,9 +19,9 @@ test "lines may be absolute, relative or repeated, and z returns to the start" {
 }
 
 test "a smooth curve mirrors the handle of a curve of its own kind" {
-  expect same_drawing("M1 1c0 1 2 1 2 0s2-1 2 0", "M1 1C1 2 3 2 3 1C3 0 5 0 5 1")
-  expect same_drawing("M1 1q1 1 2 0t2 0", "M1 1Q2 2 3 1Q4 0 5 1")
-  expect same_drawing("M1 1q1 1 2 0s2-1 2 0", "M1 1Q2 2 3 1C3 1 5 0 5 1")
+  expect same_strokes("M1 1c0 1 2 1 2 0s2-1 2 0", "M1 1C1 2 3 2 3 1C3 0 5 0 5 1")
+  expect same_strokes("M1 1q1 1 2 0t2 0", "M1 1Q2 2 3 1Q4 0 5 1")
+  expect same_strokes("M1 1q1 1 2 0s2-1 2 0", "M1 1Q2 2 3 1C3 1 5 0 5 1")
 }
 
 test "curves enclose the areas that they should" {

@@ -32,7 +32,7 @@ pub fn Viewport.inside(self, tag: Tag) -> Viewport {
   }
 }
 
-// How much of the room to spare comes before the drawing.
+// How much of the room to spare comes before the sketch.
 fn alignment(fit: Str, axis: Str) -> F64 {
   if fit.contains("{axis}Min") { 0.0 } else if fit.contains("{axis}Max") { 1.0 } else { 0.5 }
 }

@@ -14,8 +14,8 @@ pub type Track {
 }
 
 // Mark 0 is the point farthest from the center, so it doesn't matter where the pen went down.
-pub fn Track.new(drawing: Sketch) -> Track {
-  outline = drawing.outline
+pub fn Track.new(sketch: Sketch) -> Track {
+  outline = sketch.outline
   center = plane.centroid(outline)
   start = outline.find_max_by(p => (p - center).length()) else panic("an outline has points")
   ring = outline[start..] + outline[..start]

@@ -1,5 +1,5 @@
 #!/bin/sh
-# Shapes that already tile get a whole picture, whose first tile is less than 0.1% from the sketch.
+# Shapes that already tile get a whole drawing, whose first tile is less than 0.1% from the sketch.
 set -eu
 
 printf '%s %s\n' 0 0  30 0  30 20  0 20 > brick
@@ -32,8 +32,8 @@ expect_first 'flip-adjacent  *0\.0[0-9]' square --effort thorough --scheme flip-
 expect_first '0\.0[0-9]' ell --effort quick -n 1
 expect_first '0\.0[0-9]' chevron --effort quick -n 1
 
-# Runs that compete for the cores give the same picture as one that doesn't.
+# Runs that compete for the cores give the same drawing as one that doesn't.
 "$PROGRAM" tee --effort quick > alone.svg
 for run in 1 2 3 4 5 6 7 8; do "$PROGRAM" tee --effort quick > "busy$run.svg" & done
 wait
-for picture in busy*.svg; do cmp alone.svg "$picture"; done
+for drawing in busy*.svg; do cmp alone.svg "$drawing"; done

@@ -16,16 +16,16 @@ const pig = """
   """
 
 // Fails if any detail is outside its tile.
-fn artwork(sketch: Str, drawing: Str = "tile", size: Int = 200, pick: Int = 1) -> Print {
+fn artwork(sketch: Str, kind: Str = "tile", size: Int = 200, pick: Int = 1) -> Print {
   program = Env.get("PROGRAM") else panic("stet test sets it")
   io.save("sketch", sketch)
   written = prints.read(
     exec.output(
-      "{program} sketch --draw {any_argument(drawing)} --size {size} --pick {pick}",
+      "{program} sketch --draw {any_argument(kind)} --size {size} --pick {pick}",
       timeout: 10m,
     )
   )
-  if written.detail_fault() is some(fault) { fail error.other("{drawing} {pick}: {fault}") }
+  if written.detail_fault() is some(fault) { fail error.other("{kind} {pick}: {fault}") }
   written
 }
 
@@ -33,8 +33,8 @@ fn check(holds: Bool, rule: Str) {
   if not holds { fail error.other("it's not so that {rule}") }
 }
 
-fn check_hooves(drawing: Str) {
-  written = artwork(pig, drawing, pick: 2)
+fn check_hooves(kind: Str) {
+  written = artwork(pig, kind, pick: 2)
   [a, b, c, d] = written.details else fail error.other("{written.details.size} hooves")
   check(
     [a[a.size - 1], b[0], c[c.size - 1], d[0]].all(at => written.has_on_edge(at)),
@@ -65,7 +65,7 @@ fn check_striped_cat() {
 }
 
 fn main() {
-  for drawing in ["tile", "page", "repeat"] { check_hooves(drawing) }
+  for kind in ["tile", "page", "repeat"] { check_hooves(kind) }
   check(artwork(fish, size: 1000).details.size == 13, "the ray of the lower fin is cut in two")
   check_brick(0, 100)
   check_brick(-10, 110)

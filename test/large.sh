@@ -1,6 +1,6 @@
 #!/bin/sh
 # Runs $PROGRAM on a traced outline of 500,000 points, on a sliver that needs many copies, and on
-# other large drawings.
+# other large sketches.
 set -eu
 
 awk 'BEGIN {
@@ -42,7 +42,7 @@ grep -q 'every tile that was tried crosses itself' reason
 printf '0 0\n1 0.7\n1 0.70001\n0 0.00001\n' > sliver
 "$PROGRAM" sliver -n 1 2> ranking | tail -n 1 | grep -q '</svg>'
 
-# A drawing with a class for each of its shapes, as Illustrator saves it.
+# A sketch with a class for each of its shapes, as Illustrator saves it.
 awk 'BEGIN {
   print "<svg><path d=\"M0 0h300v200H0z\"/><style>"
   for (i = 0; i < 20000; i++) printf ".st%d{fill:#%06x;stroke:#000;opacity:.9}\n", i, i

@@ -9,9 +9,9 @@ const fish: Str = embed "../examples/fish.svg"
 const bird: Str = embed "../examples/bird.svg"
 const cat: Str = embed "../examples/cat.svg"
 
-fn check(name: Str, drawing: Str, effort: Str) {
+fn check(name: Str, sketch: Str, effort: Str) {
   program = Env.get("PROGRAM") else panic("stet test sets it")
-  io.save("sketch", drawing)
+  io.save("sketch", sketch)
   svg = exec.output("{program} sketch -n 420 --effort {any_argument(effort)}", timeout: 10m)
   (count, faults) = (picture.rows(svg).size, picture.faults(svg))
   if count < 10 or not faults.is_empty() {

@@ -1,5 +1,5 @@
 #!/bin/sh
-# A symmetric sketch gives the very same picture and ranking at any size and place.
+# A symmetric sketch gives the very same drawing and ranking at any size and place.
 set -eu
 
 # Takes a scale and a shift.

@@ -4,9 +4,9 @@ set -eu
 
 examples=$(dirname "$0")/../examples
 for animal in fish bird cat; do
-  for drawing in sheet page repeat tile; do
-    "$PROGRAM" "$examples/$animal.svg" --effort quick --draw $drawing -o out.svg 2> report
-    echo "$animal, $drawing: $(cat out.svg report | cksum)"
+  for kind in sheet page repeat tile; do
+    "$PROGRAM" "$examples/$animal.svg" --effort quick --draw $kind -o out.svg 2> report
+    echo "$animal, $kind: $(cat out.svg report | cksum)"
   done
 done > sums
 

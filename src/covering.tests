@@ -25,9 +25,9 @@ fn window_on(shape: Tile) -> Bounds {
   Bounds { low: corner - point(2, 1.5), high: corner + point(2, 1.5) }
 }
 
-fn rings_of(shape: Tile, repeats: [Repeat]) -> List<List<Point>> {
-  repeats.map(
-    repeat => shape.outline().map(at => repeat.placement.in_plane(shape.scheme().grid).apply(at))
+fn rings_of(shape: Tile, copies: [TileCopy]) -> List<List<Point>> {
+  copies.map(
+    placed => shape.outline().map(at => placed.placement.in_plane(shape.scheme().grid).apply(at))
   )
 }
 
@@ -50,10 +50,10 @@ test "every point of the window is in exactly one copy" {
 
 // The sides that no other copy has, each with its copy on the same hand. The number of copies over
 // a point can only change across one of these.
-fn open_sides(shape: Tile, repeats: [Repeat]) -> List<(Spot, Spot)> {
+fn open_sides(shape: Tile, copies: [TileCopy]) -> List<(Spot, Spot)> {
   var balance = Map<(Spot, Spot), Int>()
-  for repeat in repeats {
-    Placement { x_axis, y_axis, origin } = repeat.placement
+  for placed in copies {
+    Placement { x_axis, y_axis, origin } = placed.placement
     var ring = tile.join(shape.edges).map(
       at => origin.plus(spot(x_axis.x * at.x + y_axis.x * at.y, x_axis.y * at.x + y_axis.y * at.y))
     )
@@ -78,34 +78,34 @@ test "any tile covers the whole window exactly once" (seed: u32) {
     corner = shape.outline()[0]
     reach = point(1.5, 1) * plane.signed_area(shape.outline()).abs().sqrt()
     window = Bounds { low: corner - reach, high: corner + reach }
-    repeats = cover(shape, Affine {}, window)
-    for (from, to) in open_sides(shape, repeats) {
+    copies = cover(shape, Affine {}, window)
+    for (from, to) in open_sides(shape, copies) {
       expect not Bounds.around([scheme.grid.to_plane(from), scheme.grid.to_plane(to)])
         .overlaps(window)
     }
 
     at = corner + reach * 0.123_456_789
-    expect rings_of(shape, repeats).count(ring => plane.contains(ring, at)) == 1
+    expect rings_of(shape, copies).count(ring => plane.contains(ring, at)) == 1
   }
 }
 
 test "copies that share an edge differ in color" {
   scheme = each(Scheme.all)
   shape = star_tiles(scheme, 0)[0]
-  repeats = cover(shape, Affine {}, window_on(shape))
+  copies = cover(shape, Affine {}, window_on(shape))
   given: Fills = List.filled_by(each(0, 3), i => Color { rgb: i })
-  palette = Palette(scheme, repeats, given)
+  palette = Palette(scheme, copies, given)
 
   // A point inside an edge belongs to just the two copies that share that edge.
   var colors_at = Map<Spot, List<Color>>()
-  for repeat in repeats {
-    expect given.is_empty() or given.has(palette.fill(repeat))
+  for placed in copies {
+    expect given.is_empty() or given.has(palette.fill(placed))
     for edge in shape.edges {
       for at in edge[1..edge.size - 1] {
-        placed = scheme.grid.nearest(
-          repeat.placement.in_plane(shape.scheme().grid).apply(scheme.grid.to_plane(at))
+        on_grid = scheme.grid.nearest(
+          placed.placement.in_plane(shape.scheme().grid).apply(scheme.grid.to_plane(at))
         )
-        colors_at.get_or_insert(placed, []).push(palette.fill(repeat))
+        colors_at.get_or_insert(on_grid, []).push(palette.fill(placed))
       }
     }
   }
@@ -117,11 +117,11 @@ test "copies that share an edge differ in color" {
 test "a copy's shade is the same by whichever neighbor it's reached" {
   var rng = random.new(1)
   shape = wild_tile(each(Scheme.all), edit rng)
-  repeats = cover(shape, Affine {}, window_on(shape))
-  shades = Map.of(repeats, repeat => (repeat.placement, repeat.shade))
-  for repeat in repeats {
+  copies = cover(shape, Affine {}, window_on(shape))
+  shades = Map.of(copies, placed => (placed.placement, placed.shade))
+  for placed in copies {
     for edge in 0..shape.edges.size {
-      next = repeat.neighbor(shape.frame, edge)
+      next = placed.neighbor(shape.frame, edge)
       if shades.get(next.placement) is some(shade) { expect shade == next.shade }
     }
   }
@@ -149,16 +149,16 @@ fn check_random_pages(seed: u32) {
       high: low + point(rng.float(), rng.float()) * side * 0.1.powi(rng.below(4)),
     }
 
-    repeats = cover_page(shape, Affine {}, page, 50_000)
-    rings = rings_of(shape, repeats)
-    expect repeats[0] == Repeat {} and rings[1..].all(ring => page.meets(ring))
+    copies = cover_page(shape, Affine {}, page, 50_000)
+    rings = rings_of(shape, copies)
+    expect copies[0] == TileCopy {} and rings[1..].all(ring => page.meets(ring))
     for _ in 0..20 {
       at = low + (page.high - low) * point(rng.float(), rng.float())
       expect rings.count(ring => plane.contains(ring, at)) == 1
     }
 
     // The limit counts those copies, and no others.
-    expect cover_page(shape, Affine {}, page, repeats.size) == repeats
-    expect cover_page(shape, Affine {}, page, repeats.size - 1) fails TooManyCopies { .. }
+    expect cover_page(shape, Affine {}, page, copies.size) == copies
+    expect cover_page(shape, Affine {}, page, copies.size - 1) fails TooManyCopies { .. }
   }
 }

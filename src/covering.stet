@@ -1,4 +1,4 @@
-// Repeats a tile across a window, by following its moves from neighbor to neighbor.
+// Covers a window with copies of a tile, by following its moves from neighbor to neighbor.
 import ./grid { Grid, Move, Placement }
 import ./plane { Affine, Bounds, Point, point }
 import ./scheme { Frame }
@@ -7,20 +7,23 @@ import ./tile { Tile }
 import ./tiling
 
 // `placement` takes the tile to this copy.
-pub data Repeat { placement: Placement = Placement {}, shade: Shade = Shade {} }
+pub data TileCopy { placement: Placement = Placement {}, shade: Shade = Shade {} }
 
 // The neighbor that an edge's move leads to.
-pub fn Repeat.neighbor(self, frame: Frame, edge: Size) -> Repeat {
+pub fn TileCopy.neighbor(self, frame: Frame, edge: Size) -> TileCopy {
   require edge < frame.moves.size
 
-  Repeat { placement: @placement.after(frame.moves[edge]), shade: @shade.after(frame.scheme, edge) }
+  TileCopy {
+    placement: @placement.after(frame.moves[edge]),
+    shade: @shade.after(frame.scheme, edge),
+  }
 }
 
 // A tile's outline, and the window on the page that its copies are seen through.
 type View { grid: Grid, outline: List<Point>, onto_page: Affine, window: Bounds }
 
 // The copies that cover a window on the page. The tile's outline has to pass through the window.
-pub fn cover(shape: Tile, onto_page: Affine, window: Bounds) -> List<Repeat> {
+pub fn cover(shape: Tile, onto_page: Affine, window: Bounds) -> List<TileCopy> {
   view = View { grid: shape.scheme().grid, outline: shape.outline(), onto_page, window }
   spread(shape.frame, view, _ => {})
 }
@@ -29,7 +32,7 @@ pub data TooManyCopies { most: Int }
 
 // The tile itself, and just the copies that reach a page, which may lie anywhere and be any size.
 // Fails as soon as there are more than `most`.
-pub fn cover_page(shape: Tile, onto_page: Affine, page: Bounds, most: Int) -> List<Repeat> {
+pub fn cover_page(shape: Tile, onto_page: Affine, page: Bounds, most: Int) -> List<TileCopy> {
   claim if succeeds {
     every i in 0..result.size {
       every j in i + 1..result.size { result[i].placement != result[j].placement }
@@ -46,16 +49,16 @@ pub fn cover_page(shape: Tile, onto_page: Affine, page: Bounds, most: Int) -> Li
   view.window = Bounds.around([page.low, page.high, nearest - slack, nearest + slack])
 
   var count = 0
-  repeats = spread(shape.frame, view, placement => {
+  copies = spread(shape.frame, view, placement => {
     if view.is_needed(placement, page) { count += 1 }
     if count > most { fail TooManyCopies { most } }
   })
 
-  repeats.filter(repeat => view.is_needed(repeat.placement, page))
+  copies.filter(placed => view.is_needed(placed.placement, page))
 }
 
 // `on_found` is told of each copy, and can stop the search by failing.
-fn spread<E>(frame: Frame, view: View, on_found: fn(Placement) fails E) -> List<Repeat> {
+fn spread<E>(frame: Frame, view: View, on_found: fn(Placement) fails E) -> List<TileCopy> {
   // No copy is there twice.
   claim if succeeds {
     every i in 0..result.size {
@@ -71,29 +74,29 @@ fn spread<E>(frame: Frame, view: View, on_found: fn(Placement) fails E) -> List<
   // None is missing: the tile and every copy's neighbors are there, unless they're out of sight.
   claim if succeeds { is_settled(result, view, Placement {}) }
   claim if succeeds {
-    every repeat in result {
-      every move in frame.moves { is_settled(result, view, repeat.placement.after(move)) }
+    every placed in result {
+      every move in frame.moves { is_settled(result, view, placed.placement.after(move)) }
     }
   }
 
-  var waiting: List<Repeat> = [Repeat {}]
-  var seen = Set.of([Placement {}]), repeats = List<Repeat>()
+  var waiting: List<TileCopy> = [TileCopy {}]
+  var seen = Set.of([Placement {}]), copies = List<TileCopy>()
   while waiting.pop() is some(visit) {
     // No copy waits twice. That only so many of them reach the window is geometry, which is tested.
     decreases (Int.max_value() - seen.size, waiting.size)
-    invariant is_sorted_out(repeats, waiting, seen, frame.moves, view)
-    invariant every repeat in repeats {
-      every move in frame.moves { seen.has(repeat.placement.after(move)) }
+    invariant is_sorted_out(copies, waiting, seen, frame.moves, view)
+    invariant every placed in copies {
+      every move in frame.moves { seen.has(placed.placement.after(move)) }
     }
 
     if not view.shows(visit.placement) { continue }
 
     on_found(visit.placement)
-    repeats.push(visit)
+    copies.push(visit)
     for edge in 0..frame.moves.size {
-      invariant is_sorted_out(repeats, waiting, seen, frame.moves, view)
-      invariant every i in 0..repeats.size - 1 {
-        every earlier in frame.moves { seen.has(repeats[i].placement.after(earlier)) }
+      invariant is_sorted_out(copies, waiting, seen, frame.moves, view)
+      invariant every i in 0..copies.size - 1 {
+        every earlier in frame.moves { seen.has(copies[i].placement.after(earlier)) }
       }
 
       invariant every k in 0..edge { seen.has(visit.placement.after(frame.moves[k])) }
@@ -106,43 +109,43 @@ fn spread<E>(frame: Frame, view: View, on_found: fn(Placement) fails E) -> List<
   }
 
   // Nothing is waiting any more.
-  prove every placement in seen { is_settled(repeats, view, placement) }
-  repeats
+  prove every placement in seen { is_settled(copies, view, placement) }
+  copies
 }
 
 // Whether a placement is the tile's own, or that of a neighbor of one of the first `count` copies.
-spec fn follows(repeats: [Repeat], count: Int, moves: [Move], placement: Placement) -> Bool {
-  placement == Placement {} or any i in 0..min(count, repeats.size) {
-    any move in moves { repeats[i].placement.after(move) == placement }
+spec fn follows(copies: [TileCopy], count: Int, moves: [Move], placement: Placement) -> Bool {
+  placement == Placement {} or any i in 0..min(count, copies.size) {
+    any move in moves { copies[i].placement.after(move) == placement }
   }
 }
 
-spec fn is_settled(repeats: [Repeat], view: View, placement: Placement) -> Bool {
-  not view.shows(placement) or any repeat in repeats { repeat.placement == placement }
+spec fn is_settled(copies: [TileCopy], view: View, placement: Placement) -> Bool {
+  not view.shows(placement) or any placed in copies { placed.placement == placement }
 }
 
 // Each placement that's been seen is in just one of the two lists, unless it's out of sight.
 spec fn is_sorted_out(
-  repeats: [Repeat],
-  waiting: [Repeat],
+  copies: [TileCopy],
+  waiting: [TileCopy],
   seen: Set<Placement>,
   moves: [Move],
   view: View,
 ) -> Bool {
   seen.has(Placement {})
     and (every placement in seen {
-      is_settled(repeats, view, placement) or any next in waiting { next.placement == placement }
+      is_settled(copies, view, placement) or any next in waiting { next.placement == placement }
     })
-    and (every i, repeat in repeats {
-      seen.has(repeat.placement)
-        and follows(repeats, i, moves, repeat.placement)
-        and every j in 0..i { repeats[j].placement != repeat.placement }
+    and (every i, placed in copies {
+      seen.has(placed.placement)
+        and follows(copies, i, moves, placed.placement)
+        and every j in 0..i { copies[j].placement != placed.placement }
     })
     and every i, next in waiting {
       seen.has(next.placement)
-        and follows(repeats, repeats.size, moves, next.placement)
+        and follows(copies, copies.size, moves, next.placement)
         and (every j in 0..i { waiting[j].placement != next.placement })
-        and every repeat in repeats { repeat.placement != next.placement }
+        and every placed in copies { placed.placement != next.placement }
     }
 }
 
