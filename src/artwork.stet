@@ -3,9 +3,10 @@ import markup
 import math { pi }
 import ./candidate { Candidate }
 import ./contour { Contour }
+import ./covering
 import ./cut { Cut }
 import ./details
-import ./covering
+import ./drawing { Drawing, ReportLine }
 import ./grid { Placement }
 import ./lengths { Kerf, Length, PageSize }
 import ./palette { Inks, Palette }
@@ -34,49 +35,64 @@ pub fn Artwork.new(sketch: Sketch, found: Candidate, size: Length, inks: Inks) -
   }
 }
 
-// The outline to cut along, and its details apart.
-pub fn Artwork.tile(self) -> Text {
-  bounds = Bounds.around(@found.outline)
-  onto_page = Affine.zoom(@scale, bounds.low, tile_margin)
-  @for_cutter(@outline(onto_page), (bounds.high - bounds.low) * @scale, onto_page)
+pub type Form = page(PageSize) | repeat | tile(Kerf)
+
+pub fn Artwork.draw(self, form: Form) -> Drawing {
+  match form {
+    :page(size) => @page(size)
+    :repeat => @repeat()
+    :tile(kerf) => @tile(kerf)
+  }
 }
 
-// `size` and `depth` are the cut's.
-pub data Stencil { svg: Text, size: Point, depth: F64 }
+// The line to cut along, and the details apart.
+fn Artwork.tile(self, kerf: Kerf = lengths.no_kerf) -> Drawing {
+  CutLine { path, size, onto_page, report } = if kerf.mm > 0.0 {
+    @around_outline(kerf)
+  } else {
+    @on_outline()
+  }
 
-// The same with the outline moved outward, so that it's the piece that has the tile's size.
-pub fn Artwork.stencil(self, kerf: Kerf) -> Stencil {
-  in_millimeters = Affine.scaling(point(@scale, @scale))
-  moved = Cut(@found.outline.map(at => in_millimeters.apply(at)), kerf, tile_margin)
-  onto_page = Affine { ..in_millimeters, origin: moved.shift }
-  svg = @for_cutter(moved.path_data(), moved.size, onto_page)
-  Stencil { svg, size: moved.size, depth: moved.depth }
-}
-
-// `size` is the path's, and `onto_page` places the details.
-fn Artwork.for_cutter(self, path: Str, size: Point, onto_page: Affine) -> Text {
-  document(size + tile_margin * 2.0, """
+  svg = document(size + tile_margin * 2.0, """
     <path id="cut" d="{path}" fill="none" stroke="{@inks.lines}" stroke-width="{@weight(sheet.outline_width)}"/>
     {@details(onto_page)}
     """)
+  Drawing { svg, report }
 }
 
-pub fn Artwork.page(self, size: PageSize) -> Text {
-  @covered(point(size.width.mm, size.height.mm), Affine {})
+// `size` is the path's, and `onto_page` places the piece that it cuts out.
+data CutLine { path: Text, size: Point, onto_page: Affine, report: List<ReportLine> = [] }
+
+fn Artwork.on_outline(self) -> CutLine {
+  bounds = Bounds.around(@found.outline)
+  onto_page = Affine.zoom(@scale, bounds.low, tile_margin)
+  CutLine { path: @outline(onto_page), size: (bounds.high - bounds.low) * @scale, onto_page }
 }
 
-// `size` is in millimeters.
-pub data Repeat { svg: Text, tiles: Size, size: Point }
+// The cut moves outward, so that it's the piece that has the tile's size.
+fn Artwork.around_outline(self, kerf: Kerf) -> CutLine {
+  in_millimeters = Affine.scaling(point(@scale, @scale))
+  moved = Cut(@found.outline.map(at => in_millimeters.apply(at)), kerf, tile_margin)
+  var report: List<ReportLine> = [:cut(moved.size)]
+  if moved.leaves_deep_wood(kerf) { report.push(:deep_wood(moved.depth)) }
+
+  onto_page = Affine { ..in_millimeters, origin: moved.shift }
+  CutLine { path: moved.path_data(), size: moved.size, onto_page, report }
+}
+
+fn Artwork.page(self, size: PageSize) -> Drawing {
+  Drawing { svg: @covered(point(size.width.mm, size.height.mm), Affine {}) }
+}
 
 // A rectangle that carries on without a seam when it's laid in rows and columns.
-pub fn Artwork.repeat(self) -> Repeat {
+fn Artwork.repeat(self) -> Drawing {
   rectangle = period.rectangle(@found.tile.frame, @palette())
   grid = @found.tile.scheme().grid
   first = @found.onto_sketch.linear(grid.to_plane(rectangle.first)) * @scale
   second = @found.onto_sketch.linear(grid.to_plane(rectangle.second)) * @scale
   pose = squaring(first, second)
   size = pose.apply(first + second).abs()
-  Repeat { svg: @covered(size, pose), tiles: rectangle.tiles, size }
+  Drawing { svg: @covered(size, pose), report: [:repeat(rectangle.tiles, size)] }
 }
 
 // Lines up a parallelogram with the page. It turns the side that's nearer to an axis onto that

@@ -28,7 +28,7 @@ test "a tile is the sheet's, at the size that was asked for, with a margin of 5 
   found = cat_tile(each(Scheme.all))
   row = picture.rows(sheet.draw(cat_sketch(), [found]))[0]
   for size in [1.0, 62.5, 10_000.0] {
-    cut = prints.read(cat_at(found, size).tile())
+    cut = prints.read(cat_at(found, size).tile().svg)
     bounds = Bounds.around(cut.ring)
     expect cut.is_simple() and cut.gap_from(row, size) < sheet_rounding
     expect (bounds.longer_side() - size).abs() < 1e-5
@@ -37,7 +37,7 @@ test "a tile is the sheet's, at the size that was asked for, with a margin of 5 
 }
 
 test "a tile is one closed, unfilled outline, and its details are apart and inside it" {
-  svg = cat_at(cat_tile(:half_turn), 40, Inks { lines: palette.Color { rgb: 0xc00000 } }).tile()
+  svg = cat_at(cat_tile(:half_turn), 40, Inks { lines: palette.Color { rgb: 0xc00000 } }).tile().svg
   cut = prints.read(svg)
   expect svg.contains("<path id=\"cut\" d=\"{cut.outline}\" fill=\"none\" stroke=\"#c00000\"")
   expect cut.outline.count("M") == 1 and cut.outline.ends_with("Z")
@@ -50,14 +50,15 @@ test "line weights are a field's, in proportion to the tile" {
   (found, size) = (cat_tile(:slide), each(1.0, 40.0, 10_000.0))
   row = picture.rows(sheet.draw(cat_sketch(), [found]))[0]
   pixels_per_mm = Bounds.around(picture.points_of(row.outline)).longer_side() / size
-  weights = prints.read(cat_at(found, size).tile()).weights
+  weights = prints.read(cat_at(found, size).tile().svg).weights
   expect (weights * pixels_per_mm - point(1.3, 1)).length() < 1e-3
 }
 
 // Looks for a broken rule in a tile that's drawn with a kerf, by comparing it with the plain one.
 fn kerf_fault(art: Artwork, mm: F64) -> Text? {
-  stencil = art.stencil(Kerf { mm })
-  (plain, moved) = (prints.read(art.tile()), prints.read(stencil.svg))
+  drawn = art.tile(Kerf { mm })
+  [:cut(size), ..] = drawn.report else return "its size isn't reported"
+  (plain, moved) = (prints.read(art.tile().svg), prints.read(drawn.svg))
   if not moved.is_simple() { return "the cut crosses itself" }
   if moved.weights != plain.weights { return "the lines have other weights" }
 
@@ -66,7 +67,7 @@ fn kerf_fault(art: Artwork, mm: F64) -> Text? {
     return "the margin isn't 5 mm"
   }
 
-  if not is_about(high - low, stencil.size) { return "its size is misreported" }
+  if not is_about(high - low, size) { return "its size is misreported" }
 
   // The drawing doesn't show the piece, but the details say where it is.
   (before, after) = (plain.details.join([]), moved.details.join([]))
@@ -107,7 +108,7 @@ test "a page is covered to every edge, around the tile at its center" {
   ]
   for (size, width, height) in sizes {
     for inks in [Inks {}, three_inks] {
-      page = prints.read(cat_at(found, size, inks).page(page_size(width, height)))
+      page = prints.read(cat_at(found, size, inks).page(page_size(width, height)).svg)
       expect page.size == point(width, height) and page.page_fault() is none
       expect page.gap_from(row, size) < sheet_rounding
 
@@ -126,8 +127,9 @@ test "each copy on a page has the color that it has in the sheet's field" {
   in_field = prints.copies_of(svg, "#tile1")
 
   // At this size, a millimeter is one of the sheet's pixels.
-  page =
-    prints.read(cat_at(found, Bounds.around(shown).longer_side(), inks).page(page_size(300, 200)))
+  page = prints.read(
+    cat_at(found, Bounds.around(shown).longer_side(), inks).page(page_size(300, 200)).svg
+  )
   center = plane.centroid(shown)
   for placed in page.copies {
     at = placed.move.origin - page.size / 2.0 + center
@@ -138,7 +140,7 @@ test "each copy on a page has the color that it has in the sheet's field" {
 }
 
 test "the check of a page notices a copy that's missing, doubled or in its neighbor's color" {
-  svg = cat_at(cat_tile(:half_turn), 40, three_inks).page(page_size(60, 60))
+  svg = cat_at(cat_tile(:half_turn), 40, three_inks).page(page_size(60, 60)).svg
   first = svg.lines().first_where(line => line.starts_with("<use")) else panic("it has copies")
   expect prints.read(svg.replace(first, "")).page_fault() == "an edge has no partner"
   expect prints.read(svg.replace(first, first.repeat(2))).page_fault() == "two copies overlap"
@@ -150,16 +152,17 @@ test "a repeat is a whole number of tiles, and shows no seam" {
   found = cat_tile(each(Scheme.all))
   for (size, inks) in [(40.0, Inks {}), (1.0, three_inks), (10_000.0, three_inks)] {
     repeat = cat_at(found, size, inks).repeat()
+    [:repeat(count, reported)] = repeat.report else panic("its tiles and size are reported")
     written = prints.read(repeat.svg)
     expect written.page_fault() is none and written.seam_fault() is none
-    expect is_about(written.size, repeat.size)
-    expect repeat.tiles <= 200 and (written.tiles() - F64(repeat.tiles)).abs() < 1e-3
+    expect is_about(written.size, reported)
+    expect count <= 200 and (written.tiles() - F64(count)).abs() < 1e-3
   }
 }
 
 test "the check of a repeat notices a seam in its outlines, or in its colors" {
   found = cat_tile(:sixth_turn)
-  expect prints.read(cat_at(found, 40).page(page_size(100, 100))).seam_fault()
+  expect prints.read(cat_at(found, 40).page(page_size(100, 100)).svg).seam_fault()
     == "an outline breaks at a seam"
 
   var written = prints.read(cat_at(found, 40).repeat().svg)
@@ -170,7 +173,7 @@ test "the check of a repeat notices a seam in its outlines, or in its colors" {
 test "a repeat has the tile and its details, turned and slanted no more than they may be" {
   scheme = each(Scheme.all)
   art = cat_at(cat_tile(scheme), 62.5)
-  (cut, repeat) = (prints.read(art.tile()), prints.read(art.repeat().svg))
+  (cut, repeat) = (prints.read(art.tile().svg), prints.read(art.repeat().svg))
 
   // Three points are enough to find the map from one to the other.
   pose = through(repeat.ring).after(through(cut.ring).inverse())
@@ -220,7 +223,7 @@ test "any scribble's page and repeat are whole" (
 
   for found in candidate.rank(search.candidates(Track(sketch), [scheme], :quick), 1) {
     art = Artwork(sketch, found, Length { mm: 60 }, if has_three { three_inks } else { Inks {} })
-    expect prints.read(art.page(page_size(60, 40))).page_fault() is none
+    expect prints.read(art.page(page_size(60, 40)).svg).page_fault() is none
 
     repeat = prints.read(art.repeat().svg)
     expect repeat.page_fault() is none and repeat.seam_fault() is none
@@ -258,13 +261,14 @@ test "no part of any detail is outside its tile, in any drawing" (scheme: Scheme
   sketch = Sketch([comb(edit rng)] + List.filled_by(60, _ => doodle(edit rng)))
   for found in candidate.rank(search.candidates(Track(sketch), [scheme], :quick), 1) {
     art = Artwork(sketch, found, Length { mm: 10_000 }, Inks {})
-    for svg in [art.tile(), art.page(page_size(10, 10)), art.repeat().svg] {
+    for svg in [art.tile().svg, art.page(page_size(10, 10)).svg, art.repeat().svg] {
       written = prints.read(svg)
       expect written.details.size > 10 and written.detail_fault() is none
     }
 
     row = picture.rows(sheet.draw(sketch, [found]))[0]
-    expect row.details.size == prints.read(art.tile()).details.size and row.detail_fault() is none
+    expect row.details.size == prints.read(art.tile().svg).details.size
+      and row.detail_fault() is none
   }
 }
 
@@ -304,7 +308,7 @@ test "a detail that's drawn to the outline or past it ends on the tile's edge" (
       hoop = Stroke { points: [middle, point(45, -10), point(55, -10)], is_closed: true }
       for (stroke, free_ends) in [(stripe, 0), (hoop, 0), (Stroke { points: [middle, end] }, 1)] {
         art = Artwork(Sketch([outline, stroke]), found, Length { mm: 10_000 }, Inks {})
-        written = prints.read(art.tile())
+        written = prints.read(art.tile().svg)
         ends = written.details.flat_map(line => [line[0], line[line.size - 1]])
         expect ends.count(at => not written.has_on_edge(at)) <= free_ends
         expect not ends.is_empty() and written.detail_fault() is none

@@ -60,4 +60,12 @@ fn least_gap(kerf: Kerf) -> Size { max(grid.whole((kerf.mm / 2.0 - 0.001) * 1e6)
 
 fn in_millimeters(ring: [Spot]) -> List<Point> { ring.map(at => at.in_steps() / 1e6) }
 
+// Wood that's no deeper than this many millimeters gets no warning, however thin the kerf.
+const harmless_depth = 0.1
+
+// `kerf` is the one that the cut was made for.
+pub fn Cut.leaves_deep_wood(self, kerf: Kerf) -> Bool {
+  @depth > kerf.mm and @depth > harmless_depth
+}
+
 pub fn Cut.path_data(self) -> Text { "M{contour.pairs(@ring, places)}Z" }

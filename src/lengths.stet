@@ -30,6 +30,8 @@ fn millimeters(text: Str, least: Int, most: Int) -> F64? {
 // The width of the strip that a cutter takes away.
 pub data Kerf { mm: F64 }
 
+pub const no_kerf = Kerf { mm: 0 }
+
 pub Kerf is Shown {
   fn text(self) -> Text { "{@mm}" }
 }

@@ -7,14 +7,15 @@ must terminate
 import cli
 import io
 import system
-import ./artwork { Artwork, Stencil, Repeat }
-import ./candidate { Candidate }
-import ./cut { Cut }
+import ./artwork { Artwork }
+import ./candidate
 import ./covering { TooManyCopies }
+import ./cut { Cut }
+import ./drawing { ReportLine }
 import ./lengths { Kerf, Length, PageSize }
 import ./palette { Color, Fills, Inks }
-import ./plane { Point }
 import ./point_list
+import ./request { Count, Request }
 import ./scheme { Scheme }
 import ./search { Effort }
 import ./sheet
@@ -55,14 +56,17 @@ type DrawingKind = sheet | page | repeat | tile
 const default_size = Length { mm: 40 }
 const default_page = PageSize { width: Length { mm: 210 }, height: Length { mm: 297 } }
 
-// How far down the ranking the drawing goes.
-fn Options.ranks(self) -> Count {
-  if @draw is :sheet { @top } else { @pick else 1 }
+fn Options.request(self) -> Request {
+  (pick, size) = (@pick else 1, @size else default_size)
+  match @draw {
+    :sheet => :sheet(@top)
+    :page => :artwork(pick, size, :page(@page else default_page))
+    :repeat => :artwork(pick, size, :repeat)
+    :tile => :artwork(pick, size, :tile(@kerf else lengths.no_kerf))
+  }
 }
 
 fn Options.inks(self) -> Inks { Inks { lines: @ink, fills: @colors } }
-
-type Count = Int where it >= 1
 
 Options is cli.Cli {
   sketch as "SKETCH",
@@ -123,18 +127,24 @@ fn run(options: Options) {
   claim if succeeds {
     after Cut.new(_, kerf, _) returned made {
       if made.depth > kerf.mm and made.depth > 0.1 {
-        any warn_of_wood(depth) returned _ { identical(depth, made.depth) }
+        any print_line(line) returned _ {
+          line is :deep_wood(depth) and identical(depth, made.depth)
+        }
       }
     }
   }
 
-  claim before warn_of_wood(depth) {
-    depth > 0.1
-      and any Cut.new(_, kerf, _) returned made { identical(depth, made.depth) and depth > kerf.mm }
+  claim before print_line(line) {
+    if line is :deep_wood(depth) {
+      depth > 0.1
+        and any Cut.new(_, kerf, _) returned made {
+          identical(depth, made.depth) and depth > kerf.mm
+        }
+    }
   }
 
   // Nothing is written unless the whole drawing has been made.
-  claim before io.save_or_print(_, _) { draw returned _ }
+  claim before io.save_or_print(_, _) { Request.draw returned _ }
 
   // Neither the time nor chance has a say in the drawing.
   claim never uses Clock
@@ -144,71 +154,38 @@ fn run(options: Options) {
 
   sketch = read_sketch(options.sketch)
   schemes = Scheme.all.filter(scheme => options.schemes.is_empty() or options.schemes.has(scheme))
-  best = candidate.rank(search.candidates(Track(sketch), schemes, options.effort), options.ranks())
-  Output { svg, summary, deep_wood } = draw(sketch, best, options)
-  io.save_or_print(options.out?.path(), add => add(svg)) catch e {
+  tried = search.candidates(Track(sketch), schemes, options.effort)
+  drawing = options.request().draw(sketch, tried, options.inks())
+  io.save_or_print(options.out?.path(), add => add(drawing.svg)) catch e {
     fail Failure.write_failed("{e}")
   }
 
-  for index, found in best {
-    if options.draw is :sheet or index + 1 == options.ranks() {
-      io.print_error("{index + 1}. {found.tile.scheme().option().pad_end(16)} {found.percent()}")
+  // A warning is the report's last line.
+  prove every Cut.new(_, kerf, _) returned made {
+    if made.depth > kerf.mm and made.depth > 0.1 {
+      drawing.report.size > 0
+        and identical(drawing.report[drawing.report.size - 1], :deep_wood(made.depth))
     }
   }
 
-  if summary is some(line) { io.print_error(line) }
-  if deep_wood is some(depth) { warn_of_wood(depth) }
+  print_report(drawing.report)
 }
 
-fn warn_of_wood(depth: F64) {
-  io.print_error("warning: the cut leaves wood {depth.to_fixed(2)} mm deep")
-}
+fn print_report(report: [ReportLine]) {
+  claim every line in report {
+    any print_line(printed) returned _ { identical(printed, line) }
+  }
 
-// `summary` follows the ranking on standard error. `deep_wood` is the depth of what a cut leaves,
-// if that calls for a warning.
-data Output { svg: Text, summary: Text? = none, deep_wood: F64? = none }
-
-// Wood that's no deeper than this many millimeters gets no warning, however thin the kerf.
-const harmless_depth = 0.1
-
-const all_crossed = "every tile that was tried crosses itself"
-
-fn draw(sketch: Sketch, best: [Candidate], options: Options) -> Output {
-  match options.draw {
-    :sheet => {
-      if best.is_empty() { fail BadSketch { message: all_crossed } }
-      Output { svg: sheet.draw(sketch, best, options.inks()) }
+  for index, line in report {
+    invariant every k in 0..index {
+      any print_line(printed) returned _ { identical(printed, report[k]) }
     }
-    :page => Output { svg: picked(sketch, best, options).page(options.page else default_page) }
-    :repeat => {
-      Repeat { svg, tiles, size } = picked(sketch, best, options).repeat()
-      Output { svg, summary: "repeat of {tiles} tiles, {measures(size)}" }
-    }
-    :tile => {
-      art = picked(sketch, best, options)
-      if options.kerf is some(kerf) and kerf.mm > 0.0 {
-        Stencil { svg, size, depth } = art.stencil(kerf)
-        deep_wood = if depth > kerf.mm and depth > harmless_depth { depth } else { none }
-        Output { svg, summary: "cut of {measures(size)}", deep_wood }
-      } else {
-        Output { svg: art.tile() }
-      }
-    }
+
+    print_line(line)
   }
 }
 
-fn measures(size: Point) -> Text { "{size.x.to_fixed(2)} x {size.y.to_fixed(2)} mm" }
-
-fn picked(sketch: Sketch, best: [Candidate], options: Options) -> Artwork {
-  found = best.get(options.ranks() - 1) else {
-    reason = if best.is_empty() { ", since {all_crossed}" } else { "" }
-    fail BadSketch {
-      message: "the ranking has only {best.size.with_noun("tile", "tiles")}{reason}",
-    }
-  }
-
-  Artwork(sketch, found, options.size else default_size, options.inks())
-}
+fn print_line(line: ReportLine) { io.print_error(line.words()) }
 
 fn report_error(exit_code: u8, message: Str) -> u8 {
   io.report(exit_code, "interlock: {system.unquoted_line(message)}")
