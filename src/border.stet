@@ -1,37 +1,29 @@
 // Tells where points and lines lie against a ring that's about 1 across.
-import ./plane { Bounds, Point, point }
+import ./plane { Bounds, Point }
+import ./stretch { Stretch }
 
 // What's this near to the ring is on it, since rounding could put it on either side.
 const hair = 1e-9
 
-// The ring is kept in stretches, so that a question needs to look at only a few of its sides.
-pub type Border { stretches: List<Stretch> }
-
-// Some sides that follow one another, from the ring's side number `first`.
-type Stretch { first: Size, corners: List<Point>, bounds: Bounds }
+// `path` is the ring, with its first point again at the end.
+pub type Border { path: List<Point>, stretches: List<Stretch> }
 
 pub fn Border.new(ring: [Point]) -> Border {
   require ring.size >= 3
 
-  (path, step) = (ring + ring[..1], ring.size.isqrt())
-  var stretches = List<Stretch>()
-  for first in 0..ring.size by step {
-    corners = path[first..].first_items(step + 1)
-    Bounds { low, high } = Bounds.around(corners)
-    bounds = Bounds { low: low - point(hair, hair), high: high + point(hair, hair) }
-    stretches.push(Stretch { first, corners: copy corners, bounds })
-  }
-
-  Border { stretches }
+  Border { path: ring + ring[..1], stretches: stretch.split(ring, hair) }
 }
+
+fn Border.corners_of(self, stretch: Stretch) -> [Point] { @path[stretch.first..stretch.end + 1] }
 
 // Whether a point is inside by the even-odd rule, and farther than the margin from the ring.
 pub fn Border.has(self, at: Point, margin: F64 = hair) -> Bool {
   var crossings = 0
   for stretch in @stretches {
     if at.y < stretch.bounds.low.y or at.y > stretch.bounds.high.y { continue }
-    for i in 1..stretch.corners.size {
-      if plane.is_beside(stretch.corners[i - 1], stretch.corners[i], at) { crossings += 1 }
+    corners = @corners_of(stretch)
+    for i in 1..corners.size {
+      if plane.is_beside(corners[i - 1], corners[i], at) { crossings += 1 }
     }
   }
 
@@ -51,11 +43,12 @@ pub fn Border.nearest(self, at: Point, reach: F64) -> Place? {
   var place: Place? = none, least = reach * reach
   for stretch in @stretches {
     if stretch.bounds.squared_gap(at) > least { continue }
-    for i in 1..stretch.corners.size {
-      (from, to) = (stretch.corners[i - 1], stretch.corners[i])
-      share = plane.nearest_share(from, to, at)
-      gap = (from.mix(to, share) - at).length_squared()
+    corners = @corners_of(stretch)
+    for i in 1..corners.size {
+      (from, to) = (corners[i - 1], corners[i])
+      gap = plane.squared_gap(from, to, at)
       if gap <= least {
+        share = plane.nearest_share(from, to, at)
         (place, least) = (Place { side: stretch.first + i - 1, share }, gap)
       }
     }
@@ -99,8 +92,9 @@ pub fn Border.meetings(self, from: Point, to: Point) -> List<Point> {
   var shares = List<F64>()
   for stretch in @stretches {
     if not stretch.bounds.overlaps(bounds) { continue }
-    for i in 1..stretch.corners.size {
-      (a, b) = (stretch.corners[i - 1] - from, stretch.corners[i] - from)
+    corners = @corners_of(stretch)
+    for i in 1..corners.size {
+      (a, b) = (corners[i - 1] - from, corners[i] - from)
       (a_off, b_off) = (way.cross(a), way.cross(b))
       if a_off.abs() > slack and a_off * b_off >= 0.0 { continue }
 

@@ -1,4 +1,5 @@
 import /test/strays
+import ./plane { point }
 
 const ell = [point(0, 0), point(1, 0), point(1, 0.5), point(0.5, 0.5), point(0.5, 1), point(0, 1)]
 

@@ -1,5 +1,6 @@
 // How far one shape is from another, measured at the same scale.
 import ./plane { Affine, Bounds, Point, point }
+import ./stretch
 
 // Scales a ring to have this area, and moves its centroid to this center.
 pub fn overlay(ring: [Point], area: F64, center: Point) -> Affine {
@@ -22,14 +23,14 @@ pub fn between(a: [Point], b: [Point], samples: Size = 4093) -> F64 {
 
 fn mean_squared_gap(from: [Point], to: [Point]) -> F64 {
   sides = sides_of(to)
-  stretches = sides.chunks(sides.size.isqrt()).map(some_sides => Stretch(some_sides))
+  stretches = stretch.split(to)
   var total = 0.0, nearest = 0
   for at in from {
     // The stretch that was nearest to the last point usually still is, and rules out most others.
-    var least = least_squared_gap(at, stretches[nearest].sides)
+    var least = least_squared_gap(at, sides[stretches[nearest].first..stretches[nearest].end])
     for index, stretch in stretches {
       if index == nearest or stretch.bounds.squared_gap(at) >= least { continue }
-      gap = least_squared_gap(at, stretch.sides)
+      gap = least_squared_gap(at, sides[stretch.first..stretch.end])
       if gap < least { (least, nearest) = (gap, index) }
     }
 
@@ -37,14 +38,6 @@ fn mean_squared_gap(from: [Point], to: [Point]) -> F64 {
   }
 
   total / F64(from.size)
-}
-
-// Some sides of a ring that follow one another.
-type Stretch { sides: List<Side>, bounds: Bounds }
-
-fn Stretch.new(sides: [Side]) -> Stretch {
-  ends = sides.flat_map(side => [side.start, side.start + side.along])
-  Stretch { sides: copy sides, bounds: Bounds.around(ends) }
 }
 
 // A quick guess at `between`, from just the rings' own points. It's too high for a jagged ring,
@@ -66,7 +59,7 @@ fn mean_squared_corner_gap(from: [Point], to: [Point]) -> F64 {
   total / lengths.sum()
 }
 
-fn least_squared_gap(at: Point, sides: [Side]) -> F64 {
+fn least_squared_gap(at: Point, sides: [PreparedSide]) -> F64 {
   var least = F64.infinity()
   for side in sides {
     gap = side.squared_gap(at)
@@ -76,18 +69,20 @@ fn least_squared_gap(at: Point, sides: [Side]) -> F64 {
   least
 }
 
-// `reach` is `along` over its squared length, which keeps a division out of the inner loop.
-data Side { start: Point, along: Point, reach: Point }
+// This works out the same gap as `plane.squared_gap`, and stays apart from it for two reasons.
+// `reach` is `along` over its squared length, which keeps a division out of the search's inner
+// loop. And the two round differently, while these last bits can settle a tie between tiles.
+data PreparedSide { start: Point, along: Point, reach: Point }
 
-fn sides_of(ring: [Point]) -> List<Side> {
+fn sides_of(ring: [Point]) -> List<PreparedSide> {
   List.filled_by(ring.size, i => {
     along = ring[(i + 1) % ring.size] - ring[i]
     square = along.length_squared()
-    Side { start: ring[i], along, reach: if square > 0.0 { along / square } else { along } }
+    PreparedSide { start: ring[i], along, reach: if square > 0.0 { along / square } else { along } }
   })
 }
 
-fn Side.squared_gap(self, at: Point) -> F64 {
+fn PreparedSide.squared_gap(self, at: Point) -> F64 {
   offset = at - @start
   (offset - @along * offset.dot(@reach).clamp(0, 1)).length_squared()
 }

@@ -25,7 +25,8 @@ fn farthest_along(from: Point, to: Point, cut: [Point], so_far: F64, halvings: S
   var from_gap = F64.infinity(), to_gap = F64.infinity(), limit = F64.infinity()
   for i, start in cut {
     end = cut[(i + 1) % cut.size]
-    (first, second) = (gap(from, start, end), gap(to, start, end))
+    first = plane.squared_gap(start, end, from).sqrt()
+    second = plane.squared_gap(start, end, to).sqrt()
     (from_gap, to_gap) = (min(from_gap, first), min(to_gap, second))
     limit = min(limit, max(first, second))
   }
@@ -36,8 +37,4 @@ fn farthest_along(from: Point, to: Point, cut: [Point], so_far: F64, halvings: S
   middle = from.mix(to, 0.5)
   most = farthest_along(from, middle, cut, max(so_far, max(from_gap, to_gap)), halvings - 1)
   farthest_along(middle, to, cut, most, halvings - 1)
-}
-
-fn gap(at: Point, start: Point, end: Point) -> F64 {
-  (start.mix(end, plane.nearest_share(start, end, at)) - at).length()
 }

@@ -34,6 +34,11 @@ pub fn nearest_share(a: Point, b: Point, at: Point) -> F64 {
   if square > 0.0 { ((at - a).dot(b - a) / square).clamp(0, 1) } else { 0.0 }
 }
 
+// The square of the gap from a point to the side from a to b.
+pub fn squared_gap(a: Point, b: Point, at: Point) -> F64 {
+  (a.mix(b, nearest_share(a, b, at)) - at).length_squared()
+}
+
 // Points that are equally far apart along a ring, starting from its first. It has to have a length.
 pub fn evenly_spaced(ring: [Point], count: Size) -> List<Point> {
   path = ring + ring[..1]
