@@ -1,6 +1,7 @@
 // Finds out, in exact arithmetic, whether two outlines keep their distance.
 import ./crossing
-import ./grid { Spot, spot }
+import ./grid { Spot, next_corner, spot }
+import ./sides { Side }
 
 // Whether the rings don't touch, and no point of one is nearer than `gap` to a point of the other.
 pub fn are_apart(first: [Spot], second: [Spot], gap: Size) -> Bool {
@@ -14,8 +15,6 @@ pub fn are_apart(first: [Spot], second: [Spot], gap: Size) -> Bool {
 
   true
 }
-
-data Side { from: Spot, to: Spot }
 
 fn side(ring: [Spot], i: Size) -> Side {
   require i < ring.size
@@ -31,13 +30,13 @@ fn sides_are_apart(a: Side, b: Side, gap: Size) -> Bool {
     or is_ahead(a, b, b.from.minus(a.to), gap)
     or is_ahead(a, b, b.to.minus(a.from), gap)
     or is_ahead(a, b, b.to.minus(a.to), gap)
-    or is_ahead(a, b, a.across(), gap)
-    or is_ahead(b, a, a.across(), gap)
-    or is_ahead(a, b, b.across(), gap)
-    or is_ahead(b, a, b.across(), gap)
+    or is_ahead(a, b, across(a), gap)
+    or is_ahead(b, a, across(a), gap)
+    or is_ahead(a, b, across(b), gap)
+    or is_ahead(b, a, across(b), gap)
 }
 
-fn Side.across(self) -> Spot { spot(@from.y - @to.y, @to.x - @from.x) }
+fn across(line: Side) -> Spot { spot(line.from.y - line.to.y, line.to.x - line.from.x) }
 
 // Whether all of `front` is ahead of all of `back` by the gap, in the direction of `way`.
 fn is_ahead(back: Side, front: Side, way: Spot, gap: Size) -> Bool {
@@ -58,19 +57,22 @@ fn is_ahead(back: Side, front: Side, way: Spot, gap: Size) -> Bool {
   true
 }
 
+// A cut's coordinates are too large for `Spot.dot`.
 fn dot(a: Spot, b: Spot) -> i128 { i128(a.x) * b.x + i128(a.y) * b.y }
 
 // What the check means, without its helpers.
 pub spec fn keep_their_distance(first: [Spot], second: [Spot], gap: Int) -> Bool {
   every i in 0..first.size {
     every j in 0..second.size {
-      are_clear(first[i], first[next(first, i)], second[j], second[next(second, j)], gap)
+      are_clear(
+        first[i],
+        first[next_corner(first, i)],
+        second[j],
+        second[next_corner(second, j)],
+        gap,
+      )
     }
   }
-}
-
-spec fn next(ring: [Spot], corner: Int) -> Int {
-  if corner + 1 == ring.size { 0 } else { corner + 1 }
 }
 
 // Whether the point s/n of the way from a to b is always clear of the one t/n of the way from c to

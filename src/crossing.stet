@@ -1,5 +1,5 @@
 // Finds out, in exact arithmetic, whether an outline crosses or touches itself.
-import ./grid { ExactSpot, Spot }
+import ./grid { ExactSpot, Spot, next_corner }
 
 // Whether no two sides share a point, apart from neighbors. That also rules out a repeated point
 // and a side that doubles back, since the sides around those would touch.
@@ -84,7 +84,7 @@ pub proof fn simple_ring_never_touches(ring: [Spot], i: Size, j: Size, s: Int, t
 pub proof fn simple_ring_never_doubles_back(ring: [Spot], i: Size, s: Int, t: Int, n: Int) {
   require ring.size >= 4, is_simple(ring), i < ring.size
   require n > 0, 0 <= s <= n, 0 <= t <= n
-  claim if along(ring, i, s, n) == along(ring, next(ring, i), t, n) { s == n and t == 0 }
+  claim if along(ring, i, s, n) == along(ring, next_corner(ring, i), t, n) { s == n and t == 0 }
 
   // Otherwise the shorter side's far end would lie on the longer, and that's on another side too.
   if t >= n - s and t > 0 {
@@ -98,7 +98,7 @@ proof fn next_but_one_is_apart(ring: [Spot], i: Size, s: Int, t: Int, n: Int) {
   require ring.size >= 4, is_simple(ring), i < ring.size
   require n > 0, 0 <= s <= n, 0 <= t <= n
 
-  spec j = next(ring, next(ring, i))
+  spec j = next_corner(ring, next_corner(ring, i))
   claim along(ring, i, s, n) != along(ring, j, t, n)
 
   if i < j {
@@ -110,12 +110,8 @@ proof fn next_but_one_is_apart(ring: [Spot], i: Size, s: Int, t: Int, n: Int) {
 
 // The point that's s/n of the way along a side, times n.
 spec fn along(ring: [Spot], side: Int, s: Int, n: Int) -> ExactSpot {
-  (a, b) = (ring[side], ring[next(ring, side)])
+  (a, b) = (ring[side], ring[next_corner(ring, side)])
   ExactSpot { x: a.x * (n - s) + b.x * s, y: a.y * (n - s) + b.y * s }
-}
-
-spec fn next(ring: [Spot], corner: Int) -> Int {
-  if corner + 1 == ring.size { 0 } else { corner + 1 }
 }
 
 pub proof fn lies_between(a: Int, b: Int, s: Int, n: Int) {

@@ -35,6 +35,11 @@ pub spec data ExactSpot { x: Int, y: Int }
 
 pub spec fn Spot.exact(self) -> ExactSpot { ExactSpot { x: @x, y: @y } }
 
+// The corner that follows one on a ring. The code that's checked against it finds that by itself.
+pub spec fn next_corner(ring: [Spot], corner: Int) -> Int {
+  if corner + 1 == ring.size { 0 } else { corner + 1 }
+}
+
 // The square of the distance between two spots, in steps.
 pub spec fn Grid.squared_distance(self, a: ExactSpot, b: ExactSpot) -> Int {
   (x, y) = (a.x - b.x, a.y - b.y)
