@@ -29,7 +29,7 @@ pub type Artwork { found: Candidate, carried: List<Stroke>, scale: F64, inks: In
 pub fn Artwork.new(sketch: Sketch, found: Candidate, size: Length, inks: Inks) -> Artwork {
   Artwork {
     found,
-    carried: details.carry(sketch.details, sketch.outline, found.sources, found.outline),
+    carried: details.carry(sketch, found),
     scale: size.mm / Bounds.around(found.outline).longer_side(),
     inks,
   }

@@ -6,7 +6,7 @@ import ./stretch { Stretch }
 const hair = 1e-9
 
 // `path` is the ring, with its first point again at the end.
-pub type Border { path: List<Point>, stretches: List<Stretch> }
+pub type Border { pub readonly path: List<Point>, stretches: List<Stretch> }
 
 pub fn Border.new(ring: [Point]) -> Border {
   require ring.size >= 3
@@ -33,9 +33,9 @@ pub fn Border.has(self, at: Point, margin: F64 = hair) -> Bool {
 // A place on a ring, by its side and how far along that it is.
 pub type Place { side: Size, share: F64 }
 
-// The point at this place, on any ring that has as many sides.
-pub fn Place.on(self, ring: [Point]) -> Point {
-  ring[@side].mix(ring[(@side + 1) % ring.size], @share)
+// The place may come from any ring that has as many sides.
+pub fn Border.point_at(self, place: Place) -> Point {
+  @path[place.side].mix(@path[place.side + 1], place.share)
 }
 
 // Where the ring is nearest to a point, or none if that's out of reach.

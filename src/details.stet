@@ -1,43 +1,63 @@
 // Carries a sketch's eyes, gills and feathers onto a tile, bending them as the outline was bent.
 import ./border { Border }
+import ./candidate { Candidate }
 import ./plane { Bounds, Point, point }
-import ./sketch { Stroke }
+import ./sketch { Sketch, Stroke }
 
-// These are shares of the sketch's longer side. A point that's nearer to the outline than `clear`
-// is taken to be on it, which allows for a curve's being read as straight lines.
-const largest_dot = 0.08
+// These are shares of the sketch's longer side. A point that's within the contact distance of the
+// outline is taken to be on it, which allows for a curve's being read as straight lines.
+const largest_eye = 0.08
 const longest_piece = 0.015
-const clear = 0.002
+const contact_distance = 0.002
 
-// A small closed stroke, such as an eye.
-pub fn is_dot(stroke: Stroke) -> Bool { stroke.is_closed and extent(stroke) <= largest_dot }
-
-fn extent(stroke: Stroke) -> F64 { Bounds.around(stroke.points).longer_side() }
-
-// The ring `from` has some points of the sketch's outline, and each went to the same point of `to`.
-// Whatever lies outside either ring is cut away, so that no detail is drawn on a neighboring tile.
-pub fn carry(strokes: [Stroke], outline: [Point], from: [Point], to: [Point]) -> List<Stroke> {
-  require from.size == to.size
-
-  bend = Bend { from, to, outline: Border(outline), source: Border(from), tile: Border(to) }
-  var carried = List<Stroke>()
-  for stroke in strokes {
-    // A tap of the pen has no length to bend.
-    if is_dot(stroke) or extent(stroke) == 0.0 {
-      if bend.dot(stroke) is some(dot) { carried.push(dot) }
-    } else {
-      carried.append(bend.lines(stroke))
-    }
-  }
-
-  carried
+// The sketch's details, as they lie on a tile. None reaches onto a neighboring tile.
+pub fn carry(sketch: Sketch, found: Candidate) -> List<Stroke> {
+  bend = Bend(sketch.outline, found.sources, found.outline)
+  sketch.details.flat_map(stroke => bend.carry(stroke))
 }
 
-// `source` is the border of `from`, and `tile` is that of `to`.
-type Bend { from: [Point], to: [Point], outline: Border, source: Border, tile: Border }
+// An eye is a small closed stroke, and a hoop is any larger one. A tap of the pen has no length,
+// and a speck is too short to tell whether it was drawn to the outline.
+pub type Kind = eye | hoop | tap | speck | line
 
-// A dot keeps its shape, since a squashed eye spoils a face. Returns none if it doesn't fit.
-fn Bend.dot(self, stroke: Stroke) -> Stroke? {
+pub fn kind_of(stroke: Stroke) -> Kind {
+  extent = Bounds.around(stroke.points).longer_side()
+  if stroke.is_closed {
+    return if extent <= largest_eye { :eye } else { :hoop }
+  }
+
+  if extent == 0.0 { :tap } else if extent <= contact_distance { :speck } else { :line }
+}
+
+// `outline` is the sketch's. `source` has some of its points, and each went to the same point of
+// `tile`.
+type Bend { outline: Border, source: Border, tile: Border }
+
+fn Bend.new(outline: [Point], source: [Point], tile: [Point]) -> Bend {
+  require source.size == tile.size
+
+  Bend { outline: Border(outline), source: Border(source), tile: Border(tile) }
+}
+
+// What becomes of one stroke, which may be cut into several or left out.
+fn Bend.carry(self, stroke: Stroke) -> List<Stroke> {
+  match kind_of(stroke) {
+    // A squashed eye spoils a face, and a tap has no length to bend.
+    :eye | :tap => if @moved_whole(stroke) is some(moved) { [moved] } else { [] }
+
+    // A hoop has no ends to draw out, and a speck has to stay a speck.
+    :hoop | :speck => @parts_in_source(stroke).flat_map(part => @bent(part))
+
+    :line => @parts_in_source(stroke).flat_map(part => {
+      to_edge = @drawn_out(part)
+      is_whisker_root = to_edge.size > part.size and not @gets_well_inside(part)
+      if is_whisker_root { [] } else { @bent(to_edge) }
+    })
+  }
+}
+
+// Keeps the stroke's shape. Returns none if it doesn't fit in the tile.
+fn Bend.moved_whole(self, stroke: Stroke) -> Stroke? {
   center = Bounds.around(stroke.points).center()
   if not @source.has(center) { return none }
 
@@ -48,39 +68,40 @@ fn Bend.dot(self, stroke: Stroke) -> Stroke? {
 }
 
 // The source's edge goes to the tile's, so a line that's cut off at one ends on the other.
-fn Bend.lines(self, stroke: Stroke) -> List<Stroke> {
-  var parts = @source.parts_of(in_pieces(stroke))
+fn Bend.parts_in_source(self, stroke: Stroke) -> List<List<Point>> {
+  @source.parts_of(in_pieces(stroke))
+}
 
-  // A loop has no ends to draw out, and a speck has to stay a speck.
-  if not stroke.is_closed and extent(stroke) > clear {
-    parts = parts.filter_map(part => @drawn_out(part))
-  }
-
-  parts
-    .flat_map(part => @tile.parts_of(part.filter_map(at => @warp(at))))
-    .map(points => Stroke { points })
+// Bending can take some of a line outside the tile, so it's cut off again there.
+fn Bend.bent(self, line: [Point]) -> List<Stroke> {
+  @tile.parts_of(line.filter_map(at => @warp(at))).map(points => Stroke { points })
 }
 
 // The source cuts across the outline's nooks, so a line can end on the outline or beyond it, and
-// still fall short of the source's edge. This draws it out to there. Returns none for a line that
-// never gets clear of the outline, such as the root of a whisker.
-fn Bend.drawn_out(self, line: [Point]) -> List<Point>? {
+// still fall short of the source's edge. This draws it out to there.
+fn Bend.drawn_out(self, line: [Point]) -> List<Point> {
   last = line.size - 1
-  (head, tail) = (@way_out(line[1], line[0]), @way_out(line[last - 1], line[last]))
-  if head.is_empty() and tail.is_empty() { return copy line }
-
-  middles = List.filled_by(last, i => line[i].mix(line[i + 1], 0.5))
-  if (line + middles).any(at => @outline.has(at, clear)) { head + line + tail } else { none }
+  var longer = copy line
+  if @way_out(line[1], line[0]) is some(head) { longer.insert(0, head) }
+  if @way_out(line[last - 1], line[last]) is some(tail) { longer.push(tail) }
+  longer
 }
 
 // The point to add after a line's end, if it needs one. The line goes straight on, unless that's
 // over three times as far as the shortest way to the edge.
-fn Bend.way_out(self, before: Point, end: Point) -> List<Point> {
-  if not @source.has(end) or @outline.has(end, clear) { return [] }
+fn Bend.way_out(self, before: Point, end: Point) -> Point? {
+  if not @source.has(end) or @is_well_inside(end) { return none }
 
-  nearest = (@source.nearest(end, F64.infinity()) else panic("it has sides")).on(@from)
+  nearest = @source.point_at(@source.nearest(end, F64.infinity()) else panic("it has sides"))
   ahead = end + (end - before).normalize_or_zero() * (3.0 * (nearest - end).length())
-  [@source.meetings(end, ahead).first() else nearest]
+  @source.meetings(end, ahead).first() else nearest
+}
+
+fn Bend.is_well_inside(self, at: Point) -> Bool { @outline.has(at, contact_distance) }
+
+fn Bend.gets_well_inside(self, line: [Point]) -> Bool {
+  middles = List.filled_by(line.size - 1, i => line[i].mix(line[i + 1], 0.5))
+  (line + middles).any(at => @is_well_inside(at))
 }
 
 // A stroke's points, with more between them so that a straight line can bend.
@@ -103,14 +124,13 @@ const on_side = 1e-7
 // side keeps its place along that side. Returns none where the weights cancel, as they can if the
 // source crosses itself.
 fn Bend.warp(self, at: Point) -> Point? {
-  if @source.nearest(at, on_side) is some(place) { return place.on(@to) }
+  if @source.nearest(at, on_side) is some(place) { return @tile.point_at(place) }
 
   var sum = point(0, 0), total = 0.0
-  for i in 0..@from.size {
-    next = (i + 1) % @from.size
-    (a, b) = (@from[i] - at, @from[next] - at)
+  for i in 1..@source.path.size {
+    (a, b) = (@source.path[i - 1] - at, @source.path[i] - at)
     tan_of_half_angle = a.cross(b) / (a.length() * b.length() + a.dot(b))
-    sum += (@to[i] / a.length() + @to[next] / b.length()) * tan_of_half_angle
+    sum += (@tile.path[i - 1] / a.length() + @tile.path[i] / b.length()) * tan_of_half_angle
     total += (1.0 / a.length() + 1.0 / b.length()) * tan_of_half_angle
   }
 

@@ -1,14 +1,27 @@
-import ./sketch { Sketch }
 import ./svg_sketch
 
 // An L, and the same stretched to twice its width.
 const ell = [point(0, 0), point(1, 0), point(1, 0.4), point(0.4, 0.4), point(0.4, 1), point(0, 1)]
 
 fn stretched(strokes: [Stroke]) -> List<Stroke> {
-  carry(strokes, ell, ell, ell[..].map(at => point(2.0 * at.x, at.y)))
+  bend = Bend(ell, ell, ell[..].map(at => point(2.0 * at.x, at.y)))
+  strokes.flat_map(stroke => bend.carry(stroke))
 }
 
 fn is_about(a: Point, b: Point) -> Bool { (a - b).length() < 1e-9 }
+
+fn kind_across(extent: F64, is_closed: Bool) -> Kind {
+  kind_of(Stroke { points: [point(0, 0), point(extent, 0)], is_closed })
+}
+
+test kind_across {
+  0.0, true     => :eye
+  0.08, true    => :eye
+  0.081, true   => :hoop
+  0.0, false    => :tap
+  0.002, false  => :speck
+  0.0021, false => :line
+}
 
 test "a line stretches with the outline" {
   [line] =
@@ -47,7 +60,7 @@ const beveled = [
 ]
 
 fn ends_on_bevel(points: [Point]) -> List<Point> {
-  lines = carry([Stroke { points: copy points }], ell, beveled, beveled)
+  lines = Bend(ell, beveled, beveled).carry(Stroke { points: copy points })
   lines.map(line => line.points[line.points.size - 1].map(value => value.round_to(9)))
 }
 
@@ -93,7 +106,8 @@ test "every stroke that's well inside is carried, however short it is and howeve
     """
   sketch = Sketch(svg_sketch.read("<svg><path d='M0 0H100V40H40V100H0z'/>{shapes}</svg>"))
   moved = sketch.outline.map(corner => corner + point(1, 2))
-  carried = carry(sketch.details, sketch.outline, sketch.outline, moved)
+  bend = Bend(sketch.outline, sketch.outline, moved)
+  carried = sketch.details.flat_map(stroke => bend.carry(stroke))
   expect sketch.details.size == 11 and carried.size == 11
   for i, stroke in carried {
     // A path with just one point would show nothing.

@@ -62,7 +62,7 @@ pub fn draw(sketch: Sketch, best: [Candidate], inks: Inks = Inks {}) -> Text {
 
 fn row(rank: Int, sketch: Sketch, found: Candidate, onto_panel: Affine, inks: Inks) -> Html {
   scheme = found.tile.scheme()
-  carried = details.carry(sketch.details, sketch.outline, found.sources, found.outline)
+  carried = details.carry(sketch, found)
   onto_field = field_zoom(found)
   outline = Contour(found.tile, onto_field.after(found.onto_sketch))
   """

@@ -8,7 +8,7 @@ import ./sketch { Stroke }
 pub fn line_work(strokes: [Stroke], onto_page: Affine, ink: Color, places: Int) -> Html {
   var paths = List<Html>()
   for stroke in strokes {
-    fill = if details.is_dot(stroke) { "{ink}" } else { "none" }
+    fill = if details.kind_of(stroke) is :eye { "{ink}" } else { "none" }
     paths.push(
       "<path d='{path_data(stroke.points, onto_page, stroke.is_closed, places)}' fill='{fill}'/>\n"
     )
