@@ -7,14 +7,14 @@ import ./covering
 import ./cut { Cut }
 import ./details
 import ./drawing { Drawing, ReportLine }
+import ./field
 import ./grid { Placement }
 import ./lengths { Kerf, Length, PageSize }
 import ./palette { Inks, Palette }
 import ./period
 import ./plane { Affine, Bounds, Point, point }
-import ./sheet
 import ./sketch { Sketch, Stroke }
-import ./svg_text
+import ./svg_text { DefinedTile }
 
 // This keeps edges far nearer than the 0.01 mm that's asked, even at the far side of a large page.
 const places = 6
@@ -54,7 +54,7 @@ fn Artwork.tile(self, kerf: Kerf = lengths.no_kerf) -> Drawing {
   }
 
   svg = document(size + tile_margin * 2.0, """
-    <path id="cut" d="{path}" fill="none" stroke="{@inks.lines}" stroke-width="{@weight(sheet.outline_width)}"/>
+    <path id="cut" d="{path}" fill="none" stroke="{@inks.lines}" stroke-width="{@weight(field.outline_width)}"/>
     {@details(onto_page)}
     """)
   Drawing { svg, report }
@@ -113,7 +113,7 @@ fn off_axis(side: Point) -> F64 {
 }
 
 fn Artwork.palette(self) -> Palette {
-  Palette(@found.tile.scheme(), sheet.field_copies(@found), @inks.fills)
+  Palette(@found.tile.scheme(), field.copies(@found), @inks.fills)
 }
 
 // A rectangle that's covered with copies. The middle one lies as `pose` leaves the sketch.
@@ -123,21 +123,16 @@ fn Artwork.covered(self, size: Point, pose: Affine) -> Text {
   as_defined = onto_origin.after(@found.onto_sketch)
   onto_page = Affine { origin: size / 2.0 }.after(as_defined)
 
-  (grid, colors) = (@found.tile.scheme().grid, @palette())
   page = Bounds { low: point(0, 0), high: size }
-  var uses = List<Html>()
   copies = covering.cover_page(@found.tile, onto_page, page, most_copies)
-  for placed in copies.sorted_by(placed => stacking(placed.placement)) {
-    move = onto_page.after(placed.placement.in_plane(grid)).after(as_defined.inverse())
-    uses.push(
-      "<use href='#tile' transform='{svg_text.matrix(move, places)}' fill='{colors.fill(placed)}'/>\n"
-    )
-  }
+    .sorted_by(placed => stacking(placed.placement))
+  defined = DefinedTile { address: "#tile", grid: @found.tile.scheme().grid, as_defined }
+  uses = defined.write_copies(copies, onto_page, @palette(), places)
 
   document(size, """
     <clipPath id="page"><rect width="{length(size.x)}" height="{length(size.y)}"/></clipPath>
     <defs><g id="tile">
-    <path d="{@outline(onto_origin)}" stroke="{@inks.lines}" stroke-width="{@weight(sheet.outline_width)}"/>
+    <path d="{@outline(onto_origin)}" stroke="{@inks.lines}" stroke-width="{@weight(field.outline_width)}"/>
     {@details(onto_origin)}
     </g></defs>
     <g clip-path="url(#page)">
@@ -158,11 +153,11 @@ fn Artwork.outline(self, onto_page: Affine) -> Text {
 
 fn Artwork.details(self, onto_page: Affine) -> Html {
   lines = svg_text.line_work(@carried, onto_page, @inks.lines, places)
-  "<g id='details' stroke-width='{@weight(sheet.detail_width)}'>{lines}</g>"
+  "<g id='details' stroke-width='{@weight(field.detail_width)}'>{lines}</g>"
 }
 
 // The width of a line that's this many pixels wide in the sheet's field.
-fn Artwork.weight(self, pixels: F64) -> Text { length(pixels * @scale / sheet.field_scale(@found)) }
+fn Artwork.weight(self, pixels: F64) -> Text { length(pixels * @scale / field.scale(@found)) }
 
 fn document(size: Point, contents: Html) -> Text {
   (width, height) = (length(size.x), length(size.y))

@@ -6,6 +6,7 @@ import ./scheme { Scheme }
 import ./search
 import ./svg_sketch
 import ./track { Track }
+import ./sheet
 
 const cat: Str = embed "../examples/cat.svg"
 

@@ -4,31 +4,21 @@ import markup
 import ./candidate { Candidate }
 import ./contour { Contour }
 import ./details
-import ./covering { TileCopy }
+import ./field
 import ./grid { Turn }
 import ./palette { Inks, Palette, usual_ink }
-import ./plane { Affine, Bounds, Point, point }
+import ./plane { Affine, Bounds, point }
 import ./sketch { Sketch, Stroke }
-import ./svg_text { line_work, matrix, number, pair, path_data }
+import ./svg_text { DefinedTile, line_work, number, pair, path_data }
 
-const page_width = 1240
 const margin = 32
 const title_height = 40
-const panel_width = 300
-const panel_height = 232
 const gap = 16
-const field_height = 2 * panel_height + gap
+const panel_width = 300
+const panel_height = (field.height - gap) / 2
 const field_left = panel_width + gap
-const field_width = page_width - 2 * margin - field_left
-const field_size = point(F64(field_width), F64(field_height))
-const row_height = title_height + field_height + margin
-
-// A field has the area of this many tiles.
-const tiles_per_field = 36.0
-
-// The widths of a field's lines, in pixels. The details' is SVG's default.
-pub const outline_width = 1.3
-pub const detail_width = 1.0
+const page_width = field_left + field.width + 2 * margin
+const row_height = title_height + field.height + margin
 
 const edge_colors = ["#d1453b", "#1f77b4", "#2e9448", "#c98400", "#8a4fb5"]
 
@@ -46,7 +36,7 @@ pub fn draw(sketch: Sketch, best: [Candidate], inks: Inks = Inks {}) -> Text {
     <svg xmlns="http://www.w3.org/2000/svg" width="{page_width}" height="{height}" viewBox="0 0 {page_width} {height}" font-family="Helvetica, Arial, sans-serif" stroke-linejoin="round" stroke-linecap="round">
     <title>Creatures that interlock</title>
     <clipPath id="panel"><rect width="{panel_width}" height="{panel_height}" rx="8"/></clipPath>
-    <clipPath id="window"><rect width="{field_width}" height="{field_height}" rx="8"/></clipPath>
+    <clipPath id="window"><rect width="{field.width}" height="{field.height}" rx="8"/></clipPath>
     <defs>
     <path id="outline" d="{path_data(sketch.outline, onto_panel, is_closed: true, places: 2)}" fill="#ebe8e1"/>
     <g id="sketch" clip-path="url(#panel)">
@@ -63,12 +53,12 @@ pub fn draw(sketch: Sketch, best: [Candidate], inks: Inks = Inks {}) -> Text {
 fn row(rank: Int, sketch: Sketch, found: Candidate, onto_panel: Affine, inks: Inks) -> Html {
   scheme = found.tile.scheme()
   carried = details.carry(sketch, found)
-  onto_field = field_zoom(found)
+  onto_field = field.zoom(found)
   outline = Contour(found.tile, onto_field.after(found.onto_sketch))
   """
     <g transform="translate({margin} {margin + (rank - 1) * row_height + title_height})" fill="{usual_ink}">
     <text y="-14" font-size="20" font-weight="bold">{rank}. {scheme.title}</text>
-    <text x="{field_left + field_width}" y="-14" font-size="14" text-anchor="end">{scheme.option()} · {scheme.code} · {found.percent()} from the sketch</text>
+    <text x="{field_left + field.width}" y="-14" font-size="14" text-anchor="end">{scheme.option()} · {scheme.code} · {found.percent()} from the sketch</text>
     {panel("Sketch")}
     <use href="#sketch"/>
     <g transform="translate(0 {panel_height + gap})">
@@ -80,23 +70,6 @@ fn row(rank: Int, sketch: Sketch, found: Candidate, onto_panel: Affine, inks: In
     </g>
 
     """
-}
-
-// Takes the sketch to the field, with the tile's first corner in the middle.
-fn field_zoom(found: Candidate) -> Affine {
-  Affine.zoom(field_scale(found), found.outline[0], field_size / 2.0)
-}
-
-// How many of the field's pixels a unit of the sketch comes to.
-pub fn field_scale(found: Candidate) -> F64 {
-  area = plane.signed_area(found.tile.outline()) * found.onto_sketch.determinant()
-  (F64(field_width * field_height) / tiles_per_field / area).sqrt()
-}
-
-// The copies in a tile's field.
-pub fn field_copies(found: Candidate) -> List<TileCopy> {
-  onto_page = field_zoom(found).after(found.onto_sketch)
-  covering.cover(found.tile, onto_page, Bounds { low: point(0, 0), high: field_size })
 }
 
 fn panel(caption: Str) -> Html {
@@ -156,23 +129,13 @@ fn drawn_field(
   onto_field: Affine,
   inks: Inks,
 ) -> Html {
+  (scheme, copies) = (found.tile.scheme(), field.copies(found))
   onto_page = onto_field.after(found.onto_sketch)
-  copies = field_copies(found)
-  colors = Palette(found.tile.scheme(), copies, inks.fills)
-
-  var uses = List<Html>()
-  for placed in copies {
-    move = onto_page
-      .after(placed.placement.in_plane(found.tile.scheme().grid))
-      .after(onto_page.inverse())
-    uses.push(
-      "<use href='#tile{rank}' transform='{matrix(move, 3)}' fill='{colors.fill(placed)}'/>\n"
-    )
-  }
-
+  defined = DefinedTile { address: "#tile{rank}", grid: scheme.grid, as_defined: onto_page }
+  uses = defined.write_copies(copies, onto_page, Palette(scheme, copies, inks.fills), places: 3)
   """
     <defs><g id="tile{rank}" stroke="{inks.lines}">
-    <path d="{outline.path_data()}" stroke-width="{outline_width}"/>
+    <path d="{outline.path_data()}" stroke-width="{field.outline_width}"/>
     {line_work(carried, onto_field, inks.lines, 2)}
     </g></defs>
     <g clip-path="url(#window)">

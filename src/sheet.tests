@@ -6,6 +6,7 @@ import ./crossing
 import ./fit { Fit }
 import ./grid { spot, whole }
 import ./scheme { Frame, Scheme }
+import ./plane { Point }
 import ./search
 import ./svg_sketch
 import ./svg_numbers
@@ -40,7 +41,7 @@ test "the field that's written has no gaps, no overlaps and no crossing" {
 
   var rng = random.new(1)
   for _ in 0..300 {
-    at = point(rng.float() * F64(field_width), rng.float() * F64(field_height))
+    at = point(rng.float() * F64(field.width), rng.float() * F64(field.height))
     expect copies.count(placed => plane.contains(placed, at)) == 1
   }
 }

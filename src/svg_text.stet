@@ -1,7 +1,9 @@
 // Writes lines and numbers for an SVG file. `places` is how many decimal places a coordinate gets.
 import markup
+import ./covering { TileCopy }
 import ./details
-import ./palette { Color }
+import ./grid { Grid }
+import ./palette { Color, Palette }
 import ./plane { Affine, Point }
 import ./sketch { Stroke }
 
@@ -22,8 +24,30 @@ pub fn path_data(points: [Point], onto_page: Affine, is_closed: Bool, places: In
   "M{pairs.join(" ")}{if is_closed { "Z" } else { "" }}"
 }
 
+// A tile that's in the file's definitions. `as_defined` takes the tile to where it's drawn there.
+pub data DefinedTile { address: Url, grid: Grid, as_defined: Affine }
+
+// `onto_page` takes the tile itself to the page, and the copies lie around it.
+pub fn DefinedTile.write_copies(
+  self,
+  copies: [TileCopy],
+  onto_page: Affine,
+  colors: Palette,
+  places: Int,
+) -> List<Html> {
+  var uses = List<Html>()
+  for placed in copies {
+    move = onto_page.after(placed.placement.in_plane(@grid)).after(@as_defined.inverse())
+    uses.push(
+      "<use href='{@address}' transform='{matrix(move, places)}' fill='{colors.fill(placed)}'/>\n"
+    )
+  }
+
+  uses
+}
+
 // The axes get more places, since coordinates multiply their rounding.
-pub fn matrix(move: Affine, places: Int) -> Text {
+fn matrix(move: Affine, places: Int) -> Text {
   (x_axis, y_axis) = (pair(move.x_axis, places + 3), pair(move.y_axis, places + 3))
   "matrix({x_axis} {y_axis} {pair(move.origin, places)})"
 }
