@@ -13,11 +13,9 @@ import ./lengths { Kerf, Length, PageSize }
 import ./palette { Inks, Palette }
 import ./period
 import ./plane { Affine, Bounds, Point, point }
+import ./rounding { artwork_places }
 import ./sketch { Sketch, Stroke }
 import ./svg_text { DefinedTile }
-
-// This keeps edges far nearer than the 0.01 mm that's asked, even at the far side of a large page.
-const places = 6
 
 const tile_margin = point(5, 5)
 const most_copies = 50_000
@@ -127,7 +125,7 @@ fn Artwork.covered(self, size: Point, pose: Affine) -> Text {
   copies = covering.cover_page(@found.tile, onto_page, page, most_copies)
     .sorted_by(placed => stacking(placed.placement))
   defined = DefinedTile { address: "#tile", grid: @found.tile.scheme().grid, as_defined }
-  uses = defined.write_copies(copies, onto_page, @palette(), places)
+  uses = defined.write_copies(copies, onto_page, @palette(), artwork_places)
 
   document(size, """
     <clipPath id="page"><rect width="{length(size.x)}" height="{length(size.y)}"/></clipPath>
@@ -148,11 +146,11 @@ fn stacking(placement: Placement) -> (Int, Int, Int, Int, Int, Int) {
 }
 
 fn Artwork.outline(self, onto_page: Affine) -> Text {
-  Contour(@found.tile, onto_page.after(@found.onto_sketch), places).path_data()
+  Contour(@found.tile, onto_page.after(@found.onto_sketch), artwork_places).path_data()
 }
 
 fn Artwork.details(self, onto_page: Affine) -> Html {
-  lines = svg_text.line_work(@carried, onto_page, @inks.lines, places)
+  lines = svg_text.line_work(@carried, onto_page, @inks.lines, artwork_places)
   "<g id='details' stroke-width='{@weight(field.detail_width)}'>{lines}</g>"
 }
 
@@ -172,7 +170,7 @@ fn document(size: Point, contents: Html) -> Text {
 
 // A length with no zeros at its end, so that a page of 210 mm says just that.
 fn length(mm: F64) -> Text {
-  var text = mm.to_fixed(places + 3)
+  var text = mm.to_fixed(artwork_places + 3)
   while text.ends_with("0") {
     decreases text.size
 

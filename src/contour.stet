@@ -1,8 +1,9 @@
 // A tile's outline in the very numbers that the drawing has for it. Rounding can push two sides
 // across each other, so the outline is checked again once it's rounded.
 import ./crossing
-import ./grid { Spot, spot }
-import ./plane { Affine, Point }
+import ./grid { Spot }
+import ./plane { Affine }
+import ./rounding { pairs, rounded }
 import ./tile { Tile }
 
 // A hundredth of a pixel is nearly always fine enough. Two sides on a tile's grid can't come nearer
@@ -27,22 +28,7 @@ pub fn Contour.new(shape: Tile, onto_page: Affine, fewest: Size = fewest_places)
   panic("the tile is simple, and the last rounding is finer than its narrowest gap")
 }
 
-pub fn rounded(at: Point, places: Size) -> Spot {
-  scaled = at * F64(10.pow(places))
-  spot(grid.whole(scaled.x), grid.whole(scaled.y))
-}
-
 // The SVG path data for the whole outline.
 pub fn Contour.path_data(self) -> Text { "M{pairs(tile.join(@edges), @places)}Z" }
 
 pub fn Contour.edge_path_data(self, edge: Size) -> Text { "M{pairs(@edges[edge], @places)}" }
-
-pub fn pairs(points: [Spot], places: Size) -> Text {
-  points.map(at => "{decimal(at.x, places)},{decimal(at.y, places)}").join(" ")
-}
-
-// Puts the decimal point back, with no float to round it again.
-fn decimal(digits: Int, places: Size) -> Text {
-  (size, one) = (digits.abs(), 10.pow(places))
-  "{if digits < 0 { "-" } else { "" }}{size / one}.{(size % one).zero_pad(places)}"
-}

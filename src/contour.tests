@@ -1,3 +1,4 @@
+import ./grid { spot }
 import ./plane { point }
 import ./scheme { Frame }
 
@@ -31,18 +32,4 @@ test "a tile that all but touches itself gets as many more places as it needs" {
   expect Contour(spiked_brick(1), onto_page).edge_path_data(0)
     == "M0.0000,0.0000 99.9999,10.0000 50.0000,0.0000"
   expect Contour(spiked_brick(1), Affine {}).places == 6
-}
-
-type Places = Size where fewest_places <= it <= most_places
-
-test "a number is written with exactly its digits" (digits: i32, places: Places) {
-  (whole, some(fraction)) = decimal(digits, places).cut('.') else panic("it has a point")
-  expect fraction.size == places
-  expect "{whole}{fraction}".to_int() == Int(digits)
-}
-
-test decimal {
-  -5, 2     => "-0.05"
-  0, 2      => "0.00"
-  43_000, 3 => "43.000"
 }
