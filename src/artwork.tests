@@ -1,12 +1,12 @@
 import random
-import /test/gaps
-import /test/picture
-import /test/prints
+import /test/helpers/gaps
+import /test/helpers/written_artwork
+import /test/helpers/written_sheet
 import ./scheme { Scheme }
 import ./search
+import ./sheet
 import ./svg_sketch
 import ./track { Track }
-import ./sheet
 
 const cat: Str = embed "../examples/cat.svg"
 
@@ -27,9 +27,9 @@ const sheet_rounding = 0.03
 
 test "a tile is the sheet's, at the size that was asked for, with a margin of 5 mm" {
   found = cat_tile(each(Scheme.all))
-  row = picture.rows(sheet.draw(cat_sketch(), [found]))[0]
+  row = written_sheet.rows(sheet.draw(cat_sketch(), [found]))[0]
   for size in [1.0, 62.5, 10_000.0] {
-    cut = prints.read(cat_at(found, size).tile().svg)
+    cut = written_artwork.read(cat_at(found, size).tile().svg)
     bounds = Bounds.around(cut.ring)
     expect cut.is_simple() and cut.gap_from(row, size) < sheet_rounding
     expect (bounds.longer_side() - size).abs() < 1e-5
@@ -39,7 +39,7 @@ test "a tile is the sheet's, at the size that was asked for, with a margin of 5 
 
 test "a tile is one closed, unfilled outline, and its details are apart and inside it" {
   svg = cat_at(cat_tile(:half_turn), 40, Inks { lines: palette.Color { rgb: 0xc00000 } }).tile().svg
-  cut = prints.read(svg)
+  cut = written_artwork.read(svg)
   expect svg.contains("<path id=\"cut\" d=\"{cut.outline}\" fill=\"none\" stroke=\"#c00000\"")
   expect cut.outline.count("M") == 1 and cut.outline.ends_with("Z")
   expect not svg.contains("<text") and svg.count("#") == svg.count("#c00000")
@@ -49,9 +49,9 @@ test "a tile is one closed, unfilled outline, and its details are apart and insi
 
 test "line weights are a field's, in proportion to the tile" {
   (found, size) = (cat_tile(:slide), each(1.0, 40.0, 10_000.0))
-  row = picture.rows(sheet.draw(cat_sketch(), [found]))[0]
-  pixels_per_mm = Bounds.around(picture.points_of(row.outline)).longer_side() / size
-  weights = prints.read(cat_at(found, size).tile().svg).weights
+  row = written_sheet.rows(sheet.draw(cat_sketch(), [found]))[0]
+  pixels_per_mm = Bounds.around(written_sheet.points_of(row.outline)).longer_side() / size
+  weights = written_artwork.read(cat_at(found, size).tile().svg).weights
   expect (weights * pixels_per_mm - point(1.3, 1)).length() < 1e-3
 }
 
@@ -59,7 +59,7 @@ test "line weights are a field's, in proportion to the tile" {
 fn kerf_fault(art: Artwork, mm: F64) -> Text? {
   drawn = art.tile(Kerf { mm })
   [:cut(size), ..] = drawn.report else return "its size isn't reported"
-  (plain, moved) = (prints.read(art.tile().svg), prints.read(drawn.svg))
+  (plain, moved) = (written_artwork.read(art.tile().svg), written_artwork.read(drawn.svg))
   if not moved.is_simple() { return "the cut crosses itself" }
   if moved.weights != plain.weights { return "the lines have other weights" }
 
@@ -99,7 +99,7 @@ fn page_size(width: F64, height: F64) -> PageSize {
 test "a page is covered to every edge, around the tile at its center" {
   set_time_limit(120s)
   found = cat_tile(each(Scheme.all))
-  row = picture.rows(sheet.draw(cat_sketch(), [found]))[0]
+  row = written_sheet.rows(sheet.draw(cat_sketch(), [found]))[0]
   sizes = [
     (40.0, 148.5, 105.0),
     (1.0, 3.0, 2.0),
@@ -109,7 +109,7 @@ test "a page is covered to every edge, around the tile at its center" {
   ]
   for (size, width, height) in sizes {
     for inks in [Inks {}, three_inks] {
-      page = prints.read(cat_at(found, size, inks).page(page_size(width, height)).svg)
+      page = written_artwork.read(cat_at(found, size, inks).page(page_size(width, height)).svg)
       expect page.size == point(width, height) and page.page_fault() is none
       expect page.gap_from(row, size) < sheet_rounding
 
@@ -124,11 +124,11 @@ test "a page is covered to every edge, around the tile at its center" {
 test "each copy on a page has the color that it has in the sheet's field" {
   (found, inks) = (cat_tile(each(Scheme.all)), each(Inks {}, three_inks))
   svg = sheet.draw(cat_sketch(), [found], inks)
-  shown = picture.points_of(picture.rows(svg)[0].outline)
-  in_field = prints.copies_of(svg, "#tile1")
+  shown = written_sheet.points_of(written_sheet.rows(svg)[0].outline)
+  in_field = written_artwork.copies_of(svg, "#tile1")
 
   // At this size, a millimeter is one of the sheet's pixels.
-  page = prints.read(
+  page = written_artwork.read(
     cat_at(found, Bounds.around(shown).longer_side(), inks).page(page_size(300, 200)).svg
   )
   center = plane.centroid(shown)
@@ -143,9 +143,11 @@ test "each copy on a page has the color that it has in the sheet's field" {
 test "the check of a page notices a copy that's missing, doubled or in its neighbor's color" {
   svg = cat_at(cat_tile(:half_turn), 40, three_inks).page(page_size(60, 60)).svg
   first = svg.lines().first_where(line => line.starts_with("<use")) else panic("it has copies")
-  expect prints.read(svg.replace(first, "")).page_fault() == "an edge has no partner"
-  expect prints.read(svg.replace(first, first.repeat(2))).page_fault() == "two copies overlap"
-  expect prints.read(svg.replace("#000001", "#000000")).page_fault() == "neighbors share a color"
+  expect written_artwork.read(svg.replace(first, "")).page_fault() == "an edge has no partner"
+  expect written_artwork.read(svg.replace(first, first.repeat(2))).page_fault()
+    == "two copies overlap"
+  expect written_artwork.read(svg.replace("#000001", "#000000")).page_fault()
+    == "neighbors share a color"
 }
 
 test "a repeat is a whole number of tiles, and shows no seam" {
@@ -154,7 +156,7 @@ test "a repeat is a whole number of tiles, and shows no seam" {
   for (size, inks) in [(40.0, Inks {}), (1.0, three_inks), (10_000.0, three_inks)] {
     repeat = cat_at(found, size, inks).repeat()
     [:repeat(count, reported)] = repeat.report else panic("its tiles and size are reported")
-    written = prints.read(repeat.svg)
+    written = written_artwork.read(repeat.svg)
     expect written.page_fault() is none and written.seam_fault() is none
     expect is_about(written.size, reported)
     expect count <= 200 and (written.tiles() - F64(count)).abs() < 1e-3
@@ -163,10 +165,10 @@ test "a repeat is a whole number of tiles, and shows no seam" {
 
 test "the check of a repeat notices a seam in its outlines, or in its colors" {
   found = cat_tile(:sixth_turn)
-  expect prints.read(cat_at(found, 40).page(page_size(100, 100)).svg).seam_fault()
+  expect written_artwork.read(cat_at(found, 40).page(page_size(100, 100)).svg).seam_fault()
     == "an outline breaks at a seam"
 
-  var written = prints.read(cat_at(found, 40).repeat().svg)
+  var written = written_artwork.read(cat_at(found, 40).repeat().svg)
   for i in 0..written.copies.size { written.copies[i].fill = "{i}" }
   expect written.seam_fault() == "a color changes at a seam"
 }
@@ -174,7 +176,7 @@ test "the check of a repeat notices a seam in its outlines, or in its colors" {
 test "a repeat has the tile and its details, turned and slanted no more than they may be" {
   scheme = each(Scheme.all)
   art = cat_at(cat_tile(scheme), 62.5)
-  (cut, repeat) = (prints.read(art.tile().svg), prints.read(art.repeat().svg))
+  (cut, repeat) = (written_artwork.read(art.tile().svg), written_artwork.read(art.repeat().svg))
 
   // Three points are enough to find the map from one to the other.
   pose = through(repeat.ring).after(through(cut.ring).inverse())
@@ -224,9 +226,9 @@ test "any scribble's page and repeat are whole" (
 
   for found in candidate.rank(search.candidates(Track(sketch), [scheme], :quick), 1) {
     art = Artwork(sketch, found, Length { mm: 60 }, if has_three { three_inks } else { Inks {} })
-    expect prints.read(art.page(page_size(60, 40)).svg).page_fault() is none
+    expect written_artwork.read(art.page(page_size(60, 40)).svg).page_fault() is none
 
-    repeat = prints.read(art.repeat().svg)
+    repeat = written_artwork.read(art.repeat().svg)
     expect repeat.page_fault() is none and repeat.seam_fault() is none
   }
 }
@@ -263,12 +265,12 @@ test "no part of any detail is outside its tile, in any drawing" (scheme: Scheme
   for found in candidate.rank(search.candidates(Track(sketch), [scheme], :quick), 1) {
     art = Artwork(sketch, found, Length { mm: 10_000 }, Inks {})
     for svg in [art.tile().svg, art.page(page_size(10, 10)).svg, art.repeat().svg] {
-      written = prints.read(svg)
+      written = written_artwork.read(svg)
       expect written.details.size > 10 and written.detail_fault() is none
     }
 
-    row = picture.rows(sheet.draw(sketch, [found]))[0]
-    expect row.details.size == prints.read(art.tile().svg).details.size
+    row = written_sheet.rows(sheet.draw(sketch, [found]))[0]
+    expect row.details.size == written_artwork.read(art.tile().svg).details.size
       and row.detail_fault() is none
   }
 }
@@ -309,7 +311,7 @@ test "a detail that's drawn to the outline or past it ends on the tile's edge" (
       hoop = Stroke { points: [middle, point(45, -10), point(55, -10)], is_closed: true }
       for (stroke, free_ends) in [(stripe, 0), (hoop, 0), (Stroke { points: [middle, end] }, 1)] {
         art = Artwork(Sketch([outline, stroke]), found, Length { mm: 10_000 }, Inks {})
-        written = prints.read(art.tile().svg)
+        written = written_artwork.read(art.tile().svg)
         ends = written.details.flat_map(line => [line[0], line[line.size - 1]])
         expect ends.count(at => not written.has_on_edge(at)) <= free_ends
         expect not ends.is_empty() and written.detail_fault() is none

@@ -1,4 +1,4 @@
-import /test/strays
+import /test/helpers/stray_details
 import ./plane { point }
 
 const ell = [point(0, 0), point(1, 0), point(1, 0.5), point(0.5, 0.5), point(0.5, 1), point(0, 1)]
@@ -36,17 +36,17 @@ test "the parts are all that's inside of a line, and nothing else" (
   (ring, line) = (on_pegs(corners, F64(turn)), on_pegs(stops, F64(turn)))
   parts = Border(ring).parts_of(line)
   for part in parts {
-    expect part[0] == line[0] or strays.is_on_edge(part[0], ring, 1e-8)
-    expect part.last() == line.last() or strays.is_on_edge(part[part.size - 1], ring, 1e-8)
+    expect part[0] == line[0] or stray_details.is_on_edge(part[0], ring, 1e-8)
+    expect part.last() == line.last() or stray_details.is_on_edge(part[part.size - 1], ring, 1e-8)
   }
 
   for i in 1..line.size {
     for step in 0..=37 {
       at = line[i - 1].mix(line[i], F64(step) / 37.0)
-      if strays.is_on_edge(at, ring, 1e-8) { continue }
+      if stray_details.is_on_edge(at, ring, 1e-8) { continue }
 
       // A part isn't a ring, so it's taken there and back.
-      is_kept = parts.any(part => strays.is_on_edge(at, part + part.reversed(), 1e-9))
+      is_kept = parts.any(part => stray_details.is_on_edge(at, part + part.reversed(), 1e-9))
       expect is_kept == plane.contains(ring, at)
     }
   }

@@ -1,4 +1,4 @@
-import /test/gaps
+import /test/helpers/gaps
 
 fn square(low: Int, high: Int) -> List<Spot> {
   [spot(low, low), spot(high, low), spot(high, high), spot(low, high)]

@@ -1,6 +1,6 @@
 import math { tau }
 import random
-import /test/tiles { wild_tile }
+import /test/helpers/samples { wild_tile }
 import ./grid { Spot, spot }
 import ./palette { Color, Fills, Palette }
 import ./scheme { Scheme }

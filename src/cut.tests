@@ -1,7 +1,7 @@
 import random
-import /test/gaps
-import /test/picture
-import /test/tiles
+import /test/helpers/gaps
+import /test/helpers/samples
+import /test/helpers/written_sheet
 import ./plane { Affine, point }
 import ./scheme { Scheme }
 
@@ -9,9 +9,9 @@ import ./scheme { Scheme }
 fn fault(outline: [Point], mm: F64) -> Text? {
   made = Cut(outline, Kerf { mm }, point(5, 5))
   path = made.path_data()
-  if not crossing.is_simple(picture.exact_points(path)) { return "it crosses itself" }
+  if not crossing.is_simple(written_sheet.exact_points(path)) { return "it crosses itself" }
 
-  ring = picture.points_of(path)
+  ring = written_sheet.points_of(path)
   Bounds { low, high } = Bounds.around(ring)
   if low != point(5, 5) or (high - low - made.size).length() > 1e-6 { return "it's out of place" }
   gaps.fault(ring, outline.map(at => at + made.shift), mm)
@@ -19,7 +19,7 @@ fn fault(outline: [Point], mm: F64) -> Text? {
 
 test "any tile can be cut, at any size and with any kerf" (scheme: Scheme, seed: u32) {
   var rng = random.new(seed)
-  outline = tiles.wild_tile(scheme, edit rng).outline()
+  outline = samples.wild_tile(scheme, edit rng).outline()
   forward = if plane.signed_area(outline) > 0.0 { outline } else { outline.reversed() }
   scale = 10.0.pow(4.0 * rng.float()) / Bounds.around(outline).longer_side()
   expect fault(forward.map(at => at * scale), 10.0 / 10.0.pow(8.0 * rng.float())) is none
@@ -30,12 +30,12 @@ test "the depth of the wood that's left is the one that a walk around the piece 
   seed: u32,
 ) {
   var rng = random.new(seed)
-  outline = tiles.wild_tile(scheme, edit rng).outline()
+  outline = samples.wild_tile(scheme, edit rng).outline()
   forward = if plane.signed_area(outline) > 0.0 { outline } else { outline.reversed() }
   scale = 10.0.pow(2.0 * rng.float()) / Bounds.around(outline).longer_side()
   (piece, mm) = (forward.map(at => at * scale), 10.0 / 10.0.pow(2.0 * rng.float()))
   made = Cut(piece, Kerf { mm }, point(5, 5))
-  ring = picture.points_of(made.path_data())
+  ring = written_sheet.points_of(made.path_data())
   walked = gaps.depth(ring, piece.map(at => at + made.shift), mm, slack: 0.004)
   expect walked - 1e-5 <= made.depth <= walked + 0.004 + 1e-5
 }

@@ -1,8 +1,8 @@
 // These tests run the real main on a simulated machine.
 import server/scenarios { CommandResult, read_file, run_command, write_file }
-import /test/gaps
-import /test/picture
-import /test/prints
+import /test/helpers/gaps
+import /test/helpers/written_artwork
+import /test/helpers/written_sheet
 
 const kite = "0 0\n4 -2\n10 0\n4 3\n"
 const dumbbell = "0 0\n1 1\n50 1\n51 0\n51 2\n50 1\n1 1\n0 2\n"
@@ -228,10 +228,10 @@ test "the tile that's picked is the sheet's at that rank, whatever -n is" with s
   with_tool(() => {
     write_file("bat", bat(1, 0))
     shown = run_command("bat {two_schemes} -n 3")
-    for index, row in picture.rows(shown.stdout) {
+    for index, row in written_sheet.rows(shown.stdout) {
       taken = run_command("bat {two_schemes} --draw tile --pick {index + 1} -n 2 --size 62.5")
       expect taken.exit_code == 0 and taken.stderr == "{shown.stderr.lines()[index]}\n"
-      expect prints.read(taken.stdout).gap_from(row, 62.5) < 0.03
+      expect written_artwork.read(taken.stdout).gap_from(row, 62.5) < 0.03
     }
   })
 }
@@ -286,10 +286,12 @@ test "a page is A4 unless it's given a size, and has the inks that were named" w
     printed = run_command("kite {briefly} --draw page {three_colors} --ink '#000000'")
     expect printed.stderr == run_command("kite {briefly}").stderr
     expect printed.stdout.contains(` width="210mm" height="297mm" viewBox="0 0 210 297"`)
-    expect prints.read(printed.stdout).fills() == Set.of(["#102a43", "#f0b429", "#ffffff"])
+    expect written_artwork.read(printed.stdout).fills() == Set.of(["#102a43", "#f0b429", "#ffffff"])
     expect printed.stdout.contains(`stroke="#000000"`) and not printed.stdout.contains("#22303c")
 
-    small = prints.read(run_command("kite {briefly} --draw page --page 10x12.5 --size 500").stdout)
+    small = written_artwork.read(
+      run_command("kite {briefly} --draw page --page 10x12.5 --size 500").stdout
+    )
     expect small.size.x == 10.0 and small.size.y == 12.5 and small.copies.size == 1
   })
 }
@@ -307,7 +309,7 @@ test "a repeat's tiles and size go to standard error, after its line of the rank
     write_file("fish", fish)
     command = "fish --scheme sixth-turn --effort quick"
     printed = run_command("{command} --draw repeat {three_colors} --ink '#000000' --page 5x5")
-    written = prints.read(printed.stdout)
+    written = written_artwork.read(printed.stdout)
     measures = "{written.size.x.to_fixed(2)} x {written.size.y.to_fixed(2)} mm"
     expect printed.stderr
       == "{run_command("{command} -n 1").stderr}repeat of 36 tiles, {measures}\n"
@@ -329,7 +331,7 @@ test "with a kerf, the cut's size goes to standard error, after its line of the 
     expect printed.exit_code == 0
     expect printed.stderr == "{run_command(command).stderr}cut of 90.20 x 60.18 mm\n"
 
-    size = prints.read(printed.stdout).size
+    size = written_artwork.read(printed.stdout).size
     expect (size.x - 100.2).abs() < 1e-3 and (size.y - 70.18).abs() < 1e-3
   })
 }
@@ -365,7 +367,7 @@ test "an eye that's one tap of the pen is a dot on the tile, as a very short lin
     write_file("tapped", fish.replace(eye, "<path d='M84 146 h0' {pen}/>"))
     write_file("short", fish.replace(eye, "<path d='M84 146 h.01' {pen}/>"))
     [tapped, short] = ["tapped", "short"][..].map(name => {
-      prints.read(run_command("{name} {briefly} --draw tile --size 200").stdout).details
+      written_artwork.read(run_command("{name} {briefly} --draw tile --size 200").stdout).details
     }) else panic("there are two")
 
     expect tapped.size == 12 and short.size == 12 and tapped[1..] == short[1..]
@@ -404,7 +406,8 @@ test "a warning gives the depth of any wood that's deeper than both the kerf and
     write_file("jigsaw", jigsaw(neck, head))
     command = "jigsaw --effort quick --scheme slide --draw tile --size {size}"
     printed = run_command("{command} --kerf {kerf}")
-    (plain, moved) = (prints.read(run_command(command).stdout), prints.read(printed.stdout))
+    (plain, moved) =
+      (written_artwork.read(run_command(command).stdout), written_artwork.read(printed.stdout))
     piece = plain.ring.map(at => at + moved.details[0][0] - plain.details[0][0])
     (depth, allowed) = (gaps.depth(moved.ring, piece, kerf, slack: 0.004), max(kerf, 0.1))
     expect printed.exit_code == 0

@@ -1,4 +1,4 @@
-import /test/flood
+import /test/helpers/flood
 import ./plane { Affine, point }
 
 fn ring_of(numbers: [F64]) -> List<Point> { numbers.chunks(2).map(pair => point(pair[0], pair[1])) }

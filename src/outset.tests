@@ -1,7 +1,7 @@
 import math { pi }
 import random
-import /test/gaps
-import /test/tiles
+import /test/helpers/gaps
+import /test/helpers/samples
 import ./plane { Bounds }
 import ./scheme { Scheme }
 
@@ -68,7 +68,7 @@ test "any tile is moved out by the radius, however much larger or smaller that i
   seed: u32,
 ) {
   var rng = random.new(seed)
-  outline = tiles.wild_tile(scheme, edit rng).outline()
+  outline = samples.wild_tile(scheme, edit rng).outline()
   forward = if plane.signed_area(outline) > 0.0 { outline } else { outline.reversed() }
   (scale, radius) = (10.0.pow(4.0 * rng.float()), 5.0 / 10.0.pow(3.0 * rng.float()))
   piece = forward.map(at => at * scale)

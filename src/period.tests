@@ -1,5 +1,5 @@
 import random
-import /test/tiles
+import /test/helpers/samples
 import ./grid { Placement, spot }
 import ./palette { Color }
 import ./plane { Affine, Bounds, point }
@@ -28,7 +28,7 @@ test "a rectangle has the area of its tiles, and a right angle unless it may be 
   set_time_limit(120s)
   var rng = random.new(seed)
   for scheme in Scheme.all {
-    shape = tiles.wild_tile(scheme, edit rng)
+    shape = samples.wild_tile(scheme, edit rng)
     for given in [0, 3] {
       found = rectangle(shape.frame, palette_of(shape, given))
       (first, second) = (scheme.grid.to_plane(found.first), scheme.grid.to_plane(found.second))
@@ -44,7 +44,7 @@ test "a rectangle has the area of its tiles, and a right angle unless it may be 
 // This doesn't ask which copies are of one kind. It tries each slide on the colors themselves.
 test "the smallest period's slides keep every color, and no slide that it leaves out does" {
   var rng = random.new(2)
-  shape = tiles.wild_tile(each(Scheme.all), edit rng)
+  shape = samples.wild_tile(each(Scheme.all), edit rng)
   colors = palette_of(shape, each(0, 3))
   least = smallest(shape.frame, colors)
   fills = Map.of(copies_within(shape, 12), placed => (placed.placement, colors.fill(placed)))
@@ -65,7 +65,7 @@ test "the smallest period's slides keep every color, and no slide that it leaves
 
 fn tiles_in_rectangle(scheme: Scheme, given: Size) -> Size {
   var rng = random.new(3)
-  shape = tiles.wild_tile(scheme, edit rng)
+  shape = samples.wild_tile(scheme, edit rng)
   rectangle(shape.frame, palette_of(shape, given)).tiles
 }
 

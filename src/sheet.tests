@@ -1,16 +1,16 @@
 import html { Tag }
 import math { pi }
 import random
-import /test/picture
+import /test/helpers/written_sheet
 import ./crossing
 import ./fit { Fit }
 import ./grid { spot, whole }
-import ./scheme { Frame, Scheme }
 import ./plane { Point }
+import ./scheme { Frame, Scheme }
 import ./search
-import ./svg_sketch
 import ./svg_numbers
 import ./svg_path
+import ./svg_sketch
 import ./tile { Tile }
 import ./track { Track }
 
@@ -48,26 +48,27 @@ test "the field that's written has no gaps, no overlaps and no crossing" {
 
 test "every edge in a written field has just one copy on each side" {
   svg = cats([each(Scheme.all)], 1)
-  expect picture.rows(svg).size == 1 and picture.faults(svg) == []
+  expect written_sheet.rows(svg).size == 1 and written_sheet.faults(svg) == []
 }
 
 test "the check of a sheet notices a copy that's missing, doubled or stretched" {
   svg = cats([:half_turn], 1)
   first = svg.lines().first_where(line => line.starts_with("<use href='#tile1'"))
     else panic("it has copies")
-  expect picture.faults(svg.replace(first, "")) == ["tile 1: an edge has no partner"]
-  expect picture.faults(svg.replace(first, first.repeat(2))) == ["tile 1: two copies overlap"]
-  expect picture.faults(svg.replace("(1.000000", "(1.001000")) == ["tile 1: a copy is stretched"]
+  expect written_sheet.faults(svg.replace(first, "")) == ["tile 1: an edge has no partner"]
+  expect written_sheet.faults(svg.replace(first, first.repeat(2))) == ["tile 1: two copies overlap"]
+  expect written_sheet.faults(svg.replace("(1.000000", "(1.001000"))
+    == ["tile 1: a copy is stretched"]
 }
 
 test "the check of a sheet notices a wrong distance, and a wrong order" {
   sketch = Sketch(svg_sketch.read(cat))
   best = candidate.rank(search.candidates(Track(sketch), [:slide, :half_turn], :quick), 2)
   svg = draw(sketch, best)
-  expect picture.faults(svg) == []
-  expect picture.faults(draw(sketch, best.reversed())) == ["tile 2: out of order"]
+  expect written_sheet.faults(svg) == []
+  expect written_sheet.faults(draw(sketch, best.reversed())) == ["tile 2: out of order"]
 
-  flattered = picture.faults(svg.replace(best[0].percent(), "3.00%"))
+  flattered = written_sheet.faults(svg.replace(best[0].percent(), "3.00%"))
   expect flattered.size == 1 and flattered[0].ends_with("away, not 3%")
 }
 
@@ -92,7 +93,7 @@ test "a tile that's a hair from touching itself isn't rounded into doing so" {
   }
 
   found = Candidate.measure(fitted, Track(sketch)) else panic("it isn't inside out")
-  [written] = picture.rows(draw(sketch, [found])) else panic("it has one tile")
+  [written] = written_sheet.rows(draw(sketch, [found])) else panic("it has one tile")
   expect written.outline_fault() is none and written.field_fault() is none
 }
 
@@ -109,7 +110,7 @@ test "any scribble is drawn, or refused with a reason" (corners: [(i8, i8); 7], 
   sketch = Sketch([Stroke { points }, Stroke { points: copy points[2..5] }]) catch _ { return }
   best = candidate.rank(search.candidates(Track(sketch), [scheme], :quick), 1)
   svg = draw(sketch, best)
-  expect not svg.contains("NaN") and picture.rows(svg).all(row => row.outline_fault() is none)
+  expect not svg.contains("NaN") and written_sheet.rows(svg).all(row => row.outline_fault() is none)
 }
 
 type Blocks = Int where 1 <= it <= 3
@@ -126,7 +127,7 @@ test "any row of blocks is drawn" (columns: [(Blocks, Blocks); 2], scheme: Schem
   sketch = Sketch([Stroke { points: points + [point(x, 0)] }])
   best = candidate.rank(search.candidates(Track(sketch), [scheme], :quick), 1)
   svg = draw(sketch, best)
-  expect svg.contains("#tile1") and picture.faults(svg) == []
+  expect svg.contains("#tile1") and written_sheet.faults(svg) == []
 }
 
 // Only the nudge keeps the two loops' signed areas from canceling. With one lap more than the track
@@ -142,14 +143,14 @@ test "a figure eight is drawn, however nearly it cancels" {
   best = candidate.rank(search.candidates(Track(sketch), schemes, :quick), 2)
   svg = draw(sketch, best)
   expect not best.is_empty() and not svg.contains("NaN")
-  expect picture.rows(svg).all(row => row.outline_fault() is none)
+  expect written_sheet.rows(svg).all(row => row.outline_fault() is none)
 }
 
 test "a fish in one line is shown by its outer edge, and its distances are from that" {
   line = svg_path.read("M55 -10 25 10 10 10 0 0 10 -10 25 -10 55 10")
   sketch = Sketch(line)
   svg = draw(sketch, candidate.rank(search.candidates(Track(sketch), [:half_turn], :quick), 2))
-  expect picture.faults(svg) == [] and picture.rows(svg)[0].sketch.words().count() == 9
+  expect written_sheet.faults(svg) == [] and written_sheet.rows(svg)[0].sketch.words().count() == 9
 }
 
 // A body with a row of legs on each side, which are longer than they're far apart.
@@ -164,7 +165,7 @@ test "a centipede's nearest tile comes first" {
   set_time_limit(120s)
   sketch = centipede(30, 25)
   best = candidate.rank(search.candidates(Track(sketch), Scheme.all, :quick), 3)
-  expect picture.rows(draw(sketch, best)).map(row => row.measured_percent()).is_sorted()
+  expect written_sheet.rows(draw(sketch, best)).map(row => row.measured_percent()).is_sorted()
 }
 
 type Spikes = Int where 3 <= it <= 60
@@ -183,5 +184,5 @@ test "a caption gives the distance between the whole outlines, however spiky the
 
   sketch = Sketch([Stroke { points }])
   best = candidate.rank(search.candidates(Track(sketch), [scheme], :quick), 1)
-  expect picture.faults(draw(sketch, best)) == []
+  expect written_sheet.faults(draw(sketch, best)) == []
 }

@@ -1,4 +1,4 @@
-import /test/flood
+import /test/helpers/flood
 
 fn stroke(pairs: [(F64, F64)]) -> Stroke { Stroke { points: pairs.map(((x, y)) => point(x, y)) } }
 
@@ -51,7 +51,7 @@ test "snapping neither gives a straight line an area nor leaves a sliver without
 type Digit = Int where 1 <= it <= 99
 type Power = Int where -100 <= it <= 100
 
-// All that comes later sees only the Sketch, so equal ones give the same picture.
+// All that comes later sees only the Sketch, so equal ones give the same drawing.
 test "a sketch's size and place make no difference once it's read" (
   corners: [(i8, i8); 8],
   size: (Digit, Power),

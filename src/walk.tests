@@ -1,4 +1,4 @@
-import /test/flood
+import /test/helpers/flood
 import ./plane { point }
 
 fn walked(corners: [(Int, Int)], scale: Int = 1) -> List<Point> {

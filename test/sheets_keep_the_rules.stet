@@ -1,9 +1,9 @@
-// Has the built program draw every tile that it finds, at each effort, and checks the pictures as
+// Has the built program draw every tile that it finds, at each effort, and checks the sheets as
 // they're written.
 import error
 import exec { any_argument }
 import io
-import ./picture
+import ./helpers/written_sheet
 
 const fish: Str = embed "../examples/fish.svg"
 const bird: Str = embed "../examples/bird.svg"
@@ -13,7 +13,7 @@ fn check(name: Str, sketch: Str, effort: Str) {
   program = Env.get("PROGRAM") else panic("stet test sets it")
   io.save("sketch", sketch)
   svg = exec.output("{program} sketch -n 420 --effort {any_argument(effort)}", timeout: 10m)
-  (count, faults) = (picture.rows(svg).size, picture.faults(svg))
+  (count, faults) = (written_sheet.rows(svg).size, written_sheet.faults(svg))
   if count < 10 or not faults.is_empty() {
     fail error.other("{name}, {effort}: {count} tiles, {faults}")
   }

@@ -3,11 +3,11 @@ import html { Tag }
 import /src/crossing
 import /src/grid { Spot, spot, whole }
 import /src/plane { Affine, Bounds, Point, point }
-import ./picture { attribute, numbers, points_of }
-import ./strays
+import ./stray_details
+import ./written_sheet { attribute, numbers, points_of }
 
 // Lengths are in millimeters. `weights` has the widths of the outline and of the details.
-pub data Print {
+pub data WrittenArtwork {
   size: Point,
   outline: Text,
   ring: List<Point>,
@@ -18,7 +18,7 @@ pub data Print {
 
 pub data Placed { move: Affine, fill: Text }
 
-pub fn read(svg: Str) -> Print {
+pub fn read(svg: Str) -> WrittenArtwork {
   tags = html.tokens(svg).filter_map(token => if token is :start(tag) { tag } else { none })
   size = point(millimeters(tags[0], "width"), millimeters(tags[0], "height"))
   if numbers(tags[0], "viewBox") != [0.0, 0.0, size.x, size.y] {
@@ -27,11 +27,11 @@ pub fn read(svg: Str) -> Print {
 
   paths = tags.filter(tag => tag.name == "path")
   group = tags.first_where(tag => tag.get("id") == "details") else panic("it's always there")
-  Print {
+  WrittenArtwork {
     size,
     outline: attribute(paths[0], "d"),
     ring: points_of(attribute(paths[0], "d")),
-    details: paths[1..].map(tag => strays.line_of(attribute(tag, "d"))),
+    details: paths[1..].map(tag => stray_details.line_of(attribute(tag, "d"))),
     weights: point(numbers(paths[0], "stroke-width")[0], numbers(group, "stroke-width")[0]),
     copies: copies_of(svg, "#tile"),
   }
@@ -53,11 +53,13 @@ fn millimeters(tag: Tag, name: Str) -> F64 {
   attribute(tag, name).strip_suffix("mm")?.to_float() else panic("it's in millimeters")
 }
 
-pub fn Print.is_simple(self) -> Bool { crossing.is_simple(picture.exact_points(@outline)) }
+pub fn WrittenArtwork.is_simple(self) -> Bool {
+  crossing.is_simple(written_sheet.exact_points(@outline))
+}
 
 // How far the outline is from a tile of the sheet, in the sheet's pixels, if that tile is brought
 // to this size and moved but not turned.
-pub fn Print.gap_from(self, row: picture.Row, size: F64) -> F64 {
+pub fn WrittenArtwork.gap_from(self, row: written_sheet.Row, size: F64) -> F64 {
   shown = points_of(row.outline)
   if shown.size != @ring.size { return F64.infinity() }
 
@@ -67,25 +69,29 @@ pub fn Print.gap_from(self, row: picture.Row, size: F64) -> F64 {
   most
 }
 
-pub fn Print.fills(self) -> Set<Text> { Set.of(@copies.map(placed => copy placed.fill)) }
+pub fn WrittenArtwork.fills(self) -> Set<Text> { Set.of(@copies.map(placed => copy placed.fill)) }
 
-pub fn Print.ring_of(self, placed: Placed) -> List<Point> { @ring.map(at => placed.move.apply(at)) }
+pub fn WrittenArtwork.ring_of(self, placed: Placed) -> List<Point> {
+  @ring.map(at => placed.move.apply(at))
+}
 
 // Points that should meet have to be this near. It's a hundredth of what's asked, so that the sides
 // of a 1 mm tile can be told apart.
 const rounding = 1e-4
 
-pub fn Print.detail_fault(self) -> Text? { strays.fault(@details, @ring, rounding) }
+pub fn WrittenArtwork.detail_fault(self) -> Text? { stray_details.fault(@details, @ring, rounding) }
 
 // Whether a point is on the outline.
-pub fn Print.has_on_edge(self, at: Point) -> Bool { strays.is_on_edge(at, @ring, rounding) }
+pub fn WrittenArtwork.has_on_edge(self, at: Point) -> Bool {
+  stray_details.is_on_edge(at, @ring, rounding)
+}
 
 // One side of a copy, with the copy on its left.
 data Side { from: Point, to: Point, fill: Str }
 
 // If every side on the page has just one copy on each hand, the whole page is covered as many times
 // as any one point is.
-pub fn Print.page_fault(self) -> Text? {
+pub fn WrittenArtwork.page_fault(self) -> Text? {
   if not @is_simple() { return "the outline crosses itself" }
 
   var sides = Map<Spot, List<Side>>()
@@ -118,7 +124,7 @@ pub fn Print.page_fault(self) -> Text? {
 
 // Whatever crosses a side of a repeat has to come in again at the other, in the same color and
 // facing the same way. The details are part of each copy, so they go with it.
-pub fn Print.seam_fault(self) -> Text? {
+pub fn WrittenArtwork.seam_fault(self) -> Text? {
   inside = Bounds { low: point(rounding, rounding), high: @size - point(rounding, rounding) }
   for step in [point(1, 0), point(-1, 0), point(0, 1), point(0, -1)] {
     var twins = List<Size>()
@@ -140,10 +146,10 @@ pub fn Print.seam_fault(self) -> Text? {
 }
 
 // How many tiles' area the drawing has.
-pub fn Print.tiles(self) -> F64 { @size.x * @size.y / plane.signed_area(@ring) }
+pub fn WrittenArtwork.tiles(self) -> F64 { @size.x * @size.y / plane.signed_area(@ring) }
 
 // Clips a side to the page, one axis at a time, and says whether any of it is left.
-fn Print.shows(self, side: Side) -> Bool {
+fn WrittenArtwork.shows(self, side: Side) -> Bool {
   var first = 0.0, last = 1.0
   for axis in 0..2 {
     (from, along) = (side.from.component(axis), (side.to - side.from).component(axis))

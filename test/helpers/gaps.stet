@@ -1,6 +1,6 @@
 // Measures how far a cut is from its piece, in the plainest way.
 import /src/plane { Point }
-import ./picture
+import ./written_sheet
 
 // The least and the greatest distance from the cut to the piece's outline. The least is exact for
 // rings that don't cross, and the greatest is taken at four places on each side of the cut.
@@ -8,12 +8,12 @@ pub fn between(cut: [Point], piece: [Point]) -> (F64, F64) {
   var least = F64.infinity(), most = 0.0
   for i, from in cut {
     for quarter in 0..4 {
-      gap = picture.squared_gap(from.mix(cut[(i + 1) % cut.size], F64(quarter) / 4.0), piece)
+      gap = written_sheet.squared_gap(from.mix(cut[(i + 1) % cut.size], F64(quarter) / 4.0), piece)
       (least, most) = (min(least, gap), max(most, gap))
     }
   }
 
-  for at in piece { least = min(least, picture.squared_gap(at, cut)) }
+  for at in piece { least = min(least, written_sheet.squared_gap(at, cut)) }
   (least.sqrt(), most.sqrt())
 }
 
@@ -35,7 +35,7 @@ pub fn depth(cut: [Point], piece: [Point], kerf: F64, slack: F64) -> F64 {
     side = piece[(i + 1) % piece.size] - from
     var walked = 0.0
     while walked < side.length() {
-      gap = picture.squared_gap(from + side * (walked / side.length()), cut).sqrt()
+      gap = written_sheet.squared_gap(from + side * (walked / side.length()), cut).sqrt()
       most = max(most, gap)
 
       // The gap can grow no faster than the walk goes.

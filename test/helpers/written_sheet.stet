@@ -1,4 +1,4 @@
-// Reads a picture back from its SVG, and looks for a broken rule in what's written there.
+// Reads a sheet back from its SVG, and looks for a broken rule in what's written there.
 import html { Tag }
 import /src/crossing
 import /src/grid { Spot, spot }
@@ -6,9 +6,9 @@ import /src/plane { Affine, Bounds, Point, point }
 import /src/svg_numbers
 import /src/svg_path
 import /src/tile
-import ./strays
+import ./stray_details
 
-// One tile's part of the picture. `outline` is the field's path, and `edges` are the small panel's,
+// One tile's part of the sheet. `outline` is the field's path, and `edges` are the small panel's,
 // which `onto_sketch` lays over the sketch. `percent` is the distance in the caption.
 pub data Row {
   window: Bounds,
@@ -46,7 +46,7 @@ pub fn rows(svg: Str) -> List<Row> {
     if attribute(tag, "id") == name { row.outline = attribute(tags[index + 1], "d") }
     if tag.name == "path" and tag.get("stroke") is not none { row.edges.push(attribute(tag, "d")) }
     if tag.name == "path" and tag.get("fill") is not none and not row.outline.is_empty() {
-      row.details.push(strays.line_of(attribute(tag, "d")))
+      row.details.push(stray_details.line_of(attribute(tag, "d")))
     }
 
     if attribute(tag, "transform").contains("scale(") {
@@ -138,7 +138,9 @@ pub fn Row.field_fault(self) -> Text? {
   if count != 1 { "the field is covered {count} times" } else { none }
 }
 
-pub fn Row.detail_fault(self) -> Text? { strays.fault(@details, points_of(@outline), rounding) }
+pub fn Row.detail_fault(self) -> Text? {
+  stray_details.fault(@details, points_of(@outline), rounding)
+}
 
 fn Row.shows(self, edge: [Point]) -> Bool {
   inside = Bounds {

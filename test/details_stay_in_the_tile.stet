@@ -3,7 +3,7 @@ import error
 import exec { any_argument }
 import io
 import /src/plane { point }
-import ./prints { Print }
+import ./helpers/written_artwork { WrittenArtwork }
 
 const fish: Str = embed "../examples/fish.svg"
 const cat: Str = embed "../examples/cat.svg"
@@ -16,10 +16,10 @@ const pig = """
   """
 
 // Fails if any detail is outside its tile.
-fn artwork(sketch: Str, kind: Str = "tile", size: Int = 200, pick: Int = 1) -> Print {
+fn artwork(sketch: Str, kind: Str = "tile", size: Int = 200, pick: Int = 1) -> WrittenArtwork {
   program = Env.get("PROGRAM") else panic("stet test sets it")
   io.save("sketch", sketch)
-  written = prints.read(
+  written = written_artwork.read(
     exec.output(
       "{program} sketch --draw {any_argument(kind)} --size {size} --pick {pick}",
       timeout: 10m,
