@@ -2,6 +2,7 @@ import random
 import /test/helpers/gaps
 import /test/helpers/written_artwork
 import /test/helpers/written_sheet
+import /test/helpers/written_svg
 import ./scheme { Scheme }
 import ./search
 import ./sheet
@@ -50,7 +51,7 @@ test "a tile is one closed, unfilled outline, and its details are apart and insi
 test "line weights are a field's, in proportion to the tile" {
   (found, size) = (cat_tile(:slide), each(1.0, 40.0, 10_000.0))
   row = written_sheet.rows(sheet.draw(cat_sketch(), [found]))[0]
-  pixels_per_mm = Bounds.around(written_sheet.points_of(row.outline)).longer_side() / size
+  pixels_per_mm = Bounds.around(written_svg.points_of(row.outline)).longer_side() / size
   weights = written_artwork.read(cat_at(found, size).tile().svg).weights
   expect (weights * pixels_per_mm - point(1.3, 1)).length() < 1e-3
 }
@@ -124,8 +125,8 @@ test "a page is covered to every edge, around the tile at its center" {
 test "each copy on a page has the color that it has in the sheet's field" {
   (found, inks) = (cat_tile(each(Scheme.all)), each(Inks {}, three_inks))
   svg = sheet.draw(cat_sketch(), [found], inks)
-  shown = written_sheet.points_of(written_sheet.rows(svg)[0].outline)
-  in_field = written_artwork.copies_of(svg, "#tile1")
+  shown = written_svg.points_of(written_sheet.rows(svg)[0].outline)
+  in_field = written_svg.copies_of(svg, "#tile1")
 
   // At this size, a millimeter is one of the sheet's pixels.
   page = written_artwork.read(

@@ -1,7 +1,7 @@
 import random
 import /test/helpers/gaps
 import /test/helpers/samples
-import /test/helpers/written_sheet
+import /test/helpers/written_svg
 import ./plane { Affine, point }
 import ./scheme { Scheme }
 
@@ -9,9 +9,9 @@ import ./scheme { Scheme }
 fn fault(outline: [Point], mm: F64) -> Text? {
   made = Cut(outline, Kerf { mm }, point(5, 5))
   path = made.path_data()
-  if not crossing.is_simple(written_sheet.exact_points(path)) { return "it crosses itself" }
+  if not crossing.is_simple(written_svg.exact_points(path)) { return "it crosses itself" }
 
-  ring = written_sheet.points_of(path)
+  ring = written_svg.points_of(path)
   Bounds { low, high } = Bounds.around(ring)
   if low != point(5, 5) or (high - low - made.size).length() > 1e-6 { return "it's out of place" }
   gaps.fault(ring, outline.map(at => at + made.shift), mm)
@@ -35,7 +35,7 @@ test "the depth of the wood that's left is the one that a walk around the piece 
   scale = 10.0.pow(2.0 * rng.float()) / Bounds.around(outline).longer_side()
   (piece, mm) = (forward.map(at => at * scale), 10.0 / 10.0.pow(2.0 * rng.float()))
   made = Cut(piece, Kerf { mm }, point(5, 5))
-  ring = written_sheet.points_of(made.path_data())
+  ring = written_svg.points_of(made.path_data())
   walked = gaps.depth(ring, piece.map(at => at + made.shift), mm, slack: 0.004)
   expect walked - 1e-5 <= made.depth <= walked + 0.004 + 1e-5
 }

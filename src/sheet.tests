@@ -1,14 +1,11 @@
-import html { Tag }
 import math { pi }
-import random
 import /test/helpers/written_sheet
-import ./crossing
+import /test/helpers/written_svg
 import ./fit { Fit }
-import ./grid { spot, whole }
+import ./grid { spot }
 import ./plane { Point }
 import ./scheme { Frame, Scheme }
 import ./search
-import ./svg_numbers
 import ./svg_path
 import ./svg_sketch
 import ./tile { Tile }
@@ -19,31 +16,6 @@ const cat: Str = embed "../examples/cat.svg"
 fn cats(schemes: [Scheme], count: Int) -> Text {
   sketch = Sketch(svg_sketch.read(cat))
   draw(sketch, candidate.rank(search.candidates(Track(sketch), schemes, :quick), count))
-}
-
-fn tags_for(schemes: [Scheme], count: Int) -> List<Tag> {
-  html.tokens(cats(schemes, count))
-    .filter_map(token => if token is :start(tag) { tag } else { none })
-}
-
-test "the field that's written has no gaps, no overlaps and no crossing" {
-  tags = tags_for([each(Scheme.all)], 1)
-  group = tags.find_where(tag => tag.get("id") == "tile1") else panic("the tile is defined")
-  ring = svg_path.read(tags[group + 1].get("d") else "")[0].points
-  expect crossing.is_simple(ring.map(at => spot(whole(at.x * 100.0), whole(at.y * 100.0))))
-
-  copies = tags.filter(tag => tag.get("href") == "#tile1").map(tag => {
-    numbers =
-      svg_numbers.read_all((tag.get("transform") else "").trim_prefix("matrix(").trim_suffix(")"))
-    [a, b, c, d, e, f] = numbers else panic("a matrix has six numbers")
-    ring.map(at => point(a * at.x + c * at.y + e, b * at.x + d * at.y + f))
-  })
-
-  var rng = random.new(1)
-  for _ in 0..300 {
-    at = point(rng.float() * F64(field.width), rng.float() * F64(field.height))
-    expect copies.count(placed => plane.contains(placed, at)) == 1
-  }
 }
 
 test "every edge in a written field has just one copy on each side" {
@@ -98,7 +70,7 @@ test "a tile that's a hair from touching itself isn't rounded into doing so" {
 }
 
 test "each tile has a field of its own, beside the same sketch" {
-  tags = tags_for([:slide, :half_turn, :third_turn], 3)
+  tags = written_svg.tags_of(cats([:slide, :half_turn, :third_turn], 3))
   expect tags.filter_map(tag => tag.get("id"))
     == ["panel", "window", "outline", "sketch", "tile1", "tile2", "tile3"]
   expect tags.count(tag => tag.get("href") == "#sketch") == 3

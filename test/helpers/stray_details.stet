@@ -1,12 +1,6 @@
 // Looks for a detail that's astray in a drawing, in the plainest way.
 import /src/plane { Point }
-import ./written_sheet
-
-// A detail's points. One that's closed comes back to its first.
-pub fn line_of(path: Str) -> List<Point> {
-  points = written_sheet.points_of(path)
-  if path.ends_with("Z") { points + points[..1] } else { points }
-}
+import ./gaps
 
 // Says where a detail is outside its tile by more than the slack.
 pub fn fault(details: [List<Point>], tile: [Point], slack: F64) -> Text? {
@@ -32,7 +26,7 @@ pub fn fault(details: [List<Point>], tile: [Point], slack: F64) -> Text? {
 }
 
 pub fn is_on_edge(at: Point, tile: [Point], slack: F64) -> Bool {
-  written_sheet.squared_gap(at, tile) <= slack * slack
+  gaps.squared_gap(at, tile) <= slack * slack
 }
 
 // Whether a and b are on either hand of the line through `from` and `to`, each by over the slack.

@@ -4,7 +4,8 @@ import /src/crossing
 import /src/grid { Spot, spot, whole }
 import /src/plane { Affine, Bounds, Point, point }
 import ./stray_details
-import ./written_sheet { attribute, numbers, points_of }
+import ./written_sheet
+import ./written_svg { Placed, attribute, copies_of, line_of, numbers, points_of, tags_of }
 
 // Lengths are in millimeters. `weights` has the widths of the outline and of the details.
 pub data WrittenArtwork {
@@ -16,10 +17,8 @@ pub data WrittenArtwork {
   copies: List<Placed>,
 }
 
-pub data Placed { move: Affine, fill: Text }
-
 pub fn read(svg: Str) -> WrittenArtwork {
-  tags = html.tokens(svg).filter_map(token => if token is :start(tag) { tag } else { none })
+  tags = tags_of(svg)
   size = point(millimeters(tags[0], "width"), millimeters(tags[0], "height"))
   if numbers(tags[0], "viewBox") != [0.0, 0.0, size.x, size.y] {
     panic("a unit isn't a millimeter")
@@ -31,22 +30,10 @@ pub fn read(svg: Str) -> WrittenArtwork {
     size,
     outline: attribute(paths[0], "d"),
     ring: points_of(attribute(paths[0], "d")),
-    details: paths[1..].map(tag => stray_details.line_of(attribute(tag, "d"))),
+    details: paths[1..].map(tag => line_of(attribute(tag, "d"))),
     weights: point(numbers(paths[0], "stroke-width")[0], numbers(group, "stroke-width")[0]),
     copies: copies_of(svg, "#tile"),
   }
-}
-
-// The copies that use this id. It works on a sheet too.
-pub fn copies_of(svg: Str, id: Str) -> List<Placed> {
-  html.tokens(svg).filter_map(token => {
-    :start(tag) = token else return none
-    if attribute(tag, "href") != id { return none }
-
-    [a, b, c, d, e, f] = numbers(tag, "transform") else panic("a matrix has six numbers")
-    move = Affine { x_axis: point(a, b), y_axis: point(c, d), origin: point(e, f) }
-    Placed { move, fill: attribute(tag, "fill") }
-  })
 }
 
 fn millimeters(tag: Tag, name: Str) -> F64 {
@@ -54,7 +41,7 @@ fn millimeters(tag: Tag, name: Str) -> F64 {
 }
 
 pub fn WrittenArtwork.is_simple(self) -> Bool {
-  crossing.is_simple(written_sheet.exact_points(@outline))
+  crossing.is_simple(written_svg.exact_points(@outline))
 }
 
 // How far the outline is from a tile of the sheet, in the sheet's pixels, if that tile is brought

@@ -1,12 +1,11 @@
 // Reads a sheet back from its SVG, and looks for a broken rule in what's written there.
-import html { Tag }
 import /src/crossing
-import /src/grid { Spot, spot }
+import /src/grid
 import /src/plane { Affine, Bounds, Point, point }
-import /src/svg_numbers
-import /src/svg_path
 import /src/tile
+import ./gaps { squared_gap }
 import ./stray_details
+import ./written_svg { attribute, exact_points, line_of, matrix_of, numbers, points_of, tags_of }
 
 // One tile's part of the sheet. `outline` is the field's path, and `edges` are the small panel's,
 // which `onto_sketch` lays over the sketch. `percent` is the distance in the caption.
@@ -22,7 +21,7 @@ pub data Row {
 }
 
 pub fn rows(svg: Str) -> List<Row> {
-  tags = html.tokens(svg).filter_map(token => if token is :start(tag) { tag } else { none })
+  tags = tags_of(svg)
   frame = tags[(tags.find_where(tag => tag.get("id") == "window") else panic("it's defined")) + 1]
   size = point(numbers(frame, "width")[0], numbers(frame, "height")[0])
 
@@ -46,7 +45,7 @@ pub fn rows(svg: Str) -> List<Row> {
     if attribute(tag, "id") == name { row.outline = attribute(tags[index + 1], "d") }
     if tag.name == "path" and tag.get("stroke") is not none { row.edges.push(attribute(tag, "d")) }
     if tag.name == "path" and tag.get("fill") is not none and not row.outline.is_empty() {
-      row.details.push(stray_details.line_of(attribute(tag, "d")))
+      row.details.push(line_of(attribute(tag, "d")))
     }
 
     if attribute(tag, "transform").contains("scale(") {
@@ -54,27 +53,10 @@ pub fn rows(svg: Str) -> List<Row> {
       row.onto_sketch = Affine { ..Affine.scaling(point(scale, scale)), origin: point(x, y) }
     }
 
-    if attribute(tag, "href") == "#{name}" {
-      [a, b, c, d, e, f] = numbers(tag, "transform") else panic("a matrix has six numbers")
-      row.copies.push(Affine { x_axis: point(a, b), y_axis: point(c, d), origin: point(e, f) })
-    }
+    if attribute(tag, "href") == "#{name}" { row.copies.push(matrix_of(tag)) }
   }
 
   found
-}
-
-pub fn attribute(tag: Tag, name: Str) -> Str { tag.get(name) else "" }
-
-// An attribute's numbers, without the transforms' names.
-pub fn numbers(tag: Tag, name: Str) -> List<F64> {
-  var text: Text = attribute(tag, name)
-  for word in ["matrix(", "translate(", "scale(", ")"] { text = text.replace(word, " ") }
-  svg_numbers.read_all(text) catch _ { panic("they're numbers") }
-}
-
-pub fn points_of(path: Str) -> List<Point> {
-  strokes = svg_path.read(path) catch _ { panic("it's a path") }
-  copy strokes[0].points
 }
 
 // Says what's wrong with each row that breaks a rule.
@@ -209,28 +191,4 @@ fn mean_squared_gap(from: [Point], to: [Point]) -> F64 {
   }
 
   total / walked
-}
-
-pub fn squared_gap(at: Point, ring: [Point]) -> F64 {
-  var least = F64.infinity()
-  for i, start in ring {
-    side = ring[(i + 1) % ring.size] - start
-    share = if side == point(0, 0) { 0.0 } else { (at - start).dot(side) / side.length_squared() }
-    least = min(least, (start + side * share.clamp(0, 1) - at).length_squared())
-  }
-
-  least
-}
-
-// A path's points in units of 1e-14, read without a float.
-pub fn exact_points(path: Str) -> List<Spot> {
-  path.trim_prefix("M").trim_suffix("Z").words().map(pair => {
-    (x, some(y)) = pair.cut(',') else panic("a point has two numbers")
-    spot(exact_number(x), exact_number(y))
-  })
-}
-
-fn exact_number(text: Str) -> Int {
-  (whole, fraction) = text.cut('.')
-  "{whole}{(fraction else "").pad_end(14, '0')}".to_int() else panic("it's a number")
 }
