@@ -1,24 +1,16 @@
 import random
 import /test/helpers/gaps
+import /test/helpers/samples { best_tiles, cat }
 import /test/helpers/written_artwork
 import /test/helpers/written_sheet
 import /test/helpers/written_svg
 import ./scheme { Scheme }
-import ./search
 import ./sheet
-import ./svg_sketch
-import ./track { Track }
 
-const cat: Str = embed "../examples/cat.svg"
-
-fn cat_sketch() -> Sketch { Sketch(svg_sketch.read(cat)) }
-
-fn cat_tile(scheme: Scheme) -> Candidate {
-  candidate.rank(search.candidates(Track(cat_sketch()), [scheme], :quick), 1)[0]
-}
+fn cat_tile(scheme: Scheme) -> Candidate { best_tiles(cat(), [scheme])[0] }
 
 fn cat_at(found: Candidate, mm: F64, inks: Inks = Inks {}) -> Artwork {
-  Artwork(cat_sketch(), found, Length { mm }, inks)
+  Artwork(cat(), found, Length { mm }, inks)
 }
 
 fn is_about(a: Point, b: Point) -> Bool { (a - b).length() < 1e-5 }
@@ -28,7 +20,7 @@ const sheet_rounding = 0.03
 
 test "a tile is the sheet's, at the size that was asked for, with a margin of 5 mm" {
   found = cat_tile(each(Scheme.all))
-  row = written_sheet.rows(sheet.draw(cat_sketch(), [found]))[0]
+  row = written_sheet.rows(sheet.draw(cat(), [found]))[0]
   for size in [1.0, 62.5, 10_000.0] {
     cut = written_artwork.read(cat_at(found, size).tile().svg)
     bounds = Bounds.around(cut.ring)
@@ -50,7 +42,7 @@ test "a tile is one closed, unfilled outline, and its details are apart and insi
 
 test "line weights are a field's, in proportion to the tile" {
   (found, size) = (cat_tile(:slide), each(1.0, 40.0, 10_000.0))
-  row = written_sheet.rows(sheet.draw(cat_sketch(), [found]))[0]
+  row = written_sheet.rows(sheet.draw(cat(), [found]))[0]
   pixels_per_mm = Bounds.around(written_svg.points_of(row.outline)).longer_side() / size
   weights = written_artwork.read(cat_at(found, size).tile().svg).weights
   expect (weights * pixels_per_mm - point(1.3, 1)).length() < 1e-3
@@ -100,7 +92,7 @@ fn page_size(width: F64, height: F64) -> PageSize {
 test "a page is covered to every edge, around the tile at its center" {
   set_time_limit(120s)
   found = cat_tile(each(Scheme.all))
-  row = written_sheet.rows(sheet.draw(cat_sketch(), [found]))[0]
+  row = written_sheet.rows(sheet.draw(cat(), [found]))[0]
   sizes = [
     (40.0, 148.5, 105.0),
     (1.0, 3.0, 2.0),
@@ -124,7 +116,7 @@ test "a page is covered to every edge, around the tile at its center" {
 
 test "each copy on a page has the color that it has in the sheet's field" {
   (found, inks) = (cat_tile(each(Scheme.all)), each(Inks {}, three_inks))
-  svg = sheet.draw(cat_sketch(), [found], inks)
+  svg = sheet.draw(cat(), [found], inks)
   shown = written_svg.points_of(written_sheet.rows(svg)[0].outline)
   in_field = written_svg.copies_of(svg, "#tile1")
 
@@ -225,7 +217,7 @@ test "any scribble's page and repeat are whole" (
     return
   }
 
-  for found in candidate.rank(search.candidates(Track(sketch), [scheme], :quick), 1) {
+  for found in best_tiles(sketch, [scheme]) {
     art = Artwork(sketch, found, Length { mm: 60 }, if has_three { three_inks } else { Inks {} })
     expect written_artwork.read(art.page(page_size(60, 40)).svg).page_fault() is none
 
@@ -263,7 +255,7 @@ test "no part of any detail is outside its tile, in any drawing" (scheme: Scheme
   set_time_limit(120s)
   var rng = random.new(seed)
   sketch = Sketch([comb(edit rng)] + List.filled_by(60, _ => doodle(edit rng)))
-  for found in candidate.rank(search.candidates(Track(sketch), [scheme], :quick), 1) {
+  for found in best_tiles(sketch, [scheme]) {
     art = Artwork(sketch, found, Length { mm: 10_000 }, Inks {})
     for svg in [art.tile().svg, art.page(page_size(10, 10)).svg, art.repeat().svg] {
       written = written_artwork.read(svg)
@@ -304,7 +296,7 @@ test "a detail that's drawn to the outline or past it ends on the tile's edge" (
   set_time_limit(120s)
   var rng = random.new(seed)
   outline = if has_legs { comb(edit rng) } else { flower(edit rng) }
-  for found in candidate.rank(search.candidates(Track(Sketch([outline])), [scheme], :quick), 1) {
+  for found in best_tiles(Sketch([outline]), [scheme]) {
     for _ in 0..20 {
       (start, end) = (not_inside(outline.points, edit rng), not_inside(outline.points, edit rng))
       middle = point(50, 22).mix(anywhere(edit rng), 0.05)

@@ -1,21 +1,5 @@
-import ./grid { spot }
+import /test/helpers/samples { spiked_brick }
 import ./plane { point }
-import ./scheme { Frame }
-
-// A brick whose top edge has a spike that stops `gap` steps of the grid short of its right side.
-fn spiked_brick(gap: Int) -> Tile {
-  frame = Frame(:slide, [
-    spot(0, 0),
-    spot(250_000, 0),
-    spot(500_000, 0),
-    spot(500_000, 250_000),
-    spot(0, 0),
-  ])
-  var draft = List.filled_by(6, k => copy frame.corners[k..k + 2])
-  draft[0].insert(1, spot(125_000 + 750_000 - gap, 100_000))
-  draft[3].insert(1, spot(375_000, 250_000))
-  Tile.average(frame, draft) else panic("the spike stops short")
-}
 
 const onto_page = Affine.scaling(point(100, 100))
 

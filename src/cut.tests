@@ -19,10 +19,9 @@ fn fault(outline: [Point], mm: F64) -> Text? {
 
 test "any tile can be cut, at any size and with any kerf" (scheme: Scheme, seed: u32) {
   var rng = random.new(seed)
-  outline = samples.wild_tile(scheme, edit rng).outline()
-  forward = if plane.signed_area(outline) > 0.0 { outline } else { outline.reversed() }
+  outline = samples.wild_outline(scheme, edit rng)
   scale = 10.0.pow(4.0 * rng.float()) / Bounds.around(outline).longer_side()
-  expect fault(forward.map(at => at * scale), 10.0 / 10.0.pow(8.0 * rng.float())) is none
+  expect fault(outline.map(at => at * scale), 10.0 / 10.0.pow(8.0 * rng.float())) is none
 }
 
 test "the depth of the wood that's left is the one that a walk around the piece finds" (
@@ -30,10 +29,9 @@ test "the depth of the wood that's left is the one that a walk around the piece 
   seed: u32,
 ) {
   var rng = random.new(seed)
-  outline = samples.wild_tile(scheme, edit rng).outline()
-  forward = if plane.signed_area(outline) > 0.0 { outline } else { outline.reversed() }
+  outline = samples.wild_outline(scheme, edit rng)
   scale = 10.0.pow(2.0 * rng.float()) / Bounds.around(outline).longer_side()
-  (piece, mm) = (forward.map(at => at * scale), 10.0 / 10.0.pow(2.0 * rng.float()))
+  (piece, mm) = (outline.map(at => at * scale), 10.0 / 10.0.pow(2.0 * rng.float()))
   made = Cut(piece, Kerf { mm }, point(5, 5))
   ring = written_svg.points_of(made.path_data())
   walked = gaps.depth(ring, piece.map(at => at + made.shift), mm, slack: 0.004)

@@ -68,10 +68,9 @@ test "any tile is moved out by the radius, however much larger or smaller that i
   seed: u32,
 ) {
   var rng = random.new(seed)
-  outline = samples.wild_tile(scheme, edit rng).outline()
-  forward = if plane.signed_area(outline) > 0.0 { outline } else { outline.reversed() }
+  outline = samples.wild_outline(scheme, edit rng)
   (scale, radius) = (10.0.pow(4.0 * rng.float()), 5.0 / 10.0.pow(3.0 * rng.float()))
-  piece = forward.map(at => at * scale)
+  piece = outline.map(at => at * scale)
   expect gaps.fault(around(piece, radius), piece, 2.0 * radius) is none
 }
 

@@ -1,21 +1,16 @@
 import math { pi }
+import /test/helpers/samples { best_tiles, cat }
 import /test/helpers/written_sheet
 import /test/helpers/written_svg
 import ./fit { Fit }
-import ./grid { spot }
 import ./plane { Point }
-import ./scheme { Frame, Scheme }
-import ./search
+import ./scheme { Scheme }
 import ./svg_path
-import ./svg_sketch
-import ./tile { Tile }
 import ./track { Track }
 
-const cat: Str = embed "../examples/cat.svg"
-
 fn cats(schemes: [Scheme], count: Int) -> Text {
-  sketch = Sketch(svg_sketch.read(cat))
-  draw(sketch, candidate.rank(search.candidates(Track(sketch), schemes, :quick), count))
+  sketch = cat()
+  draw(sketch, best_tiles(sketch, schemes, count))
 }
 
 test "every edge in a written field has just one copy on each side" {
@@ -34,8 +29,8 @@ test "the check of a sheet notices a copy that's missing, doubled or stretched" 
 }
 
 test "the check of a sheet notices a wrong distance, and a wrong order" {
-  sketch = Sketch(svg_sketch.read(cat))
-  best = candidate.rank(search.candidates(Track(sketch), [:slide, :half_turn], :quick), 2)
+  sketch = cat()
+  best = best_tiles(sketch, [:slide, :half_turn], 2)
   svg = draw(sketch, best)
   expect written_sheet.faults(svg) == []
   expect written_sheet.faults(draw(sketch, best.reversed())) == ["tile 2: out of order"]
@@ -45,18 +40,7 @@ test "the check of a sheet notices a wrong distance, and a wrong order" {
 }
 
 test "a tile that's a hair from touching itself isn't rounded into doing so" {
-  frame = Frame(:slide, [
-    spot(0, 0),
-    spot(250_000, 0),
-    spot(500_000, 0),
-    spot(500_000, 250_000),
-    spot(0, 0),
-  ])
-  var draft = List.filled_by(6, k => copy frame.corners[k..k + 2])
-  draft[0].insert(1, spot(875_000 - each(1, 10, 100), 100_000))
-  draft[3].insert(1, spot(375_000, 250_000))
-  spiked = Tile.average(frame, draft) else panic("the spike stops short of the right side")
-
+  spiked = samples.spiked_brick(each(1, 10, 100))
   sketch = Sketch([Stroke { points: spiked.outline() }])
   fitted = Fit {
     tile: spiked,
@@ -80,7 +64,7 @@ test "any scribble is drawn, or refused with a reason" (corners: [(i8, i8); 7], 
   set_time_limit(120s)
   points = corners[..].map(((x, y)) => point(F64(x), F64(y)))
   sketch = Sketch([Stroke { points }, Stroke { points: copy points[2..5] }]) catch _ { return }
-  best = candidate.rank(search.candidates(Track(sketch), [scheme], :quick), 1)
+  best = best_tiles(sketch, [scheme])
   svg = draw(sketch, best)
   expect not svg.contains("NaN") and written_sheet.rows(svg).all(row => row.outline_fault() is none)
 }
@@ -97,7 +81,7 @@ test "any row of blocks is drawn" (columns: [(Blocks, Blocks); 2], scheme: Schem
   }
 
   sketch = Sketch([Stroke { points: points + [point(x, 0)] }])
-  best = candidate.rank(search.candidates(Track(sketch), [scheme], :quick), 1)
+  best = best_tiles(sketch, [scheme])
   svg = draw(sketch, best)
   expect svg.contains("#tile1") and written_sheet.faults(svg) == []
 }
@@ -112,7 +96,7 @@ test "a figure eight is drawn, however nearly it cancels" {
   points[3].y += 2.2 * 0.1.powi(each(1..=9))
   sketch = Sketch([Stroke { points }])
   schemes = [Scheme.half_turn, :crossed_flips, :sixth_turn]
-  best = candidate.rank(search.candidates(Track(sketch), schemes, :quick), 2)
+  best = best_tiles(sketch, schemes, 2)
   svg = draw(sketch, best)
   expect not best.is_empty() and not svg.contains("NaN")
   expect written_sheet.rows(svg).all(row => row.outline_fault() is none)
@@ -121,7 +105,7 @@ test "a figure eight is drawn, however nearly it cancels" {
 test "a fish in one line is shown by its outer edge, and its distances are from that" {
   line = svg_path.read("M55 -10 25 10 10 10 0 0 10 -10 25 -10 55 10")
   sketch = Sketch(line)
-  svg = draw(sketch, candidate.rank(search.candidates(Track(sketch), [:half_turn], :quick), 2))
+  svg = draw(sketch, best_tiles(sketch, [:half_turn], 2))
   expect written_sheet.faults(svg) == [] and written_sheet.rows(svg)[0].sketch.words().count() == 9
 }
 
@@ -136,7 +120,7 @@ fn centipede(legs: Size, length: F64) -> Sketch {
 test "a centipede's nearest tile comes first" {
   set_time_limit(120s)
   sketch = centipede(30, 25)
-  best = candidate.rank(search.candidates(Track(sketch), Scheme.all, :quick), 3)
+  best = best_tiles(sketch, Scheme.all, 3)
   expect written_sheet.rows(draw(sketch, best)).map(row => row.measured_percent()).is_sorted()
 }
 
@@ -155,6 +139,6 @@ test "a caption gives the distance between the whole outlines, however spiky the
   })
 
   sketch = Sketch([Stroke { points }])
-  best = candidate.rank(search.candidates(Track(sketch), [scheme], :quick), 1)
+  best = best_tiles(sketch, [scheme])
   expect written_sheet.faults(draw(sketch, best)) == []
 }
