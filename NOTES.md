@@ -60,7 +60,6 @@
 - If there are no tiles at all, artwork says that there are "only 0 tiles", and why.
 
 ### Details
-- A stroke that strays more than the outline's longer side from its middle is dropped.
 - A small closed detail, such as an eye, is filled in every drawing and keeps its shape, and is left out
   if it doesn't fit. A stroke that ends where it began counts as closed.
 - A lone point that's closed, as in `M84 146 Z`, is no dot. Neither the sketch's panel nor the tile
