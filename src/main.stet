@@ -176,13 +176,7 @@ fn print_report(report: [ReportLine]) {
     any print_line(printed) returned _ { identical(printed, line) }
   }
 
-  for index, line in report {
-    invariant every k in 0..index {
-      any print_line(printed) returned _ { identical(printed, report[k]) }
-    }
-
-    print_line(line)
-  }
+  for line in report { print_line(line) }
 }
 
 fn print_line(line: ReportLine) { io.print_error(line.words()) }
