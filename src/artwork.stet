@@ -124,7 +124,7 @@ fn Artwork.covered(self, size: Point, pose: Affine) -> Text {
   page = Bounds { low: point(0, 0), high: size }
   copies = covering.cover_page(@found.tile, onto_page, page, most_copies)
     .sorted_by(placed => stacking(placed.placement))
-  defined = DefinedTile { address: "#tile", grid: @found.tile.scheme().grid, as_defined }
+  defined = DefinedTile { grid: @found.tile.scheme().grid, as_defined }
   uses = defined.write_copies(copies, onto_page, @palette(), artwork_places)
 
   document(size, """

@@ -131,7 +131,7 @@ fn drawn_field(
 ) -> Html {
   (scheme, copies) = (found.tile.scheme(), field.copies(found))
   onto_page = onto_field.after(found.onto_sketch)
-  defined = DefinedTile { address: "#tile{rank}", grid: scheme.grid, as_defined: onto_page }
+  defined = DefinedTile { rank, grid: scheme.grid, as_defined: onto_page }
   uses = defined.write_copies(copies, onto_page, Palette(scheme, copies, inks.fills), places: 3)
   """
     <defs><g id="tile{rank}" stroke="{inks.lines}">

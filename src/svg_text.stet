@@ -24,8 +24,9 @@ pub fn path_data(points: [Point], onto_page: Affine, is_closed: Bool, places: In
   "M{pairs.join(" ")}{if is_closed { "Z" } else { "" }}"
 }
 
-// A tile that's in the file's definitions. `as_defined` takes the tile to where it's drawn there.
-pub data DefinedTile { address: Url, grid: Grid, as_defined: Affine }
+// A tile that's in the file's definitions. Its id is `tile`, followed on a sheet by its rank.
+// `as_defined` takes the tile to where it's drawn there.
+pub data DefinedTile { rank: Int? = none, grid: Grid, as_defined: Affine }
 
 // `onto_page` takes the tile itself to the page, and the copies lie around it.
 pub fn DefinedTile.write_copies(
@@ -35,12 +36,17 @@ pub fn DefinedTile.write_copies(
   colors: Palette,
   places: Int,
 ) -> List<Html> {
+  onto_tile = @as_defined.inverse()
   var uses = List<Html>()
   for placed in copies {
-    move = onto_page.after(placed.placement.in_plane(@grid)).after(@as_defined.inverse())
-    uses.push(
-      "<use href='{@address}' transform='{matrix(move, places)}' fill='{colors.fill(placed)}'/>\n"
-    )
+    move = onto_page.after(placed.placement.in_plane(@grid)).after(onto_tile)
+    (transform, fill) = (matrix(move, places), colors.fill(placed))
+
+    // The address is spelled out, since a Url would be checked again for each copy.
+    uses.push(match @rank {
+      some(rank) => "<use href='#tile{rank}' transform='{transform}' fill='{fill}'/>\n"
+      none => "<use href='#tile' transform='{transform}' fill='{fill}'/>\n"
+    })
   }
 
   uses
